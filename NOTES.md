@@ -1,0 +1,25 @@
+# Notes
+
+## Open questions about the spec
+- **Should the rim have a border color?** The spec's only rule is that touching edges match, so the
+  rim is colored like any other edge and gives no hint. A border would need a second rule ("border
+  edges face outward"), or sliding a column from one side to the other would always be a rival.
+- **What is "hard to find"?** Here it's the number of placements that a complete search makes. That
+  compares sets for one board well, but a person may see shortcuts that the search doesn't.
+- **Which boards?** Rectangles of square tiles, and triangles and hexagons of triangular tiles.
+- **How large?** The spec gives no limit, but the search's tables grow with the square of the number
+  of tiles, so a board of more than 4,096 is refused.
+
+## Rules that must always hold
+1. In the answer, every touching pair of edges matches, and each tile is used once.
+2. A set is called unique only after a complete search that found one solution and no other.
+3. Turning the whole board or swapping identical tiles is never counted as another solution, and
+   every other way to fit the tiles is.
+4. The tiles that I print are the ones that were searched, and the printed answer is theirs.
+5. The order of the tiles, and which way up they're printed, don't give the answer away.
+6. The same command gives the same set and the same measure, on any number of cores.
+
+## Other rules
+- Tiles are printed on one side, so they can be turned but not flipped. A mirror image of the answer
+  that the tiles can make is another solution.
+- Turning a tile that looks the same afterward, such as A B A B, isn't another solution.
