@@ -1,4 +1,4 @@
-fn board(name: Str) -> Board { Board.new(Outline.parse(name)) }
+import ./helpers { board_of }
 
 // Returns how many earlier spaces each space touches.
 fn Board.earlier_neighbors(self) -> List<Int> {
@@ -21,7 +21,7 @@ table Sample   | board_name: Str | rim: Int | turns: Int | core: Int | row_sizes
 }
 
 test "a board has the rim, turns, core and rows of its shape" (sample: Sample) {
-  made = board(sample.board_name)
+  made = board_of(sample.board_name)
   expect made.across.count(other => other is none) == sample.rim
   expect made.turns.size + 1 == sample.turns
   expect made.core_size == sample.core
@@ -29,7 +29,7 @@ test "a board has the rim, turns, core and rows of its shape" (sample: Sample) {
 }
 
 test "touching is mutual, and survives a turn" (sample: Sample) {
-  made = board(sample.board_name)
+  made = board_of(sample.board_name)
   for slot, other in made.across {
     if other is some(touching) { expect made.across[touching] == slot }
     for turn in made.turns {
@@ -39,13 +39,13 @@ test "touching is mutual, and survives a turn" (sample: Sample) {
 }
 
 test "a row is read from left to right" {
-  made = board("triangle-2")
+  made = board_of("triangle-2")
   expect made.rows()[1].map(space => made.spaces[space][0].x) == [-6, -3, 0]
 }
 
 // The search relies on the upper limit.
 test "each space but the first touches one or two earlier ones" {
   side = each(1..=9)
-  made = board(each("{side}x1", "2x{side}", "{side}x7", "triangle-{side}", "hexagon-{side}"))
+  made = board_of(each("{side}x1", "2x{side}", "{side}x7", "triangle-{side}", "hexagon-{side}"))
   expect made.earlier_neighbors()[1..].all(count => 1 <= count <= 2)
 }

@@ -1,0 +1,82 @@
+// Tiles, the ways to lay them on a board, and the rule that says which of those are solutions.
+import ./board { Board }
+
+pub type Color = u16
+
+// The colors of a tile's edges, clockwise.
+pub type Tile = List<Color>
+
+pub data Puzzle { board: Board, tiles: List<Tile> }
+  where tiles.size == board.size(), every tile in tiles { tile.size == board.sides }
+
+// A tile, turned so that the edge numbered `first_edge` lies on its space's first side.
+pub data Placement { tile: Size, first_edge: Size }
+
+// What lies on each of a board's spaces.
+pub type Layout = List<Placement>
+
+// The color in each of a board's slots. Layouts that only swap identical tiles have one picture.
+pub type Picture = List<Color>
+
+// Returns the tile's colors clockwise from the given edge.
+pub fn turned(tile: [Color], first_edge: Size) -> Tile { tile[first_edge..] + tile[..first_edge] }
+
+// Returns the tile turned so that its colors sort first, which is the same for identical tiles.
+pub fn upright(tile: [Color]) -> Tile {
+  List.filled_by(tile.size, edge => turned(tile, edge)).min() else panic("a tile has edges")
+}
+
+// Returns the colors that a placed tile shows, clockwise from its space's first side.
+pub fn Puzzle.face(self, placement: Placement) -> Tile {
+  turned(@tiles[placement.tile], placement.first_edge)
+}
+
+pub fn Puzzle.picture(self, layout: [Placement]) -> Picture {
+  layout.flat_map(placement => @face(placement))
+}
+
+// The search proposes layouts, and this has the last word on them.
+pub fn Puzzle.is_solved_by(self, layout: [Placement]) -> Bool {
+  claim result == is_solution(self, layout)
+
+  sides = @board.sides
+  if layout.size != @tiles.size { return false }
+  if not layout.all(placed => placed.tile < @tiles.size and placed.first_edge < sides) {
+    return false
+  }
+
+  for tile in 0..@tiles.size {
+    if layout.count(placed => placed.tile == tile) != 1 { return false }
+  }
+
+  for slot, touching in @board.across {
+    other = touching else continue
+    if @color_in(layout, slot) != @color_in(layout, other) { return false }
+  }
+
+  true
+}
+
+fn Puzzle.color_in(self, layout: [Placement], slot: Size) -> Color {
+  placed = layout[slot / @board.sides]
+  @tiles[placed.tile][(placed.first_edge + slot % @board.sides) % @board.sides]
+}
+
+// The spec's rule: every space has a tile, each tile is used once, and touching edges match.
+pub spec fn is_solution(puzzle: Puzzle, layout: [Placement]) -> Bool {
+  layout.size == puzzle.board.spaces.size
+    and every placed in layout {
+      placed.tile < puzzle.tiles.size and placed.first_edge < puzzle.board.sides
+    }
+    and every tile in 0..puzzle.tiles.size { layout.count(placed => placed.tile == tile) == 1 }
+    and every slot, touching in puzzle.board.across {
+      if touching is some(other) { shown(puzzle, layout, slot) == shown(puzzle, layout, other) }
+    }
+}
+
+spec fn shown(puzzle: Puzzle, layout: [Placement], slot: Int) -> Color? {
+  sides = puzzle.board.sides
+  placed = try layout.get(slot / sides)
+  tile = try puzzle.tiles.get(placed.tile)
+  tile.get((placed.first_edge + slot % sides) % sides)
+}
