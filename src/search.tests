@@ -1,0 +1,94 @@
+import ./puzzle { upright }
+import ./helpers { puzzle_of, random_puzzle }
+import ./model
+
+const plenty = 1_000_000_000
+
+fn verdict_on(board_name: Str, tiles: Str) -> Verdict {
+  solve(puzzle_of(board_name, tiles), plenty).verdict
+}
+
+test "turning the board isn't another solution" {
+  expect verdict_on("1x1", "ABCD") is :unique(_)
+  expect verdict_on("2x1", "ABCD AEFG") is :unique(_)
+  expect verdict_on("2x2", "ABEF BCGH CDIJ DAKL") is :unique(_)
+  expect verdict_on("triangle-2", "ABC ADE BFG CHI") is :unique(_)
+  expect verdict_on("hexagon-1", "ABG BCH CDI DEJ EFK FAL") is :unique(_)
+}
+
+test "swapping identical tiles isn't another solution" {
+  expect verdict_on("3x3", "AAAA ".repeat(9)) is :unique(_)
+  expect verdict_on("hexagon-1", "ABC BCA CAB ABC BCA CAB") is :unique(_)
+  expect verdict_on("2x2", "ABCD BCDA CDAB DABC") is :unique(_)
+}
+
+test "putting a different tile in the middle is another solution" {
+  expect verdict_on("triangle-2", "AAA ABC BCA CAB") is :ambiguous(_, _)
+}
+
+test "a mirror image is another solution" {
+  expect verdict_on("2x2", "ABEE BCEE CDFF DAFF") is :ambiguous(_, _)
+}
+
+test "tiles that share no color are impossible" {
+  expect verdict_on("2x1", "AAAA BBBB") is :impossible
+}
+
+test "a search that's even one placement short doesn't call a set unique" {
+  puzzle = puzzle_of("2x2", "ABEF BCGH CDIJ DAKL")
+  needed = solve(puzzle, plenty).placements
+  for limit in 0..needed {
+    outcome = solve(puzzle, limit)
+    expect outcome.verdict is :undecided(_) and outcome.placements == limit
+  }
+
+  expect solve(puzzle, needed).verdict is :unique(_)
+}
+
+fn expect_same_count_as_model(puzzle: Puzzle) {
+  findings = explore(puzzle, plenty, plenty)
+  expect findings.is_complete
+  expect findings.solutions.all(layout => puzzle.is_solved_by(layout))
+  expect findings.solutions.size == model.count_solutions(puzzle.board.outline, puzzle.tiles)
+}
+
+// With so few colors, identical tiles, symmetric tiles and symmetric solutions are all common.
+table Small      | board_name: Str | fewest_colors: Int {
+  square         | "1x1"           | 1
+  strip          | "1x3"           | 1
+  four           | "2x2"           | 1
+  six            | "3x2"           | 4
+  nine           | "3x3"           | 7
+  triangle       | "triangle-1"    | 1
+  four_triangles | "triangle-2"    | 1
+  nine_triangles | "triangle-3"    | 6
+  hexagon        | "hexagon-1"     | 1
+}
+
+type Few = Int where 0 <= it <= 3
+
+test "it counts the same solutions as the model" (small: Small, extra_colors: Few, seed: u32) {
+  expect_same_count_as_model(
+    random_puzzle(small.board_name, small.fewest_colors + extra_colors, seed)
+  )
+}
+
+test "it agrees with the model when an edge is spoiled" (small: Small, seed: u32, edge: u8) {
+  Puzzle { board, tiles } = random_puzzle(small.board_name, small.fewest_colors + 2, seed)
+  var spoiled = copy tiles
+  spoiled[0][Int(edge) % board.sides] = 0
+  expect_same_count_as_model(Puzzle { board, tiles: spoiled })
+}
+
+// There's a board for each copy of the loop, from two words to five.
+test "it agrees with the model on sets that take several words" {
+  (board_name, colors) =
+    each(("5x4", 24), ("hexagon-2", 30), ("6x6", 60), ("7x8", 120), ("9x8", 200))
+  expect_same_count_as_model(random_puzzle(board_name, colors, 1))
+}
+
+test "the measure doesn't depend on the tiles' order or which way up they are" (seed: u32) {
+  puzzle = random_puzzle("3x3", 6, seed)
+  reordered = Puzzle { ..puzzle, tiles: puzzle.tiles.map(tile => upright(tile)).sorted() }
+  expect explore(puzzle, plenty, plenty).placements == explore(reordered, plenty, plenty).placements
+}

@@ -1,0 +1,150 @@
+// The backtracking loop. A walk fills the board's spaces in order, and can be paused and resumed.
+import hint
+import ./board { Board }
+import ./pieces { Face, Pieces, edge_index }
+import ./puzzle { Layout, Puzzle }
+
+// A side of the space that's being filled, and the side of an earlier space that it touches.
+data Contact { side: u8, other_space: u16, other_side: u8 }
+
+// What follows once a space is filled. If the next has only one earlier neighbor, it's there twice.
+data Step { first: Contact, second: Contact, is_checkpoint: Bool }
+
+// All that a search reads and never changes.
+pub type Plan { board: Board, pieces: Pieces, steps: List<Step> }
+
+pub fn Plan.new(puzzle: Puzzle) -> Plan {
+  steps = List.filled_by(puzzle.board.size(), space => step_after(puzzle.board, space))
+  Plan { board: puzzle.board, pieces: Pieces.new(puzzle), steps }
+}
+
+fn step_after(board: Board, space: Size) -> Step {
+  next = space + 1
+  if next == board.size() {
+    unused = Contact { side: 0, other_space: 0, other_side: 0 }
+    return Step { first: unused, second: unused, is_checkpoint: true }
+  }
+
+  var contacts = List<Contact>()
+  for side in 0..board.sides {
+    other = board.across[next * board.sides + side] else continue
+    if other / board.sides > space { continue }
+    contacts.push(Contact {
+      side: u8(side),
+      other_space: u16(other / board.sides),
+      other_side: u8(other % board.sides),
+    })
+  }
+
+  if not (1 <= contacts.size <= 2) { panic("a space touches one or two earlier ones") }
+  last = contacts[contacts.size - 1]
+  Step { first: contacts[0], second: last, is_checkpoint: next == board.core_size }
+}
+
+// One word of the pieces that are still to be tried on a space. A frame on the stack is never
+// empty.
+data Frame { candidates: u64, space: u16, word: u16 }
+
+pub type Walk {
+  stack: List<Frame>,
+  depth: Size,
+  // For each space, the set of pieces that were available when the walk reached it.
+  available: List<u64>,
+  placed: List<u16>,
+  faces: List<Face>,
+  pub readonly placements: Size = 0,
+  pub readonly solutions: List<Layout> = [],
+}
+
+// Pieces are tried from the lowest number up.
+pub fn Walk.new(plan: Plan) -> Walk {
+  words = plan.pieces.words
+  spaces = plan.board.size()
+  var stack = List.filled(spaces * words, Frame { candidates: 0, space: 0, word: 0 }), depth = 0
+  var available = List.filled(spaces * words, u64(0))
+  for word, candidates in reverse plan.pieces.available_at_start {
+    available[word] = candidates
+    stack[depth] = Frame { candidates, space: 0, word: u16(word) }
+    depth += Int(candidates != 0)
+  }
+
+  placed = List.filled(spaces, u16(0))
+  Walk { stack, depth, available, placed, faces: List<Face>.filled(spaces, [0; 4]) }
+}
+
+pub fn Walk.is_finished(self) -> Bool { @depth == 0 }
+
+// Goes on until the walk is finished, has made `allowance` more placements, or finds a solution.
+pub fn Walk.advance(edit self, plan: Plan, allowance: Size) {
+  // Each of the usual sizes gets a copy of the loop, with its inner loop unrolled.
+  match plan.pieces.words {
+    1 => @advance_with(plan, allowance, 1)
+    2 => @advance_with(plan, allowance, 2)
+    3 => @advance_with(plan, allowance, 3)
+    4 => @advance_with(plan, allowance, 4)
+    else => @advance_with(plan, allowance, plan.pieces.words)
+  }
+}
+
+// Each pass makes one placement. Whether it leads anywhere can't be predicted, so no branch asks:
+// frames are always written, and the stack's depth only moves past those that aren't empty.
+inline fn Walk.advance_with(edit self, plan: Plan, allowance: Size, words: Size) {
+  var depth = @depth, left = allowance, is_solved = false
+  while depth > 0 and left > 0 {
+    left -= 1
+    Frame { candidates, space: at, word: piece_word } = @stack[depth - 1]
+    space = Int(at)
+    piece = 64 * Int(piece_word) + candidates.trailing_zeros()
+    others = candidates & (candidates -% 1)
+    @stack[depth - 1].candidates = others
+    depth -= Int(others == 0)
+    @placed[space] = u16(piece)
+    @faces[space] = plan.pieces.faces[piece]
+
+    step = plan.steps[space]
+    if step.is_checkpoint {
+      if not is_first_of_its_turns(plan.board, @faces[..space + 1]) { continue }
+      is_solved = space + 1 == plan.steps.size
+      if is_solved { break }
+    }
+
+    first = fitting(plan.pieces, @faces, step.first, words)
+    second = fitting(plan.pieces, @faces, step.second, words)
+    flips = plan.pieces.flips.chunk(piece, words)
+    for word in reverse 0..words {
+      available = @available[space * words + word] ^ flips[word]
+      @available[(space + 1) * words + word] = available
+      next = available & first[word] & second[word]
+      @stack[depth] = Frame { candidates: next, space: at + 1, word: u16(word) }
+      depth += Int(next != 0)
+    }
+  }
+
+  @depth = depth
+  @placements += allowance - left
+  if is_solved {
+    @solutions.push(@placed.map(piece => plan.pieces.placements[piece]))
+  }
+}
+
+// Returns the pieces that would match an earlier neighbor.
+inline fn fitting(pieces: Pieces, faces: [Face], contact: Contact, words: Size) -> [u64] {
+  color = faces[contact.other_space][contact.other_side]
+  pieces.with_edge.chunk(edge_index(color, contact.side), words)
+}
+
+// Of the pictures that differ only by turning the board, the search keeps the one that sorts first.
+// The faces are those of the whole board, or of its core, which rules most of the others out early.
+fn is_first_of_its_turns(board: Board, faces: [Face]) -> Bool {
+  hint.no_inline()
+  for turn in board.turns {
+    for slot in 0..faces.size * board.sides {
+      color = faces[slot / board.sides][slot % board.sides]
+      turned = faces[turn[slot] / board.sides][turn[slot] % board.sides]
+      if turned < color { return false }
+      if turned > color { break }
+    }
+  }
+
+  true
+}
