@@ -2,6 +2,11 @@
 import ./puzzle { Layout, Puzzle, is_solution }
 import ./walk { Plan, Walk }
 
+// The search goes in rounds, in which each of several walks makes a slice of placements. Neither
+// number depends on the machine, so a search gives the same result on any number of cores.
+const max_walks = 16
+const placements_per_slice = 1 << 16
+
 pub type Verdict =
   | impossible
   | unique(Layout)
@@ -43,16 +48,36 @@ fn judge(findings: Findings) -> Verdict {
 
 // Searches until nothing is left to try, it has the solutions that are wanted, or it's at the
 // limit.
-fn explore(puzzle: Puzzle, wanted: Size, limit: Size) -> Findings {
+fn explore(
+  puzzle: Puzzle,
+  wanted: Size,
+  limit: Size,
+  slice: Size = placements_per_slice,
+) -> Findings {
   plan = Plan.new(puzzle)
-  var walk = Walk.new(plan)
-  while not walk.is_finished() and walk.solutions.size < wanted and walk.placements < limit {
-    walk.advance(plan, limit - walk.placements)
-  }
+  var walks: List<Walk> = [Walk.new(plan)], solutions = List<Layout>(), placements = 0
+  loop {
+    // The shares add up to exactly the round's allowance, so the limit is never passed.
+    count = walks.size
+    allowance = min(limit - placements, count * slice)
+    walks.parallel_each((i, edit walk) => walk.advance(plan, (allowance + i) / count))
 
-  Findings {
-    solutions: walk.solutions,
-    placements: walk.placements,
-    is_complete: walk.is_finished(),
+    for walk in walks {
+      placements += walk.placements
+      if walk.solution is some(layout) { solutions.push(layout) }
+    }
+
+    walks.retain(walk => not walk.is_finished())
+    if walks.is_empty() or solutions.size >= wanted or placements == limit {
+      return Findings { solutions, placements, is_complete: walks.is_empty() }
+    }
+
+    // A walk that stopped early at a solution is left whole, since a rival is often close by.
+    for i in 0..walks.size {
+      if walks.size == max_walks { break }
+      if walks[i].solution is not none { continue }
+      half = walks[i].split()
+      if not half.is_finished() { walks.push(half) }
+    }
   }
 }

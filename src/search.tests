@@ -92,3 +92,29 @@ test "the measure doesn't depend on the tiles' order or which way up they are" (
   reordered = Puzzle { ..puzzle, tiles: puzzle.tiles.map(tile => upright(tile)).sorted() }
   expect explore(puzzle, plenty, plenty).placements == explore(reordered, plenty, plenty).placements
 }
+
+type Slice = Int where 1 <= it <= 40
+
+fn pictures(puzzle: Puzzle, findings: Findings) -> List<List<u16>> {
+  findings.solutions.map(layout => puzzle.picture(layout)).sorted()
+}
+
+test "splitting the search among walks neither loses nor repeats anything" (
+  small: Small,
+  slice: Slice,
+  seed: u32,
+) {
+  puzzle = random_puzzle(small.board_name, small.fewest_colors + 1, seed)
+  whole = explore(puzzle, plenty, plenty, slice: plenty)
+  split = explore(puzzle, plenty, plenty, slice)
+  expect split.is_complete and split.placements == whole.placements
+  expect pictures(puzzle, split) == pictures(puzzle, whole)
+}
+
+test "a split search of several words stops exactly at its limit" {
+  puzzle = random_puzzle("6x6", 60, 1)
+  needed = explore(puzzle, plenty, plenty, slice: plenty).placements
+  limit = needed - each(0..20)
+  findings = explore(puzzle, plenty, limit, slice: 7)
+  expect findings.placements == limit and findings.is_complete == (limit == needed)
+}

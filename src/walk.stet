@@ -52,8 +52,9 @@ pub type Walk {
   available: List<u64>,
   placed: List<u16>,
   faces: List<Face>,
+  // What the latest call of `advance` made and found.
   pub readonly placements: Size = 0,
-  pub readonly solutions: List<Layout> = [],
+  pub readonly solution: Layout? = none,
 }
 
 // Pieces are tried from the lowest number up.
@@ -73,6 +74,30 @@ pub fn Walk.new(plan: Plan) -> Walk {
 }
 
 pub fn Walk.is_finished(self) -> Bool { @depth == 0 }
+
+// Gives every other untried candidate to a new walk, so that between them the two make just the
+// placements that this one would have made.
+pub fn Walk.split(edit self) -> Walk {
+  var other = Walk { ..self, depth: 0 }
+  var kept = 0, is_given = false
+  for level in 0..@depth {
+    frame = @stack[level]
+    var given: u64 = 0
+    for bit in 0..64 {
+      if (frame.candidates >> bit) & 1 == 0 { continue }
+      if is_given { given |= u64(1) << bit }
+      is_given = not is_given
+    }
+
+    other.stack[other.depth] = Frame { ..frame, candidates: given }
+    other.depth += Int(given != 0)
+    @stack[kept] = Frame { ..frame, candidates: frame.candidates ^ given }
+    kept += Int(frame.candidates != given)
+  }
+
+  @depth = kept
+  other
+}
 
 // Goes on until the walk is finished, has made `allowance` more placements, or finds a solution.
 pub fn Walk.advance(edit self, plan: Plan, allowance: Size) {
@@ -121,10 +146,8 @@ inline fn Walk.advance_with(edit self, plan: Plan, allowance: Size, words: Size)
   }
 
   @depth = depth
-  @placements += allowance - left
-  if is_solved {
-    @solutions.push(@placed.map(piece => plan.pieces.placements[piece]))
-  }
+  @placements = allowance - left
+  @solution = if is_solved { @placed.map(piece => plan.pieces.placements[piece]) } else { none }
 }
 
 // Returns the pieces that would match an earlier neighbor.
