@@ -40,6 +40,13 @@ pub fn Board.size(self) -> Size { @spaces.size }
 
 pub fn Board.slot_count(self) -> Size { @across.size }
 
+// Returns one slot for each pair that touch, and each slot on the rim.
+pub fn Board.edges(self) -> List<Int> {
+  List.filled_by(@slot_count(), slot => slot).filter(slot => slot <= (@across[slot] else slot))
+}
+
+pub fn Board.edge_count(self) -> Size { @edges().size }
+
 // Returns the spaces of each row, from the top down and from left to right.
 pub fn Board.rows(self) -> List<List<Int>> {
   top = @spaces.map(space => space.map(corner => corner.y).min() else panic("it has corners"))

@@ -1,0 +1,80 @@
+// The answer that the designer is working on: a color for each edge of the board. An *edge* is two
+// slots that touch, or one on the rim. It's always colored as a whole, so the answer always fits.
+import random { Rng }
+import ./board { Board }
+import ./puzzle { Color, Picture, Placement, Puzzle }
+
+// Every color is in use, and about equally often, since a rare one would show where to begin.
+pub type Coloring { pub readonly color_count: Size, picture: Picture }
+
+pub fn Coloring.random(board: Board, color_count: Size, edit rng: Rng) -> Coloring {
+  require 2 <= color_count <= board.edge_count()
+
+  var edges = board.edges()
+  rng.shuffle(edit edges)
+  var coloring = Coloring { color_count, picture: List.filled(board.slot_count(), u16(0)) }
+  for i, slot in edges { coloring.paint(board, slot, u16(i % color_count)) }
+  coloring.turn_first(board)
+  coloring
+}
+
+// Cuts the answer into tiles, in the order of its spaces. The search tries pieces in that order
+// too, so it finds the answer at once, and backtracks to the rivals that differ least, which are
+// many.
+pub fn Coloring.cut(self, board: Board) -> Puzzle {
+  Puzzle { board, tiles: @picture.chunks(board.sides).map(tile => copy tile) }
+}
+
+pub fn Coloring.is_shown_by(self, puzzle: Puzzle, layout: [Placement]) -> Bool {
+  puzzle.picture(layout) == @picture
+}
+
+// Spoils a rival solution of the cut tiles, by recoloring one of two edges that touch in the rival
+// but not in the answer. The other keeps the old color, so no color goes out of use.
+pub fn Coloring.spoil(edit self, board: Board, rival: [Placement], edit rng: Rng) {
+  // The slot in the answer of the tile's edge that the rival has in each slot.
+  origins = List.filled_by(board.slot_count(), slot => {
+    placed = rival[slot / board.sides]
+    placed.tile * board.sides + (placed.first_edge + slot) % board.sides
+  })
+
+  var strangers = List<Int>()
+  for slot, touching in board.across {
+    other = touching else continue
+    if board.across[origins[slot]] != origins[other] { strangers.push(origins[slot]) }
+  }
+
+  slot = rng.choice(strangers) else panic("a rival joins edges that the answer doesn't")
+  @paint(board, slot, @rarest_color_except(@picture[slot], edit rng))
+  @turn_first(board)
+}
+
+// Exchanges the colors of two random edges.
+pub fn Coloring.stir(edit self, board: Board, edit rng: Rng) {
+  one = rng.below(board.slot_count())
+  other = rng.below(board.slot_count())
+  (its_color, other_color) = (@picture[one], @picture[other])
+  @paint(board, one, other_color)
+  @paint(board, other, its_color)
+  @turn_first(board)
+}
+
+fn Coloring.paint(edit self, board: Board, slot: Size, color: Color) {
+  @picture[slot] = color
+  if board.across[slot] is some(other) { @picture[other] = color }
+}
+
+fn Coloring.rarest_color_except(self, old_color: Color, edit rng: Rng) -> Color {
+  var uses = List.filled(@color_count, 0)
+  for color in @picture { uses[color] += 1 }
+
+  var others = List.filled_by(@color_count, color => u16(color)).filter(color => color != old_color)
+  rng.shuffle(edit others)
+  others.min_by(color => uses[color]) else panic("there are at least two colors")
+}
+
+// Turns the board so that the picture sorts first, since that's the turn that the search reports.
+fn Coloring.turn_first(edit self, board: Board) {
+  turned = board.turns.map(turn => turn.map(slot => @picture[slot]))
+  if turned.min() is some(first) and first < @picture { @picture = first }
+}
