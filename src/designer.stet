@@ -1,0 +1,117 @@
+// Designs a set with one solution, and as long a search as it can find within its effort.
+import random { Rng }
+import ./board { Board }
+import ./coloring { Coloring }
+import ./puzzle { Layout, Puzzle, is_solution, upright }
+import ./search
+
+// Setting a search up is charged as this many placements for each tile, so that the effort limits
+// the time even on a board whose searches are tiny.
+const setup_cost_per_tile = 2000
+
+pub data Design {
+  puzzle: Puzzle,
+  answer: Layout,
+  // How many placements a complete search of this set takes.
+  measure: Size,
+  work: Work,
+}
+
+// What it took to make a design.
+pub data Work { placements: Size = 0, searches: Size = 0, recolorings: Size = 0 }
+
+// A coloring that a complete search has shown to have no rival.
+data Candidate { coloring: Coloring, measure: Size }
+
+type Designer { board: Board, rng: Rng, effort_left: Int, work: Work = Work {} }
+
+// Returns none if the effort, which is in placements, runs out before any set is shown to be
+// unique. Without a number of colors, it tries fewer and fewer.
+pub fn design(board: Board, colors: Size?, effort: Size, seed: u64) -> Design? {
+  require if colors is some(count) { 2 <= count <= board.edge_count() }
+  claim if result is some(made) { is_solution(made.puzzle, made.answer) }
+
+  var designer = Designer { board, rng: random.new(seed), effort_left: effort }
+  first = try if colors is some(count) {
+    designer.start(count, 0)
+  } else {
+    designer.reduce_colors()
+  }
+
+  best = designer.harden(first)
+
+  // The verdict that counts is on the very tiles that go in the box.
+  puzzle = boxed(best.coloring.cut(board))
+  outcome = search.solve(puzzle, best.measure)
+  :unique(answer) = outcome.verdict else panic("sorting the tiles changed the search")
+  designer.record(outcome.placements)
+  Design { puzzle, answer, measure: outcome.placements, work: designer.work }
+}
+
+// Turns the tiles upright and sorts them. The result depends only on which tiles there are, so it
+// can't hint at where they go.
+fn boxed(puzzle: Puzzle) -> Puzzle {
+  Puzzle { ..puzzle, tiles: puzzle.tiles.map(tile => upright(tile)).sorted() }
+}
+
+// Fewer colors make for more dead ends, but also more rivals. This starts with a color for each
+// edge, and closes in on the fewest that work. No attempt may use more than half of the effort
+// that's left.
+fn Designer.reduce_colors(edit self) -> Candidate? {
+  var best = try @start(@board.edge_count(), 0)
+  var enough = best.coloring.color_count, too_few = 1
+  while enough - too_few > 1 {
+    count = enough - max(min(enough / 4, (enough - too_few) / 2), 1)
+    found = @start(count, @effort_left / 2) else {
+      too_few = count
+      continue
+    }
+
+    enough = count
+    if found.measure >= best.measure { best = found }
+  }
+
+  best
+}
+
+// Spends the rest of the effort on small changes, and keeps those that lengthen the search.
+fn Designer.harden(edit self, take first: Candidate) -> Candidate {
+  var best = first
+  loop {
+    var coloring = copy best.coloring
+    coloring.stir(@board, edit @rng)
+    found = @remove_rivals(coloring, 0) else return best
+    if found.measure > best.measure { best = found }
+  }
+}
+
+fn Designer.start(edit self, color_count: Size, reserve: Int) -> Candidate? {
+  @remove_rivals(Coloring.random(@board, color_count, edit @rng), reserve)
+}
+
+// Recolors edges until a complete search finds no rival, or the effort is down to the reserve.
+fn Designer.remove_rivals(edit self, take coloring: Coloring, reserve: Int) -> Candidate? {
+  while @effort_left > reserve {
+    puzzle = coloring.cut(@board)
+    outcome = search.solve(puzzle, @effort_left - reserve)
+    @record(outcome.placements)
+    match outcome.verdict {
+      :unique(_) => return Candidate { coloring, measure: outcome.placements }
+      :undecided(_) => return none
+      :impossible => panic("the search missed the answer")
+      :ambiguous(one, other) => {
+        rival = if coloring.is_shown_by(puzzle, one) { other } else { one }
+        coloring.spoil(@board, rival, edit @rng)
+        @work.recolorings += 1
+      }
+    }
+  }
+
+  none
+}
+
+fn Designer.record(edit self, placements: Size) {
+  @effort_left -= placements + setup_cost_per_tile * @board.size()
+  @work.placements += placements
+  @work.searches += 1
+}
