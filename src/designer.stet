@@ -18,7 +18,7 @@ pub data Design {
 }
 
 // What it took to make a design.
-pub data Work { placements: Size = 0, searches: Size = 0, recolorings: Size = 0 }
+pub data Work { placements: Size = 0, recolorings: Size = 0 }
 
 // A coloring that a complete search has shown to have no rival.
 data Candidate { coloring: Coloring, measure: Size }
@@ -113,5 +113,4 @@ fn Designer.remove_rivals(edit self, take coloring: Coloring, reserve: Int) -> C
 fn Designer.record(edit self, placements: Size) {
   @effort_left -= placements + setup_cost_per_tile * @board.size()
   @work.placements += placements
-  @work.searches += 1
 }

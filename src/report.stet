@@ -1,0 +1,55 @@
+// Puts the outcome of a search into words.
+import ./notation
+import ./puzzle { Placement, Puzzle }
+import ./search { Outcome }
+
+pub fn text(puzzle: Puzzle, outcome: Outcome) -> Text {
+  layouts = match outcome.verdict {
+    :impossible | :undecided(none) => ""
+    :unique(answer) => layout_text("The answer", puzzle, answer)
+    :undecided(some(found)) => layout_text("One solution", puzzle, found)
+    :ambiguous(one, other) => {
+      layout_text("One solution", puzzle, one) + layout_text("Another", puzzle, other)
+    }
+  }
+
+  "{contents(puzzle)}\n{conclusion(outcome)}\n{layouts}"
+}
+
+pub fn contents(puzzle: Puzzle) -> Text {
+  tiles = counted(puzzle.tiles.size, "tile")
+  colors = counted(Set.of(puzzle.tiles.flatten()).size, "color")
+  "{tiles} in {colors}, for a {puzzle.board.outline.name()} board."
+}
+
+pub fn conclusion(outcome: Outcome) -> Text {
+  placements = counted(outcome.placements, "placement")
+  match outcome.verdict {
+    :unique(_) => "Unique: a complete search of {placements} found one solution."
+    :impossible => "Impossible: a complete search of {placements} found no solution."
+    :ambiguous(_, _) => "Ambiguous: two solutions were found within {placements}."
+    :undecided(_) => "Undecided: the search was stopped after {placements}."
+  }
+}
+
+pub fn counted(count: Int, noun: Str) -> Text {
+  "{count.with_commas()} {noun}{if count == 1 { "" } else { "s" }}"
+}
+
+// Rows are centered, so that each tile is printed below the one that it touches.
+fn layout_text(title: Str, puzzle: Puzzle, layout: [Placement]) -> Text {
+  cells = layout.map(placed => "{placed.tile + 1}({notation.tile_text(puzzle.face(placed))})")
+  width = cells.map(cell => cell.size).max() else panic("a board has a space")
+  rows = puzzle.board.rows()
+  longest = rows.map(row => row.size).max() else panic("a board has a row")
+  corner = if puzzle.board.outline.has_square_tiles() { "top left" } else { "left" }
+
+  var text = "\n{title}, with each tile's colors clockwise from its {corner} corner:\n"
+  for row in rows {
+    text.add(" ".repeat((longest - row.size) / 2 * (width + 2)))
+    for space in row { text.add(cells[space].pad_start(width + 2)) }
+    text.push('\n')
+  }
+
+  text
+}
