@@ -7,6 +7,8 @@ import ./board { Board }
 import ./designer { Work }
 import ./notation
 import ./outline { Outline }
+import ./printout { TileSize }
+import ./puzzle { Placement, Puzzle }
 import ./report { counted }
 import ./search { Outcome }
 
@@ -16,17 +18,24 @@ type Command =
   | solve(file: cli.File?, SolveOptions)  // say whether a set is unique, and show its answer
 
 data DesignOptions {
-  colors: Size?,            // use exactly N colors, and not the fewest that work
+  colors: Size?,  // use exactly N colors, and not the fewest that work
   effort: Millions = 1000,  // try about N million placements
-  seed: u64 = 1,            // another seed gives another set
+  seed: u64 = 1,  // another seed gives another set
+  print: cli.File?,  // save the tiles and the answer as an HTML file to print
+  tile_size: TileSize = default_tile_size,  // the length of a printed tile's edge
 }
 
 data SolveOptions {
   effort: Millions?,  // give up after N million placements
+  print: cli.File?,  // save a unique set's tiles and answer as an HTML file to print
+  tile_size: TileSize = default_tile_size,  // the length of a printed tile's edge
 }
 
 Command is cli.Cli
+DesignOptions is cli.Cli { tile_size as "--tile-size MM" }
+SolveOptions is cli.Cli { tile_size as "--tile-size MM" }
 
+const default_tile_size = 40
 const million = 1_000_000
 
 // A search counts its placements in a Size, and would take years to fill one.
@@ -53,6 +62,12 @@ fn run_design(board_name: Str, options: DesignOptions) -> u8 {
   comments = report.text(made.puzzle, outcome).lines().map(line => "{"# {line}".trim_end()}\n")
   print(notation.write(made.puzzle) + "\n" + comments.join(""))
   io.print_error(work_text(made.work, Clock.monotonic() - start))
+
+  // This comes last, so that a file that can't be saved doesn't lose the design.
+  if options.print is some(out) {
+    save_printout(out.path(), made.puzzle, made.answer, made.measure, options.tile_size)
+  }
+
   0
 }
 
@@ -65,9 +80,24 @@ fn work_text(work: Work, elapsed: Duration) -> Text {
 fn run_solve(file: cli.File?, options: SolveOptions) -> u8 {
   input = io.reader_or_stdin(file?.path()).read_all() catch e { fail Failure.bad_input("{e}") }
   puzzle = notation.parse(input.utf8_lossy()) catch e { fail Failure.bad_input("{e}") }
+  if file is some(set) and options.print is some(out) {
+    is_same = io.is_same_file(set.path(), out.path()) catch e { fail Failure.bad_input("{e}") }
+    if is_same { fail Failure.bad_input("--print would overwrite the set") }
+  }
+
   outcome = search.solve(puzzle, options.effort.map(effort => effort * million) else countless)
   print(report.text(puzzle, outcome))
-  if outcome.verdict is :unique(_) { 0 } else { 1 }
+  :unique(answer) = outcome.verdict else return 1
+  if options.print is some(out) {
+    save_printout(out.path(), puzzle, answer, outcome.placements, options.tile_size)
+  }
+
+  0
+}
+
+fn save_printout(path: Path, puzzle: Puzzle, answer: [Placement], measure: Size, size: TileSize) {
+  document = printout.document(puzzle, answer, measure, size)
+  io.save(path, document.text()) catch e { fail Failure.write_failed("{e}") }
 }
 
 fn print(text: Str) {

@@ -1,5 +1,5 @@
 // These tests run the real main on a simulated machine.
-import server/scenarios { CommandResult, run_command, start_command }
+import server/scenarios { CommandResult, read_file, run_command, start_command }
 import ./helpers
 
 const ring = "board 2x2\nA B E F\nB C G H\nC D I J\nD A K L\n"
@@ -102,5 +102,35 @@ test "a reader that goes away ends the tool with 141" with scenarios {
     process = start_command("solve ring")
     process.close_output()
     expect process.wait_for_exit(1m) == 141
+  })
+}
+
+test "design and solve print the same document" with scenarios {
+  with_tool(() => {
+    made = run_command("design 3x2 --effort 1 --print a.html --tile-size 90")
+    expect run_command("solve --print b.html --tile-size 90", input: made.stdout).exit_code == 0
+    expect read_file("a.html") is some(html) and html.contains("Tiles, sheet 2 of 2")
+    expect read_file("a.html") == read_file("b.html")
+  })
+}
+
+test "a set that isn't unique isn't printed" with scenarios {
+  with_tool(() => {
+    expect run_command("solve --print a.html", input: "board 2x1\nA B C D\nA B E F").exit_code == 1
+    expect read_file("a.html") is none
+  })
+}
+
+test "printing doesn't overwrite the set that was read" with scenarios {
+  with_tool(() => {
+    expect run_command("solve ring --print ./ring") == refusal(2, "--print would overwrite the set")
+    expect read_file("ring") == ring
+  })
+}
+
+test "a design isn't lost if its printout can't be saved" with scenarios {
+  with_tool(() => {
+    result = run_command("design 2x2 --effort 1 --print missing/a.html")
+    expect result.exit_code == 3 and result.stdout.starts_with("board 2x2\n")
   })
 }
