@@ -18,7 +18,7 @@ type Command =
   | solve(file: cli.File?, SolveOptions)  // say whether a set is unique, and show its answer
 
 data DesignOptions {
-  colors: Size?,  // use exactly N colors, and not the fewest that work
+  colors: ColorCount?,  // use exactly N colors, and not the fewest that work
   effort: Millions = 1000,  // try about N million placements
   seed: u64 = 1,  // another seed gives another set
   print: cli.File?,  // save the tiles and the answer as an HTML file to print
@@ -35,6 +35,8 @@ Command is cli.Cli
 DesignOptions is cli.Cli { tile_size as "--tile-size MM" }
 SolveOptions is cli.Cli { tile_size as "--tile-size MM" }
 
+type ColorCount = Int where 2 <= it
+
 const default_tile_size = 40
 const million = 1_000_000
 
@@ -47,8 +49,8 @@ type Failure = gave_up(Text) | bad_input(Text) | write_failed(Text)
 
 fn run_design(board_name: Str, options: DesignOptions) -> u8 {
   board = Board.new(Outline.parse(board_name) catch e { fail Failure.bad_input("{e}") })
-  if options.colors is some(count) and not (2 <= count <= board.edge_count()) {
-    fail Failure.bad_input("--colors must be from 2 to {board.edge_count()} on this board")
+  if options.colors is some(count) and count > board.edge_count() {
+    fail Failure.bad_input("--colors must be at most {board.edge_count()} on this board")
   }
 
   start = Clock.monotonic()

@@ -88,8 +88,10 @@ test "design prints no set unless it's unique" with scenarios {
 test "bad input exits with 2" with scenarios {
   with_tool(() => {
     expect run_command("design 65x64") == refusal(2, "a board can have at most 4096 tiles")
-    expect run_command("design 2x2 --colors {each(1, 13)}")
-      == refusal(2, "--colors must be from 2 to 12 on this board")
+    expect run_command("design 2x2 --colors 13")
+      == refusal(2, "--colors must be at most 12 on this board")
+    expect run_command("design 2x2 --colors 1")
+      == refusal(2, "--colors must be at least 2 (see --help)")
     expect run_command("design 2x2 --effort 0").exit_code == 2
     expect run_command("solve x") == refusal(2, "\"x\": no such file or folder")
     expect run_command("solve", input: "board 1x1\nA B C d")
