@@ -1,0 +1,11 @@
+#!/bin/sh
+# Designs, solves and prints a set for the largest board, with the built program, $PROGRAM.
+set -eu
+
+"$PROGRAM" design 64x64 --effort 10 > set
+"$PROGRAM" solve set --print set.html > report
+grep -q '^4,096 tiles ' report
+grep -q '^Unique: ' report
+
+# Each tile is drawn once on a sheet, and once in the answer.
+[ "$(grep -c '<circle' set.html)" = 8192 ]
