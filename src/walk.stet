@@ -1,5 +1,4 @@
 // The backtracking loop. A walk fills the board's spaces in order, and can be paused and resumed.
-import hint
 import ./board { Board }
 import ./pieces { Face, Pieces, edge_index }
 import ./puzzle { Layout, Puzzle }
@@ -159,7 +158,6 @@ inline fn fitting(pieces: Pieces, faces: [Face], contact: Contact, words: Size) 
 // Of the pictures that differ only by turning the board, the search keeps the one that sorts first.
 // The faces are those of the whole board, or of its core, which rules most of the others out early.
 fn is_first_of_its_turns(board: Board, faces: [Face]) -> Bool {
-  hint.no_inline()
   for turn in board.turns {
     for slot in 0..faces.size * board.sides {
       color = faces[slot / board.sides][slot % board.sides]
