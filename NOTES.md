@@ -23,3 +23,15 @@
 - Tiles are printed on one side, so they can be turned but not flipped. A mirror image of the answer
   that the tiles can make is another solution.
 - Turning a tile that looks the same afterward, such as A B A B, isn't another solution.
+- A design uses its colors about equally often, since a rare one would show where to begin.
+- A design may have identical tiles, or a tile of one color.
+- The effort is counted in placements and not in time, and setting up each search is charged to it.
+  The last search of the finished set is extra.
+- Without `--colors`, the design is the one with the longest search, which may not have the fewest
+  colors that worked. If the effort runs out before any set is shown to be unique, none is printed.
+- The seed is 1 unless it's given.
+- In a set's text, a color is one to three capital letters, and `#` begins a comment. Tiles are
+  numbered by their order, whatever the comments say.
+- `--print` replaces its file, but refuses to replace the file that `solve` was told to read.
+- The first 26 colors' inks are chosen to look different. Later ones may look alike, so every edge
+  also shows its letters.
