@@ -47,6 +47,16 @@ pub fn Board.edges(self) -> List<Int> {
 
 pub fn Board.edge_count(self) -> Size { @edges().size }
 
+// Returns each side of a space that touches an earlier space, with the slot that it touches.
+pub fn Board.contacts(self, space: Size) -> List<(Size, Size)> {
+  var contacts = List<(Size, Size)>()
+  for side, touching in @across.chunk(space, @sides) {
+    if touching is some(slot) and slot < space * @sides { contacts.push((side, slot)) }
+  }
+
+  contacts
+}
+
 // Returns the spaces of each row, from the top down and from left to right.
 pub fn Board.rows(self) -> List<List<Int>> {
   top = @spaces.map(space => space.map(corner => corner.y).min() else panic("it has corners"))

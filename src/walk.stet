@@ -24,16 +24,11 @@ fn step_after(board: Board, space: Size) -> Step {
     return Step { first: unused, second: unused, is_checkpoint: true }
   }
 
-  var contacts = List<Contact>()
-  for side in 0..board.sides {
-    other = board.across[next * board.sides + side] else continue
-    if other / board.sides > space { continue }
-    contacts.push(Contact {
-      side: u8(side),
-      other_space: u16(other / board.sides),
-      other_side: u8(other % board.sides),
-    })
-  }
+  contacts = board.contacts(next).map(((side, other)) => Contact {
+    side: u8(side),
+    other_space: u16(other / board.sides),
+    other_side: u8(other % board.sides),
+  })
 
   if not (1 <= contacts.size <= 2) { panic("a space touches one or two earlier ones") }
   last = contacts[contacts.size - 1]
