@@ -25,18 +25,37 @@ pub fn Coloring.cut(self, board: Board) -> Puzzle {
   Puzzle { board, tiles: @picture.chunks(board.sides).map(tile => copy tile) }
 }
 
+// Does what `cut` does, to the tiles of an earlier cut.
+pub fn Coloring.recut(self, edit puzzle: Puzzle) {
+  sides = puzzle.board.sides
+  for tile in 0..puzzle.tiles.size {
+    for side in 0..sides { puzzle.tiles[tile][side] = @picture[tile * sides + side] }
+  }
+}
+
 pub fn Coloring.is_shown_by(self, puzzle: Puzzle, layout: [Placement]) -> Bool {
-  puzzle.picture(layout) == @picture
+  sides = puzzle.board.sides
+  for space, placed in layout {
+    for side in 0..sides {
+      color = puzzle.tiles[placed.tile][placed.edge_on(side, sides)]
+      if color != @picture[space * sides + side] { return false }
+    }
+  }
+
+  true
 }
 
 // Spoils a rival solution of the cut tiles, by recoloring one of two edges that touch in the rival
 // but not in the answer. The other keeps the old color, so no color goes out of use.
 pub fn Coloring.spoil(edit self, board: Board, rival: [Placement], edit rng: Rng) {
   // The slot in the answer of the tile's edge that the rival has in each slot.
-  origins = List.filled_by(board.slot_count(), slot => {
-    placed = rival[slot / board.sides]
-    placed.tile * board.sides + (placed.first_edge + slot) % board.sides
-  })
+  var origins = List.filled(board.slot_count(), 0)
+  for space, placed in rival {
+    for side in 0..board.sides {
+      origins[space * board.sides + side] =
+        placed.tile * board.sides + placed.edge_on(side, board.sides)
+    }
+  }
 
   var strangers = List<Int>()
   for slot, touching in board.across {
@@ -75,6 +94,13 @@ fn Coloring.rarest_color_except(self, old_color: Color, edit rng: Rng) -> Color 
 
 // Turns the board so that the picture sorts first, since that's the turn that the search reports.
 fn Coloring.turn_first(edit self, board: Board) {
-  turned = board.turns.map(turn => turn.map(slot => @picture[slot]))
-  if turned.min() is some(first) and first < @picture { @picture = first }
+  var first: Picture? = none
+  for turn in board.turns {
+    least = if first is some(turned) { turned[..] } else { @picture[..] }
+    var slot = 0
+    while slot < turn.size - 1 and @picture[turn[slot]] == least[slot] { slot += 1 }
+    if @picture[turn[slot]] < least[slot] { first = turn.map(from => @picture[from]) }
+  }
+
+  if first is some(turned) { @picture = turned }
 }

@@ -46,3 +46,12 @@ test "spoiling recolors an edge that only the rival joins" (seed: u32) {
   expect coloring.picture.sorted() == [0, 0, 1, 2, 3, 4, 5, 6]
   expect search.solve(coloring.cut(board), 100).verdict is :unique(_)
 }
+
+test "cutting again in place gives the same tiles" (sample: Sample, seed: u32) {
+  board = board_of(sample.board_name)
+  var rng = random.new(seed), coloring = Coloring.random(board, sample.colors, edit rng)
+  var puzzle = coloring.cut(board)
+  coloring.stir(board, edit rng)
+  coloring.recut(edit puzzle)
+  expect puzzle.tiles == coloring.cut(board).tiles
+}

@@ -3,7 +3,7 @@ import random { Rng }
 import ./board { Board }
 import ./coloring { Coloring }
 import ./puzzle { Layout, Puzzle, is_solution, upright }
-import ./search
+import ./search { Solver }
 
 // Setting a search up is charged as this many placements for each tile, so that the effort limits
 // the time even on a board whose searches are tiny.
@@ -23,7 +23,7 @@ pub data Work { placements: Size = 0, recolorings: Size = 0 }
 // A coloring that a complete search has shown to have no rival.
 data Candidate { coloring: Coloring, measure: Size }
 
-type Designer { board: Board, rng: Rng, effort_left: Int, work: Work = Work {} }
+type Designer { board: Board, solver: Solver, rng: Rng, effort_left: Int, work: Work = Work {} }
 
 // Returns none if the effort, which is in placements, runs out before any set is shown to be
 // unique. Without a number of colors, it tries fewer and fewer.
@@ -31,7 +31,13 @@ pub fn design(board: Board, colors: Size?, effort: Size, seed: u64) -> Design? {
   require if colors is some(count) { 2 <= count <= board.edge_count() }
   claim if result is some(made) { is_solution(made.puzzle, made.answer) }
 
-  var designer = Designer { board, rng: random.new(seed), effort_left: effort }
+  var designer = Designer {
+    board,
+    solver: Solver.new(board),
+    rng: random.new(seed),
+    effort_left: effort,
+  }
+
   first = try if colors is some(count) {
     designer.start(count, 0)
   } else {
@@ -42,7 +48,7 @@ pub fn design(board: Board, colors: Size?, effort: Size, seed: u64) -> Design? {
 
   // The verdict that counts is on the very tiles that go in the box.
   puzzle = boxed(best.coloring.cut(board))
-  outcome = search.solve(puzzle, best.measure)
+  outcome = designer.solver.solve(puzzle, best.measure)
   :unique(answer) = outcome.verdict else panic("sorting the tiles changed the search")
   designer.record(outcome.placements)
   Design { puzzle, answer, measure: outcome.placements, work: designer.work }
@@ -91,9 +97,9 @@ fn Designer.start(edit self, color_count: Size, reserve: Int) -> Candidate? {
 
 // Recolors edges until a complete search finds no rival, or the effort is down to the reserve.
 fn Designer.remove_rivals(edit self, take coloring: Coloring, reserve: Int) -> Candidate? {
+  var puzzle = coloring.cut(@board)
   while @effort_left > reserve {
-    puzzle = coloring.cut(@board)
-    outcome = search.solve(puzzle, @effort_left - reserve)
+    outcome = @solver.solve(puzzle, @effort_left - reserve)
     @record(outcome.placements)
     match outcome.verdict {
       :unique(_) => return Candidate { coloring, measure: outcome.placements }
@@ -102,6 +108,7 @@ fn Designer.remove_rivals(edit self, take coloring: Coloring, reserve: Int) -> C
       :ambiguous(one, other) => {
         rival = if coloring.is_shown_by(puzzle, one) { other } else { one }
         coloring.spoil(@board, rival, edit @rng)
+        coloring.recut(edit puzzle)
         @work.recolorings += 1
       }
     }

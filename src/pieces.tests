@@ -20,9 +20,10 @@ test "a color and a side give the pieces that have it there" {
 test "placing a tile makes the next identical one available" {
   pieces = Pieces.new(puzzle_of("4x1", "ABAB CCCC BABA ABAB"))
   expect members(pieces.available_at_start) == [0, 1, 2]
-  expect members(pieces.flips.chunk(1, 1)) == [0, 1, 3, 4]
-  expect members(pieces.flips.chunk(3, 1)) == [3, 4, 5, 6]
-  expect members(pieces.flips.chunk(6, 1)) == [5, 6]
+  expect members(pieces.flips.chunk(0, 1)) == [0, 1, 3, 4]
+  expect members(pieces.flips.chunk(2, 1)) == [3, 4, 5, 6]
+  expect members(pieces.flips.chunk(3, 1)) == [5, 6]
+  expect pieces.twins == [Twins { earlier: 0, later: 2 }, Twins { earlier: 2, later: 3 }]
 }
 
 test "a set spills into a second word" {

@@ -12,6 +12,12 @@ pub data Puzzle { board: Board, tiles: List<Tile> }
 // A tile, turned so that the edge numbered `first_edge` lies on its space's first side.
 pub data Placement { tile: Size, first_edge: Size }
 
+// Returns the number of the tile's edge that lies on a side of its space.
+pub fn Placement.edge_on(self, side: Size, sides: Size) -> Int {
+  edge = @first_edge + side
+  if edge < sides { edge } else { edge - sides }
+}
+
 // What lies on each of a board's spaces.
 pub type Layout = List<Placement>
 

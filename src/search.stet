@@ -1,6 +1,8 @@
 // Searches a set of tiles for solutions, and says what may be concluded from that.
+import ./board { Board }
+import ./pieces { Pieces }
 import ./puzzle { Layout, Puzzle, is_solution }
-import ./walk { Plan, Walk }
+import ./walk { Course, Plan, Walk }
 
 // The search goes in rounds, in which each of several walks makes a slice of placements. Neither
 // number depends on the machine, so a search gives the same result on any number of cores.
@@ -18,20 +20,37 @@ pub data Outcome { verdict: Verdict, placements: Size }
 // No two of the solutions are the same apart from turning the board or swapping identical tiles.
 data Findings { solutions: List<Layout>, placements: Size, is_complete: Bool }
 
+// Searches one set after another on the same board, without setting it all up again.
+pub type Solver { course: Course }
+
+pub fn Solver.new(board: Board) -> Solver { Solver { course: Course.new(board) } }
+
 // Looks for two solutions, making at most `limit` placements.
 pub fn solve(puzzle: Puzzle, limit: Size) -> Outcome {
-  claim match result.verdict {
-    :impossible | :undecided(none) => true
-    :unique(answer) | :undecided(some(answer)) => is_solution(puzzle, answer)
-    :ambiguous(one, other) => is_solution(puzzle, one) and is_solution(puzzle, other)
-  }
+  claim shows_only_solutions(puzzle, result.verdict)
 
-  findings = explore(puzzle, 2, limit)
+  var solver = Solver.new(puzzle.board)
+  solver.solve(puzzle, limit)
+}
+
+pub fn Solver.solve(edit self, puzzle: Puzzle, limit: Size) -> Outcome {
+  require puzzle.board.outline == @course.board.outline
+  claim shows_only_solutions(puzzle, result.verdict)
+
+  findings = @explore(puzzle, 2, limit)
   if not findings.solutions.all(layout => puzzle.is_solved_by(layout)) {
     panic("the search found a layout that isn't a solution")
   }
 
   Outcome { verdict: judge(findings), placements: findings.placements }
+}
+
+pub spec fn shows_only_solutions(puzzle: Puzzle, verdict: Verdict) -> Bool {
+  match verdict {
+    :impossible | :undecided(none) => true
+    :unique(answer) | :undecided(some(answer)) => is_solution(puzzle, answer)
+    :ambiguous(one, other) => is_solution(puzzle, one) and is_solution(puzzle, other)
+  }
 }
 
 fn judge(findings: Findings) -> Verdict {
@@ -48,13 +67,14 @@ fn judge(findings: Findings) -> Verdict {
 
 // Searches until nothing is left to try, it has the solutions that are wanted, or it's at the
 // limit.
-fn explore(
+fn Solver.explore(
+  edit self,
   puzzle: Puzzle,
   wanted: Size,
   limit: Size,
   slice: Size = placements_per_slice,
 ) -> Findings {
-  plan = Plan.new(puzzle)
+  plan = Plan { course: @course, pieces: Pieces.new(puzzle) }
   var walks: List<Walk> = [Walk.new(plan)], solutions = List<Layout>(), placements = 0
   loop {
     // The shares add up to exactly the round's allowance, so the limit is never passed.

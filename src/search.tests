@@ -4,6 +4,16 @@ import ./model
 
 const plenty = 1_000_000_000
 
+fn explore(
+  puzzle: Puzzle,
+  wanted: Size,
+  limit: Size,
+  slice: Size = placements_per_slice,
+) -> Findings {
+  var solver = Solver.new(puzzle.board)
+  solver.explore(puzzle, wanted, limit, slice)
+}
+
 fn verdict_on(board_name: Str, tiles: Str) -> Verdict {
   solve(puzzle_of(board_name, tiles), plenty).verdict
 }

@@ -1,7 +1,7 @@
 // The backtracking loop. A walk fills the board's spaces in order, and can be paused and resumed.
 import ./board { Board }
 import ./pieces { Face, Pieces, edge_index }
-import ./puzzle { Layout, Puzzle }
+import ./puzzle { Layout }
 
 // A side of the space that's being filled, and the side of an earlier space that it touches.
 data Contact { side: u8, other_space: u16, other_side: u8 }
@@ -9,13 +9,15 @@ data Contact { side: u8, other_space: u16, other_side: u8 }
 // What follows once a space is filled. If the next has only one earlier neighbor, it's there twice.
 data Step { first: Contact, second: Contact, is_checkpoint: Bool }
 
-// All that a search reads and never changes.
-pub type Plan { board: Board, pieces: Pieces, steps: List<Step> }
+// What's the same for every search on one board.
+pub type Course { pub readonly board: Board, steps: List<Step> }
 
-pub fn Plan.new(puzzle: Puzzle) -> Plan {
-  steps = List.filled_by(puzzle.board.size(), space => step_after(puzzle.board, space))
-  Plan { board: puzzle.board, pieces: Pieces.new(puzzle), steps }
+pub fn Course.new(board: Board) -> Course {
+  Course { board, steps: List.filled_by(board.size(), space => step_after(board, space)) }
 }
+
+// All that a search reads and never changes.
+pub data Plan { course: read Course, pieces: Pieces }
 
 fn step_after(board: Board, space: Size) -> Step {
   next = space + 1
@@ -54,7 +56,7 @@ pub type Walk {
 // Pieces are tried from the lowest number up.
 pub fn Walk.new(plan: Plan) -> Walk {
   words = plan.pieces.words
-  spaces = plan.board.size()
+  spaces = plan.course.board.size()
   var stack = List.filled(spaces * words, Frame { candidates: 0, space: 0, word: 0 }), depth = 0
   var available = List.filled(spaces * words, u64(0))
   for word, candidates in reverse plan.pieces.available_at_start {
@@ -120,16 +122,16 @@ inline fn Walk.advance_with(edit self, plan: Plan, allowance: Size, words: Size)
     @placed[space] = u16(piece)
     @faces[space] = plan.pieces.faces[piece]
 
-    step = plan.steps[space]
+    step = plan.course.steps[space]
     if step.is_checkpoint {
-      if not is_first_of_its_turns(plan.board, @faces[..space + 1]) { continue }
-      is_solved = space + 1 == plan.steps.size
+      if not is_first_of_its_turns(plan.course.board, @faces[..space + 1]) { continue }
+      is_solved = space + 1 == plan.course.steps.size
       if is_solved { break }
     }
 
     first = fitting(plan.pieces, @faces, step.first, words)
     second = fitting(plan.pieces, @faces, step.second, words)
-    flips = plan.pieces.flips.chunk(piece, words)
+    flips = plan.pieces.flips.chunk(plan.pieces.placements[piece].tile, words)
     for word in reverse 0..words {
       available = @available[space * words + word] ^ flips[word]
       @available[(space + 1) * words + word] = available
