@@ -80,6 +80,8 @@ const single_bits: Row = row(k => u8(1) << (k % 8))
 // For each lane, a place in a table that takes several rows.
 pub data Places { rows: Row = zeros, lanes: Row = zeros }
 
+pub inline fn Places.get(self, lane: Size) -> Size { width * Int(@rows[lane]) + Int(@lanes[lane]) }
+
 pub fn Places.set(edit self, lane: Size, place: Size) {
   @rows[lane] = u8(place / width)
   @lanes[lane] = u8(place % width)
