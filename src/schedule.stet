@@ -29,6 +29,9 @@ pub data Stage {
   // If there's a contact with the root, it's the first, and a lone contact is always one of those.
   first: Contact,
   second: Contact?,
+  second_edge: Size,  // How many sides lie between the two, going clockwise.
+  // Whether the root's used tiles are left out of the candidates, or only caught once placed.
+  is_filtered: Bool,
   earlier_tiles: Size,
   // The parent's columns that become the carried ones.
   carried: List<Size>,
@@ -42,12 +45,17 @@ pub data Run {
   turns: List<List<Comparison>>,
   stages: List<Stage>,
   // The colors of the next run's roots are these columns of the root, and then these of the layout.
+  // After those come the run's tiles, which have yet to be taken out of the bitset.
   kept: List<Size>,
   added: List<Size>,
 }
 
 // The first run's roots have the colors of the first space, in the order of its sides.
-pub type Schedule { pub readonly tile_bytes: Size, pub readonly runs: List<Run> }
+pub type Schedule {
+  pub readonly tile_bytes: Size,
+  pub readonly runs: List<Run>,
+  pub readonly first_sides: List<Size>,
+}
 
 pub fn Schedule.new(board: Board) -> Schedule {
   tile_bytes = board.size().ceil_div(8)
@@ -67,13 +75,18 @@ pub fn Schedule.new(board: Board) -> Schedule {
       turns: if stages[0].space == board.core_size { columns.comparisons(board) } else { [] },
       stages,
       kept: kept.map(slot => columns.source(slot).column),
-      added: added.map(held => held.column),
+      added: added.map(held => held.column) + columns.tiles,
     })
 
     in_root = kept + added.map(held => held.slot)
   }
 
-  Schedule { tile_bytes, runs }
+  var first_sides: List<Size> = [0]
+  for run in runs {
+    first_sides.append(run.stages.map(stage => stage.first.side))
+  }
+
+  Schedule { tile_bytes, runs, first_sides }
 }
 
 // Says whether a filled slot's color is still needed once the walk has reached a space.
@@ -118,7 +131,19 @@ fn Columns.fill(edit self, board: Board, space: Size) -> Stage {
     @own.push(Held { slot: space * board.sides + side, column: edge_columns + edge })
   }
 
-  Stage { space, first: contacts[0], second: contacts.get(1), earlier_tiles, carried }
+  Stage {
+    space,
+    first: contacts[0],
+    second: contacts.get(1),
+    second_edge: if contacts.size == 1 {
+      0
+    } else {
+      (contacts[1].side - contacts[0].side - 1).floor_mod(board.sides)
+    },
+    is_filtered: contacts.size == 1,
+    earlier_tiles,
+    carried,
+  }
 }
 
 fn Columns.source(self, slot: Int) -> Source {

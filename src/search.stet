@@ -1,7 +1,8 @@
 // Searches a set of tiles for solutions, and says what may be concluded from that.
+import parallel
 import ./board { Board }
-import ./pieces { Pieces }
 import ./puzzle { Layout, Puzzle, is_solution }
+import ./survey { Surveyor }
 import ./walk { Course, Plan, Walk }
 
 // The search goes in rounds, in which each of several walks makes a slice of placements. Neither
@@ -21,9 +22,11 @@ pub data Outcome { verdict: Verdict, placements: Size }
 data Findings { solutions: List<Layout>, placements: Size, is_complete: Bool }
 
 // Searches one set after another on the same board, without setting it all up again.
-pub type Solver { course: Course }
+pub type Solver { course: Course, surveyors: List<Surveyor> }
 
-pub fn Solver.new(board: Board) -> Solver { Solver { course: Course.new(board) } }
+pub fn Solver.new(board: Board) -> Solver {
+  Solver { course: Course.new(board), surveyors: List.filled(4, Surveyor.new()) }
+}
 
 // Looks for two solutions, making at most `limit` placements.
 pub fn solve(puzzle: Puzzle, limit: Size) -> Outcome {
@@ -74,13 +77,19 @@ fn Solver.explore(
   limit: Size,
   slice: Size = placements_per_slice,
 ) -> Findings {
-  plan = Plan { course: @course, pieces: Pieces.new(puzzle) }
+  plan = Plan.new(@course, puzzle)
   var walks: List<Walk> = [Walk.new(plan)], solutions = List<Layout>(), placements = 0
   loop {
     // The shares add up to exactly the round's allowance, so the limit is never passed.
     count = walks.size
     allowance = min(limit - placements, count * slice)
-    walks.parallel_each((i, edit walk) => walk.advance(plan, (allowance + i) / count))
+    share = count.ceil_div(4)
+    edit surveyors = @surveyors[..]
+    parallel.each_index(count.ceil_div(share), k => {
+      for i, edit walk in walks.chunk_up_to(k, share) {
+        walk.advance(plan, (allowance + k * share + i) / count, edit surveyors[k])
+      }
+    })
 
     for walk in walks {
       placements += walk.placements

@@ -1,7 +1,20 @@
 // The backtracking loop. A walk fills the board's spaces in order, and can be paused and resumed.
+// Where it can, it has a survey make the placements ahead of it in bulk, and leaps past them.
 import ./board { Board }
+import ./lookups { Lookups }
 import ./pieces { Face, Pieces, edge_index }
-import ./puzzle { Layout }
+import ./puzzle { Layout, Puzzle }
+import ./schedule { Schedule }
+import ./survey { Outlook, Surveyor }
+
+// A survey keeps a tile's number in a byte. Larger sets are searched one step at a time.
+const max_surveyed_tiles = 256
+
+// Even the smallest survey takes about as long as this many steps.
+const steps_per_survey = 300
+
+// A survey is wasted beyond a solution, so a walk's first one is short, and later ones grow.
+const first_aim = 4000
 
 // A side of the space that's being filled, and the side of an earlier space that it touches.
 data Contact { side: u8, other_space: u16, other_side: u8 }
@@ -10,14 +23,24 @@ data Contact { side: u8, other_space: u16, other_side: u8 }
 data Step { first: Contact, second: Contact, is_checkpoint: Bool }
 
 // What's the same for every search on one board.
-pub type Course { pub readonly board: Board, steps: List<Step> }
+pub type Course { pub readonly board: Board, steps: List<Step>, schedule: Schedule? }
 
 pub fn Course.new(board: Board) -> Course {
-  Course { board, steps: List.filled_by(board.size(), space => step_after(board, space)) }
+  Course {
+    board,
+    steps: List.filled_by(board.size(), space => step_after(board, space)),
+    schedule: if 2 <= board.size() <= max_surveyed_tiles { Schedule.new(board) } else { none },
+  }
 }
 
 // All that a search reads and never changes.
-pub data Plan { course: read Course, pieces: Pieces }
+pub type Plan { course: read Course, pieces: Pieces, lookups: Lookups? }
+
+pub fn Plan.new(course: Course, puzzle: Puzzle) -> Plan {
+  pieces = Pieces.new(puzzle)
+  lookups = if course.schedule is none { none } else { Lookups.of(pieces, course.board.sides) }
+  Plan { course, pieces, lookups }
+}
 
 fn step_after(board: Board, space: Size) -> Step {
   next = space + 1
@@ -48,6 +71,7 @@ pub type Walk {
   available: List<u64>,
   placed: List<u16>,
   faces: List<Face>,
+  made: Size = 0,  // The placements so far, with those of the walk that it was split from.
   // What the latest call of `advance` made and found.
   pub readonly placements: Size = 0,
   pub readonly solution: Layout? = none,
@@ -96,20 +120,116 @@ pub fn Walk.split(edit self) -> Walk {
 }
 
 // Goes on until the walk is finished, has made `allowance` more placements, or finds a solution.
-pub fn Walk.advance(edit self, plan: Plan, allowance: Size) {
+pub fn Walk.advance(edit self, plan: Plan, allowance: Size, edit surveyor: Surveyor) {
+  (@placements, @solution) = (0, none)
+  (some(schedule), some(lookups)) = (plan.course.schedule, plan.lookups) else {
+    @placements = @step(plan, allowance)
+    return
+  }
+
+  // A designer's tiles are in the order of its answer, so the first steps often solve them.
+  var steps = if @made == 0 { plan.course.steps.size } else { 0 }
+  loop {
+    @placements += @step(plan, min(steps, allowance - @placements))
+    left = allowance - @placements
+    if @is_finished() or @solution is not none or left == 0 { break }
+    steps = if left < steps_per_survey {
+      left
+    } else {
+      @leap(plan, schedule, lookups, left, edit surveyor)
+    }
+  }
+
+  @made += @placements
+}
+
+// Makes up to `most` placements by a survey, and stops short of any that fills the board. Returns
+// how many steps should come before the next leap, which is many if this one didn't pay.
+fn Walk.leap(
+  edit self,
+  plan: Plan,
+  schedule: Schedule,
+  lookups: Lookups,
+  most: Size,
+  edit surveyor: Surveyor,
+) -> Size {
+  // A survey starts from the empty board, so it also counts the pieces that are already placed.
+  placed = @reached()
+  aim = min(most, first_aim + @made + @placements)
+  surveyed = surveyor.survey(schedule, plan.pieces, lookups, @outlook(schedule, lookups), aim)
+  route = surveyor.route(placed + most)
+  @follow(plan, route.skips)
+  gained = route.placements - placed
+  @placements += gained
+
+  cost = steps_per_survey + surveyed / 8
+  if 4 * gained < cost { cost } else { 1 }
+}
+
+// Returns the space that the next placement is on.
+fn Walk.reached(self) -> Int { @stack[@depth - 1].space }
+
+fn Walk.outlook(self, schedule: Schedule, lookups: Lookups) -> Outlook {
+  reached = @reached()
+  var first_pieces = List<Int>(), words = List.filled(reached, u32(0))
+  first_pieces.reserve(lookups.bits.size)
+  if reached > 0 { first_pieces.push(@placed[0]) }
+  for space in 1..reached {
+    words[space - 1] = u32(1) << lookups.bits[@placed[space]][schedule.first_sides[space]]
+  }
+
+  for frame in reverse @stack[..@depth] {
+    var bits = frame.candidates
+    while bits != 0 {
+      piece = 64 * Int(frame.word) + bits.trailing_zeros()
+      bits &= bits - 1
+      if frame.space == 0 {
+        first_pieces.push(piece)
+      } else {
+        words[frame.space - 1] |= u32(1) << lookups.bits[piece][schedule.first_sides[frame.space]]
+      }
+    }
+  }
+
+  Outlook { first_pieces, words }
+}
+
+fn Walk.follow(edit self, plan: Plan, skips: [Size]) {
+  var reached = @reached()
+  for space, count in skips {
+    var left = count
+    if space < reached {
+      // The first candidate here is the piece that's already placed.
+      if count == 0 { continue }
+      while @depth > 0 and @reached() > space { @depth -= 1 }
+      (reached, left) = (space, count - 1)
+    }
+
+    for _ in 0..left {
+      edit candidates = @stack[@depth - 1].candidates
+      candidates &= candidates - 1
+      @depth -= Int(candidates == 0)
+    }
+
+    if space + 1 < skips.size { _ = @step(plan, 1) }
+  }
+}
+
+// Does what `advance` does, one placement at a time, and returns how many it made.
+fn Walk.step(edit self, plan: Plan, allowance: Size) -> Size {
   // Each of the usual sizes gets a copy of the loop, with its inner loop unrolled.
   match plan.pieces.words {
-    1 => @advance_with(plan, allowance, 1)
-    2 => @advance_with(plan, allowance, 2)
-    3 => @advance_with(plan, allowance, 3)
-    4 => @advance_with(plan, allowance, 4)
-    else => @advance_with(plan, allowance, plan.pieces.words)
+    1 => @step_with(plan, allowance, 1)
+    2 => @step_with(plan, allowance, 2)
+    3 => @step_with(plan, allowance, 3)
+    4 => @step_with(plan, allowance, 4)
+    else => @step_with(plan, allowance, plan.pieces.words)
   }
 }
 
 // Each pass makes one placement. Whether it leads anywhere can't be predicted, so no branch asks:
 // frames are always written, and the stack's depth only moves past those that aren't empty.
-inline fn Walk.advance_with(edit self, plan: Plan, allowance: Size, words: Size) {
+inline fn Walk.step_with(edit self, plan: Plan, allowance: Size, words: Size) -> Size {
   var depth = @depth, left = allowance, is_solved = false
   while depth > 0 and left > 0 {
     left -= 1
@@ -142,8 +262,11 @@ inline fn Walk.advance_with(edit self, plan: Plan, allowance: Size, words: Size)
   }
 
   @depth = depth
-  @placements = allowance - left
-  @solution = if is_solved { @placed.map(piece => plan.pieces.placements[piece]) } else { none }
+  if is_solved {
+    @solution = @placed.map(piece => plan.pieces.placements[piece])
+  }
+
+  allowance - left
 }
 
 // Returns the pieces that would match an earlier neighbor.

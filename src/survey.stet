@@ -1,0 +1,192 @@
+// Makes the placements that lie ahead of a walk in bulk, a space at a time, so that the walk can
+// pass over those that come to a dead end.
+import ./batch { Batch, capacity, max_blocks }
+import ./lookups { Lookups, Words, max_word_bytes }
+import ./pieces { Pieces }
+import ./rows { row, width, zeros }
+import ./schedule { Run, Schedule, carried_columns }
+import ./tally { Block, Layer, Route }
+
+// What a walk has placed or has yet to try: the pieces for the first space, and a word of them for
+// each later space that it has reached.
+pub data Outlook { first_pieces: List<Int>, words: List<u32> }
+
+// What recent surveys have seen of a run. It decides how far a survey goes, and never what it
+// finds.
+data Yield {
+  roots: F64 = 0.0,
+  placements: F64 = 0.0,
+  finished: F64 = 0.0,
+  in_run: F64 = 0.0,
+  in_all: F64 = 0.0,
+}
+
+// The memory for one survey after another.
+pub type Surveyor {
+  layers: List<Layer>,
+  yields: List<Yield>,
+  roots: Batch = Batch {},
+  next_roots: Batch = Batch {},
+  layouts: Batch = Batch {},
+  children: Batch = Batch {},
+  unused: List<Words> = [],
+}
+
+pub fn Surveyor.new() -> Surveyor { Surveyor { layers: [], yields: [] } }
+
+fn Surveyor.prepare(edit self, schedule: Schedule) {
+  @layers.push(Layer { is_space: true })
+  for run in schedule.runs {
+    @yields.push(Yield {})
+    @layers.push(Layer { is_space: false })
+    @layers.grow_by(run.stages.size, Layer { is_space: true })
+  }
+
+  @unused = List.filled(max_blocks, [zeros; max_word_bytes])
+}
+
+// Tries to cover a walk's next `aim` placements, and returns how many it made.
+pub fn Surveyor.survey(
+  edit self,
+  schedule: Schedule,
+  pieces: Pieces,
+  lookups: Lookups,
+  outlook: Outlook,
+  aim: Size,
+) -> Int {
+  if @layers.is_empty() { @prepare(schedule) }
+  for edit layer in @layers { layer.clear() }
+  var ahead = 0.0
+  for i in reverse 0..@yields.size {
+    edit seen = @yields[i]
+    share = 1.0 / (seen.roots + 0.1)
+    seen.in_run = (seen.placements + 2.0) * share
+    ahead = seen.in_run + ahead * (seen.finished * share)
+    seen.in_all = ahead
+  }
+
+  @plant(schedule.tile_bytes, pieces, outlook.first_pieces)
+  var depth = 1, spent = 0.0, made = 0
+  for number, run in schedule.runs {
+    have = @roots.size
+    if have == 0 { break }
+    seen = @yields[number]
+    exact = F64(aim) / (spent / F64(have) + seen.in_all)
+    margin = if seen.in_run * exact * 50.0 < F64(aim) {
+      2.0
+    } else {
+      1.1 + 2.0 / (exact + 1.0).sqrt()
+    }
+
+    count = min((exact * margin).to_int_clamped(0, capacity) + 2, have)
+    chunk = width * (F64(capacity / width) / seen.in_run).to_int_clamped(1, capacity / width)
+    match lookups.word_bytes {
+      1 => @cover<1>(run, schedule.tile_bytes, pieces, lookups, outlook, depth, count, chunk)
+      2 => @cover<2>(run, schedule.tile_bytes, pieces, lookups, outlook, depth, count, chunk)
+      3 => @cover<3>(run, schedule.tile_bytes, pieces, lookups, outlook, depth, count, chunk)
+      else => @cover<4>(run, schedule.tile_bytes, pieces, lookups, outlook, depth, count, chunk)
+    }
+
+    covered = F64(@layers[depth].expanded)
+    placements = @layers[depth + 1..][..run.stages.size].sum(layer => layer.live)
+    made += placements
+    spent = spent * covered / F64(have) + F64(placements)
+    @yields[number] = Yield {
+      roots: 0.8 * seen.roots + covered,
+      placements: 0.8 * seen.placements + F64(placements),
+      finished: 0.8 * seen.finished + F64(@roots.size),
+    }
+
+    depth += 1 + run.stages.size
+  }
+
+  // A full board is left for the walk to come to.
+  edit last = @layers[@layers.size - 1]
+  if last.live > 0 {
+    block = last.blocks.find_where(block => block.live != 0) else panic("one is live")
+    last.expanded = min(last.expanded, block * width + last.blocks[block].live.trailing_zeros())
+  }
+
+  made
+}
+
+// Returns the way through the latest survey, as far as it went or to `most` placements.
+pub fn Surveyor.route(self, most: Size) -> Route { tally.route(@layers, most) }
+
+// Makes a root of each piece for the first space.
+fn Surveyor.plant(edit self, tile_bytes: Size, pieces: Pieces, first_pieces: [Int]) {
+  count = first_pieces.size
+  @roots.need_columns(tile_bytes + 4)
+  @roots.size = count
+  for edit bitset in @roots.columns[..tile_bytes] { bitset[..count].fill(255) }
+  for side in 0..4 {
+    for root, piece in first_pieces {
+      @roots.columns[tile_bytes + side][root] = u8(pieces.faces[piece][side])
+    }
+  }
+
+  for root, piece in first_pieces {
+    tile = pieces.placements[piece].tile
+    @roots.columns[tile / 8][root] = ~(u8(1) << (tile % 8))
+  }
+
+  edit layer = @layers[0]
+  _ = layer.grow(count)
+  (layer.live, layer.expanded) = (count, count)
+  for at in 0..count by width {
+    layer.blocks[at / width] = Block { live: u64.max_value(), live_before: at, first_child: at }
+    layer.ends[at / width] = row(k => u8(k + 1))
+  }
+}
+
+// Takes the first `count` roots through a run, a chunk at a time so that the layouts stay in the
+// cache.
+fn Surveyor.cover<bytes>(
+  edit self,
+  run: Run,
+  tile_bytes: Size,
+  pieces: Pieces,
+  lookups: Lookups,
+  outlook: Outlook,
+  depth: Size,
+  count: Size,
+  chunk: Size,
+) {
+  columns = tile_bytes + run.kept.size + run.added.size
+  @next_roots.need_columns(columns)
+  @next_roots.size = 0
+  @layouts.need_columns(carried_columns)
+  var from = 0, has_room = true
+  while has_room and from < count {
+    to = min(from + chunk, count)
+    @layouts.start(@roots, from, to, run.turns)
+    for i, stage in run.stages {
+      if stage.is_filtered and @layouts.size > 0 {
+        @roots.find_unused(from, to, stage.first.color.column, lookups, tile_bytes, edit @unused)
+      }
+
+      first_candidates = if from == 0 { outlook.words.get(stage.space - 1) } else { none }
+      first_child = @layers[depth + i + 1].size
+      edit layer = @layers[depth + i]
+      @layouts.find_candidates<bytes>(stage, lookups, @roots, @unused, first_candidates, edit layer)
+      @children.need_columns(carried_columns + stage.carried.size)
+      if not @layouts.spread<bytes>(stage, edit @children, edit layer, first_child) {
+        has_room = false
+      }
+
+      swap(edit @layouts, edit @children)
+      @layouts.place<bytes>(stage, lookups, pieces.twins, @roots, tile_bytes)
+    }
+
+    edit last = @layers[depth + run.stages.size]
+    if not @layouts.finish(run, @roots, tile_bytes, edit @next_roots, edit last) {
+      has_room = false
+    }
+
+    from = to
+  }
+
+  @layers[depth].expanded = min(@layers[depth].expanded, count)
+  swap(edit @roots, edit @next_roots)
+  @roots.use_tiles(tile_bytes, columns - run.stages.size, run.stages.size)
+}
