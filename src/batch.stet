@@ -2,19 +2,24 @@
 import masks
 import ./lookups { Faces, Lookups, Words, max_word_bytes }
 import ./pieces { Twins }
-import ./rows { Row, bit_of, blend, count_ones, pick, row, running_totals, width, zeros }
+import ./rows {
+  Row, Rows, abreast, bit_of, blend, byte_of, count_ones, each_lane, each_row, filled, look_up,
+  pick, row, running_totals, width, zeros,
+}
 import ./schedule {
   Comparison, Run, Source, Stage, candidate_columns, carried_columns, color_column, edge_columns,
-  longest_run, rank_column, root_column, tile_column,
+  rank_column, root_column, tile_column,
 }
 import ./tally { Layer }
 
 // This is room enough for all the children of any one block.
-pub const capacity = 4096
-pub const max_blocks = capacity / width + 2
+pub const capacity = 8192
+pub const max_blocks = capacity / width + 1 + abreast
 
 type Position = Int where 0 <= it <= capacity + width
 type Column = [u8; max_blocks * width]
+type Group = u8 where it <= capacity / width + 1
+type Groups = [Group; max_blocks + 1]
 
 // This is in the root column of a position that holds no layout.
 const dead: u8 = 255
@@ -26,40 +31,82 @@ const dead: u8 = 255
 pub data Batch {
   columns: List<Column> = [],
   size: Position = 0,
-  groups: [u8; max_blocks] = [0; max_blocks],       // The group of each block.
-  group_ends: [u16; max_blocks] = [0; max_blocks],  // Where each group's layouts end.
+  groups: Box<Groups> = Box.of([0; max_blocks + 1]),             // The group of each block.
+  group_ends: Box<[u16; max_blocks]> = Box.of([0; max_blocks]),  // Where each group's layouts end.
 }
 
 pub fn Batch.need_columns(edit self, count: Size) {
   if count > @columns.size { @columns.grow_to(count, [0; max_blocks * width]) }
 }
 
-inline fn load(column: Column, at: Position) -> Row { row(k => column[at + k]) }
+inline fn load_row(column: Column, at: Position) -> Row { row(k => column[at + k]) }
 
-inline fn store(edit column: Column, at: Position, values: Row) {
-  for k in 0..width { column[at + k] = values[k] }
+inline fn load(column: Column, at: Position) -> Rows {
+  each_lane((r, k) => column[at + r * width + k])
+}
+
+inline fn store(edit column: Column, at: Position, values: Rows) {
+  for r in 0..abreast {
+    for k in 0..width { column[at + r * width + k] = values[r][k] }
+  }
+}
+
+// For each row, the start of a block, and a lane of that block for each of the row's own.
+data Picks { blocks: [Position; abreast], lanes: Rows }
+
+inline fn Picks.from(self, column: Column) -> Rows {
+  each_row(r => pick(load_row(column, @blocks[r]), @lanes[r]))
+}
+
+inline fn positions(position: fn(rows.RowNumber) -> Position) -> [Position; abreast] {
+  var made: [Position; abreast] = [0; abreast]
+  for r in 0..abreast { made[r] = position(r) }
+  made
+}
+
+// Returns where the roots are for the blocks from a position on.
+inline fn groups_at(groups: Groups, at: Position) -> [Position; abreast] {
+  positions(r => Int(groups[at / width + r]) * width)
+}
+
+// The rows are stored in order, so each may overwrite the unused end of the one before.
+inline fn scatter(edit column: Column, starts: [Position; abreast], values: Rows) {
+  for r in 0..abreast {
+    at = starts[r]
+    for k in 0..width { column[at + k] = values[r][k] }
+  }
 }
 
 // Starts a layout from each of some roots, unless a turn of the board makes its core sort earlier.
 pub simd fn Batch.start(edit self, roots: Batch, from: Size, to: Size, turns: [List<Comparison>]) {
   @size = to - from
-  for at in from..to by width {
-    count = u8(min(to - at, width))
-    var lanes = row(k => if u8(k) < count { u8(k) } else { dead })
+  for at in from..to by abreast * width {
+    var lanes = each_row(r => {
+      count = u8((to - at - r * width).clamp(0, width))
+      row(k => if u8(k) < count { u8(k) } else { dead })
+    })
+
     for turn in turns {
       var verdicts = lanes
       for comparison in reverse turn {
         colors = load(roots.columns[comparison.column], at)
         turned = load(roots.columns[comparison.turned], at)
-        verdicts = row(k => if turned[k] < colors[k] { dead } else { verdicts[k] })
-        verdicts = row(k => if turned[k] > colors[k] { lanes[k] } else { verdicts[k] })
+        verdicts =
+          each_lane((r, k) => if turned[r][k] < colors[r][k] { dead } else { verdicts[r][k] })
+        verdicts = each_lane((r, k) => if turned[r][k] > colors[r][k] {
+          lanes[r][k]
+        } else {
+          verdicts[r][k]
+        })
       }
 
       lanes = verdicts
     }
 
     store(edit @columns[root_column], at - from, lanes)
-    @groups[(at - from) / width] = u8(at / width)
+    for r in 0..abreast {
+      @groups.value[(at - from) / width + r] = u8(min(at / width + r, to / width))
+    }
   }
 }
 
@@ -70,97 +117,92 @@ pub simd fn Batch.find_unused(
   to: Size,
   column: Size,
   lookups: Lookups,
-  tile_bytes: Size,
-  edit unused: [Words],
+  edit unused: Batch,
 ) {
-  for at in from..to by width {
+  for at in from..to by abreast * width {
     colors = load(@columns[column], at)
-    for byte, tiles_by_bit in lookups.tiles {
-      var tiles = [zeros; 8], places = [zeros; 8], found = [zeros; 8]
-      for bit in 0..8 {
-        tiles[bit] = pick(tiles_by_bit[bit], colors)
-        places[bit] = row(k => tiles[bit][k] >> 3)
+    var word = filled(0)
+    for bit, tiles in lookups.tiles {
+      (places, wanted) = (look_up(tiles.bytes, colors), look_up(tiles.bits, colors))
+      first = lookups.first_bytes[bit]
+      var found = load(@columns[first], at)
+      for place in Int(first) + 1..=Int(lookups.last_bytes[bit]) {
+        found = blend(places, u8(place), load(@columns[place], at), found)
       }
 
-      for place, bitset in @columns[..tile_bytes] {
-        bits = load(bitset, at)
-        for bit in 0..8 { found[bit] = blend(places[bit], u8(place), bits, found[bit]) }
-      }
+      value = u8(1) << (bit % 8)
+      word = each_lane((r, k) => if found[r][k] & wanted[r][k] != 0 {
+        word[r][k] +% value
+      } else {
+        word[r][k]
+      })
 
-      var word = zeros
-      for bit in 0..8 {
-        wanted = bit_of(tiles[bit])
-        word =
-          row(k => if found[bit][k] & wanted[k] != 0 { word[k] +% (u8(1) << bit) } else { word[k] })
+      if bit % 8 == 7 or bit + 1 == lookups.tiles.size {
+        store(edit unused.columns[bit / 8], at, word)
+        word = filled(0)
       }
-
-      all = pick(lookups.all[byte], colors)
-      unused[at / width][byte] = row(k => word[k] & all[k])
     }
   }
 }
 
-// Works out each layout's candidates for a stage, and counts them in the layouts' layer.
+// Works out each layout's candidates for a stage, and counts them in the layouts' layer. If the
+// first layout is on a walk's path, it only gets the candidates that the walk has left.
 pub simd fn Batch.find_candidates<bytes>(
   edit self,
   stage: Stage,
   lookups: Lookups,
   roots: Batch,
-  unused: [Words],
+  unused: Batch,
   first_candidates: u32?,
   edit layer: Layer,
 ) {
+  require @columns.size >= carried_columns
+
   first_block = layer.grow(@size)
   (first, second) = (stage.first.color, (stage.second else stage.first).color)
   has_second = stage.second is not none
   with_edge = lookups.with_edge(stage.first.side, stage.second_edge)
+  unused_bytes = unused.columns[..bytes]
   edit columns = @columns[..]
-  var live = layer.live
-  for at in 0..@size by width {
-    group = Int(@groups[at / width])
-    of_root = load(columns[root_column], at)
-    colors = colors_from(first, columns, at, roots, group, of_root)
+  for at in 0..@size by abreast * width {
+    of_root = Picks { blocks: groups_at(@groups.value, at), lanes: load(columns[root_column], at) }
+    colors = colors_from(first, columns, at, roots, of_root)
+    store(edit columns[color_column], at, colors)
 
-    var candidates = [zeros; bytes]
+    var candidates = [filled(255); bytes]
     if has_second {
-      places =
-        lookups.word_starts.after(colors, colors_from(second, columns, at, roots, group, of_root))
-      for number, words in with_edge {
+      places = lookups.word_starts.places(colors, colors_from(second, columns, at, roots, of_root))
+      for byte in 0..bytes { candidates[byte] = places.read_first(with_edge[0][byte]) }
+      for page in 1..with_edge.size {
         for byte in 0..bytes {
-          candidates[byte] =
-            blend(places.rows, u8(number), pick(words[byte], places.lanes), candidates[byte])
+          candidates[byte] = places.read(page, with_edge[page][byte], candidates[byte])
         }
       }
-    } else {
-      candidates = [[255; width]; bytes]
     }
 
     if stage.is_filtered {
       for byte in 0..bytes {
-        bits = pick(unused[group][byte], of_root)
-        candidates[byte] = row(k => candidates[byte][k] & bits[k])
+        bits = of_root.from(unused_bytes[byte])
+        candidates[byte] = each_lane((r, k) => candidates[byte][r][k] & bits[r][k])
       }
     }
 
     if at == 0 and first_candidates is some(word) {
       for byte in 0..bytes {
         bits = u8.wrap(word >> (8 * byte))
-        candidates[byte] = blend(row(k => u8(k)), 0, [bits; width], candidates[byte])
+        candidates[byte][0] = row(k => if u8(k) == 0 { bits } else { candidates[byte][0][k] })
       }
     }
 
-    var counts = zeros
+    var counts = filled(0)
     for byte in 0..bytes {
       store(edit columns[candidate_columns + byte], at, candidates[byte])
       ones = count_ones(candidates[byte])
-      counts = row(k => counts[k] +% ones[k])
+      counts = each_lane((r, k) => counts[r][k] +% ones[r][k])
     }
 
-    store(edit columns[color_column], at, colors)
-    record(edit layer, first_block + at / width, of_root, counts, edit live)
+    record(edit layer, first_block + at / width, of_root.lanes, counts)
   }
-
-  layer.live = live
 }
 
 inline fn colors_from(
@@ -168,102 +210,116 @@ inline fn colors_from(
   own: [Column],
   at: Position,
   roots: Batch,
-  group: Size,
-  of_root: Row,
-) -> Row {
+  of_root: Picks,
+) -> Rows {
   if source.is_in_root {
-    pick(load(roots.columns[source.column], group * width), of_root)
+    of_root.from(roots.columns[source.column])
   } else {
     load(own[source.column], at)
   }
 }
 
-inline fn record(edit layer: Layer, number: Size, of_root: Row, children: Row, edit live: Int) {
-  mask = masks.bitmask_x64(k => of_root[k] != dead)
-  layer.ends[number] = running_totals(row(k => if of_root[k] != dead { children[k] } else { 0 }))
-  edit block = layer.blocks[number]
-  (block.live, block.live_before) = (mask, live)
-  live += mask.count_ones()
+inline fn record(edit layer: Layer, first_block: Size, of_root: Rows, children: Rows) {
+  totals = running_totals(blend(of_root, dead, filled(0), children))
+  edit ends = layer.ends[first_block..first_block + abreast]
+  edit blocks = layer.blocks[first_block..first_block + abreast]
+  var live = layer.live
+  for r in 0..abreast {
+    lanes = of_root[r]
+    mask = masks.bitmask_x64(k => lanes[k] != dead)
+    ends[r] = totals[r]
+    (blocks[r].live, blocks[r].live_before) = (mask, live)
+    live += mask.count_ones()
+  }
+
+  layer.live = live
 }
 
-// Gives each candidate a position in another batch, with a copy of its parent's columns. Returns
-// false if there wasn't room for them all.
-pub simd fn Batch.spread<bytes>(
-  self,
-  stage: Stage,
+// A *window* is up to 64 children of one block. It has the block's position, and its own.
+data Window { from: Position = 0, to: Position = 0 }
+
+// All but the last of a block's windows are full.
+const max_windows = 2 * max_blocks
+
+// How a batch's children are dealt out.
+pub type Deal {
+  count: Size = 0,
+  windows: [Window; max_windows] = [Window {}; max_windows],
+  // In each parent's lane, the window's lanes where its children start and end.
+  starts: [Row; max_windows] = [zeros; max_windows],
+  ends: [Row; max_windows] = [zeros; max_windows],
+}
+
+pub fn Deal.new() -> Box<Deal> { Box.of(Deal {}) }
+
+// Gives each candidate a position in another batch, which will begin at `first_child` in its layer.
+// If there isn't room for them all, the later blocks are left unexpanded.
+pub simd fn Deal.plan(
+  edit self,
+  parents: Batch,
   edit children: Batch,
   edit layer: Layer,
   first_child: Size,
-) -> Bool {
-  first_block = layer.size / width - @size.ceil_div(width)
-  columns = @columns[..]
-  edit copies = children.columns[..carried_columns + stage.carried.size]
-  var size = 0, latest_group = @groups[0]
-  for at in 0..@size by width {
-    group = @groups[at / width]
+) {
+  first_block = layer.size / width - parents.size.ceil_div(width)
+  var size = 0, latest_group = parents.groups.value[0], window_count = 0
+  layer.expanded = layer.size
+  for at in 0..parents.size by width {
+    // Another group starts another block.
+    group = parents.groups.value[at / width]
     size += Int(group != latest_group) * (-size & (width - 1))
     latest_group = group
 
     number = first_block + at / width
-    count = deal(layer.ends[number], capacity - size, (dealt, parents, ranks) => {
+    count = cut_into_windows(layer.ends[number], capacity - size, (dealt, starts, ends) => {
       to: Position = size + dealt
-      store(edit copies[rank_column], to, ranks)
-      store(edit copies[root_column], to, pick(load(columns[root_column], at), parents))
-      for column in color_column..candidate_columns + bytes {
-        store(edit copies[column], to, pick(load(columns[column], at), parents))
-      }
-
-      for i, column in stage.carried {
-        store(edit copies[carried_columns + i], to, pick(load(columns[column], at), parents))
-      }
-
-      children.groups[to / width] = group
-      children.groups[to / width + 1] = group
+      @windows[window_count] = Window { from: at, to }
+      @starts[window_count] = starts
+      @ends[window_count] = ends
+      window_count += 1
+      children.groups.value[to / width] = group
+      children.groups.value[to / width + 1] = group
     }) else {
-      (children.size, layer.expanded) = (size, number * width)
-      return false
+      layer.expanded = number * width
+      children.group_ends.value[group] = u16(size)
+      break
     }
 
     edit block = layer.blocks[number]
     (block.first_child, block.children) = (first_child + size, count)
     size += count
-    children.group_ends[group] = u16(size)
+    children.group_ends.value[group] = u16(size)
   }
 
-  (children.size, layer.expanded) = (size, layer.size)
-  true
+  // The loops that go several rows abreast run on into these, where every position is dead.
+  for r in 0..abreast - 1 {
+    children.groups.value[size.ceil_div(width) + r] = latest_group
+    @windows[window_count + r] = Window { to: size }
+  }
+
+  (children.size, @count) = (size, window_count)
 }
 
-// Calls `each_row` for every 64 of a block's children, with the number that came before them, their
-// parents' lanes, and their ranks among their siblings. Returns the number of children, or none if
-// a row would begin beyond `room`.
-inline fn deal(totals: Row, room: Int, each_row: fn(Int, Row, Row)) -> Int? {
+// Calls `add` for each of a block's windows, with the number of children that came before it.
+// Returns the number of children, or none if a window would begin beyond `room`.
+inline fn cut_into_windows(totals: Row, room: Int, add: fn(Int, Row, Row)) -> Int? {
   if room < 0 { return none }
-  var ends = totals, starts = rows.shifted(totals, 1)
+  var starts = rows.shifted(totals, 1), ends = totals
   var beyond = masks.bitmask_x64(k => ends[k] >= width)
   if beyond == 0 {
-    parents = rows.owners(ends)
-    each_row(0, parents, ranks_of(parents, starts))
+    add(0, starts, ends)
     return Int(totals[width - 1])
   }
 
-  // The totals wrap around, so only those from `first` up to `last` can be compared with this
-  // row's.
+  // The totals wrap around, so only those from `first` up to `last` are known to be in this window.
   var dealt = 0, first: u8 = 0
   while dealt <= room {
     last = u8(beyond.trailing_zeros())
-    parents = rows.owners(row(k => if u8(k) >= last {
-      width
-    } else if u8(k) >= first {
-      ends[k]
-    } else {
-      0
-    }))
-
-    each_row(dealt, parents, ranks_of(parents, starts))
+    from_first = row(k => if u8(k) < first { 0 } else { ends[k] })
+    add(dealt, starts, row(k => if u8(k) < last { from_first[k] } else { width }))
     if beyond == 0 { return dealt + Int(totals[width - 1] % width) }
 
-    (ends, starts) = (row(k => ends[k] -% width), row(k => starts[k] -% width))
+    (starts, ends) = (row(k => starts[k] -% width), row(k => ends[k] -% width))
     beyond = masks.bitmask_x64(k => ends[k] >= width) & (u64.max_value() <<% last)
     (dealt, first) = (dealt + width, last)
   }
@@ -271,9 +327,28 @@ inline fn deal(totals: Row, room: Int, each_row: fn(Int, Row, Row)) -> Int? {
   none
 }
 
-inline fn ranks_of(parents: Row, starts: Row) -> Row {
-  firsts = pick(starts, parents)
-  row(k => u8(k) -% firsts[k])
+// Gives each child its rank among its siblings, and a copy of its parent's columns.
+pub simd fn Deal.spread<bytes>(self, stage: Stage, batch: Batch, edit children: Batch) {
+  require batch.columns.size >= carried_columns
+
+  columns = batch.columns[..]
+  edit copies = children.columns[..carried_columns + stage.carried.size]
+  for first in 0..@count by abreast {
+    windows = @windows[first..first + abreast]
+    to = positions(r => windows[r].to)
+    lanes = rows.owners(each_row(r => @ends[first + r]))
+    parents = Picks { blocks: positions(r => windows[r].from), lanes }
+    eldest = each_row(r => pick(@starts[first + r], lanes[r]))
+    scatter(edit copies[rank_column], to, each_lane((r, k) => u8(k) -% eldest[r][k]))
+    scatter(edit copies[root_column], to, parents.from(columns[root_column]))
+    for column in color_column..candidate_columns + bytes {
+      scatter(edit copies[column], to, parents.from(columns[column]))
+    }
+
+    for i, column in stage.carried {
+      scatter(edit copies[carried_columns + i], to, parents.from(columns[column]))
+    }
+  }
 }
 
 // Places the candidate that each position was spread for, or leaves it dead if its tile isn't
@@ -289,64 +364,70 @@ pub simd fn Batch.place<bytes>(
   table = lookups.faces_by(stage.first.side)
   bitsets = roots.columns[..tile_bytes]
   edit columns = @columns[..carried_columns + stage.earlier_tiles]
-  for at in 0..@size by width {
-    var bits = load(columns[candidate_columns], at), ranks = load(columns[rank_column], at)
-    var skipped = zeros
-    for byte in 1..bytes {
-      (ones, next) = (count_ones(bits), load(columns[candidate_columns + byte], at))
-      bits = row(k => if ranks[k] >= ones[k] { next[k] } else { bits[k] })
-      skipped = row(k => if ranks[k] >= ones[k] { u8(8 * byte) } else { skipped[k] })
-      ranks = row(k => if ranks[k] >= ones[k] { ranks[k] -% ones[k] } else { ranks[k] })
-    }
-
-    in_byte = rows.nth_set_bit(bits, ranks)
+  for at in 0..@size by abreast * width {
     places =
-      lookups.face_starts.after(load(columns[color_column], at), row(k => skipped[k] | in_byte[k]))
-    var tiles = zeros, edges = [zeros; 3]
-    for number, faces in table {
-      tiles = blend(places.rows, u8(number), pick(faces.tiles, places.lanes), tiles)
-      for edge in 0..3 {
-        edges[edge] =
-          blend(places.rows, u8(number), pick(faces.edges[edge], places.lanes), edges[edge])
-      }
+      lookups.face_starts.places(load(columns[color_column], at), chosen_bits<bytes>(columns, at))
+    var tiles = places.read_first(table[0].tiles)
+    for page in 1..table.size { tiles = places.read(page, table[page].tiles, tiles) }
+    store(edit columns[tile_column], at, tiles)
+    for edge in stage.edges {
+      var colors = places.read_first(table[0].edges[edge])
+      for page in 1..table.size { colors = places.read(page, table[page].edges[edge], colors) }
+      store(edit columns[edge_columns + edge], at, colors)
     }
 
-    store(edit columns[tile_column], at, tiles)
-    for edge in 0..3 { store(edit columns[edge_columns + edge], at, edges[edge]) }
+    of_root = Picks { blocks: groups_at(@groups.value, at), lanes: load(columns[root_column], at) }
+    var lanes = each_row(r => {
+      count =
+        u8((Int(@group_ends.value[@groups.value[at / width + r]]) - at - r * width).clamp(0, width))
+      row(k => if u8(k) < count { of_root.lanes[r][k] } else { dead })
+    })
 
-    group = Int(@groups[at / width])
-    count = u8(min(Int(@group_ends[group]) - at, width))
-    of_root = load(columns[root_column], at)
-    var lanes = row(k => if u8(k) < count { of_root[k] } else { dead })
     for earlier in columns[carried_columns..] {
       used = load(earlier, at)
-      lanes = row(k => if used[k] == tiles[k] { dead } else { lanes[k] })
+      lanes = each_lane((r, k) => if used[r][k] == tiles[r][k] { dead } else { lanes[r][k] })
     }
 
     if not stage.is_filtered {
-      (tile_places, wanted) = (row(k => tiles[k] >> 3), bit_of(tiles))
-      var found = zeros
+      (tile_places, wanted) = (byte_of(tiles), bit_of(tiles))
+      var found = filled(0)
       for place, bitset in bitsets {
-        found = blend(tile_places, u8(place), pick(load(bitset, group * width), of_root), found)
+        found = blend(tile_places, u8(place), of_root.from(bitset), found)
       }
 
-      lanes = row(k => if found[k] & wanted[k] == 0 { dead } else { lanes[k] })
+      lanes = each_lane((r, k) => if found[r][k] & wanted[r][k] == 0 { dead } else { lanes[r][k] })
     }
 
+    // A tile has to wait until the identical one before it has been used.
     for pair in twins {
       (earlier, later) = (u8(pair.earlier), u8(pair.later))
-      in_root = pick(load(bitsets[earlier / 8], group * width), of_root)
       bit = u8(1) << (earlier % 8)
-      var too_soon = blend(tiles, later, in_root, zeros)
+      var too_soon = blend(tiles, later, of_root.from(bitsets[earlier / 8]), filled(0))
       for used in columns[carried_columns..] {
-        too_soon = blend(load(used, at), earlier, zeros, too_soon)
+        too_soon = blend(load(used, at), earlier, filled(0), too_soon)
       }
 
-      lanes = row(k => if too_soon[k] & bit != 0 { dead } else { lanes[k] })
+      lanes = each_lane((r, k) => if too_soon[r][k] & bit != 0 { dead } else { lanes[r][k] })
     }
 
     store(edit columns[root_column], at, lanes)
   }
+}
+
+// Returns the bit of each layout's candidates that has its rank.
+inline fn chosen_bits<bytes>(columns: [Column], at: Position) -> Rows {
+  var bits = load(columns[candidate_columns], at), ranks = load(columns[rank_column], at)
+  var skipped = filled(0)
+  for byte in 1..bytes {
+    (ones, next) = (count_ones(bits), load(columns[candidate_columns + byte], at))
+    bits = each_lane((r, k) => if ranks[r][k] >= ones[r][k] { next[r][k] } else { bits[r][k] })
+    skipped =
+      each_lane((r, k) => if ranks[r][k] >= ones[r][k] { u8(8 * byte) } else { skipped[r][k] })
+    ranks = each_lane((r, k) => min(ranks[r][k], ranks[r][k] -% ones[r][k]))
+  }
+
+  in_byte = rows.nth_set_bit(bits, ranks)
+  each_lane((r, k) => skipped[r][k] | in_byte[r][k])
 }
 
 // Adds the layouts that have reached the end of a run to the next run's roots. Returns false if
@@ -360,50 +441,45 @@ pub simd fn Batch.finish(
   edit layer: Layer,
 ) -> Bool {
   first_block = layer.grow(@size)
-  var live = layer.live
-  for at in 0..@size by width {
-    record(
-      edit layer,
-      first_block + at / width,
-      load(@columns[root_column], at),
-      [1; width],
-      edit live,
-    )
+  for at in 0..@size by abreast * width {
+    record(edit layer, first_block + at / width, load(@columns[root_column], at), filled(1))
   }
 
-  layer.live = live
   edit copies = next.columns[..]
-  for at in 0..@size by width {
+  for at in 0..@size by abreast * width {
     number = first_block + at / width
-    edit block = layer.blocks[number]
-    if block.live_before > capacity - width {
-      (next.size, layer.expanded) = (block.live_before, number * width)
+    edit blocks = layer.blocks[number..number + abreast]
+    if blocks[0].live_before > capacity - abreast * width {
+      (next.size, layer.expanded) = (blocks[0].live_before, number * width)
       return false
     }
 
-    to: Position = block.live_before
-    block.first_child = to
-    parents = rows.owners(layer.ends[number])
-    of_root = pick(load(@columns[root_column], at), parents)
-    from: Position = Int(@groups[at / width]) * width
+    to = positions(r => blocks[r].live_before)
+    for r in 0..abreast { blocks[r].first_child = to[r] }
+    parents = Picks {
+      blocks: positions(r => min(at + r * width, capacity)),
+      lanes: rows.owners(each_row(r => layer.ends[number + r])),
+    }
+
+    of_root = Picks {
+      blocks: groups_at(@groups.value, at),
+      lanes: parents.from(@columns[root_column]),
+    }
+
     for byte in 0..tile_bytes {
-      store(edit copies[byte], to, pick(load(roots.columns[byte], from), of_root))
+      scatter(edit copies[byte], to, of_root.from(roots.columns[byte]))
     }
 
     for i, column in run.kept {
-      store(edit copies[tile_bytes + i], to, pick(load(roots.columns[column], from), of_root))
+      scatter(edit copies[tile_bytes + i], to, of_root.from(roots.columns[column]))
     }
 
     for i, column in run.added {
-      store(
-        edit copies[tile_bytes + run.kept.size + i],
-        to,
-        pick(load(@columns[column], at), parents),
-      )
+      scatter(edit copies[tile_bytes + run.kept.size + i], to, parents.from(@columns[column]))
     }
   }
 
-  (next.size, layer.expanded) = (live, layer.size)
+  (next.size, layer.expanded) = (layer.live, layer.size)
   true
 }
 
@@ -418,21 +494,15 @@ pub simd fn Batch.use_tiles(edit self, tile_bytes: Size, first_column: Size, cou
 
 inline fn use_tiles_in(edit bitsets: [Column], used: [Column], size: Position) {
   for at in 0..size by width {
-    // Taking a tile out twice does no harm, so the last one fills out each four.
-    for first in 0..used.size by 4 {
-      var places = [zeros; 4], bits = [zeros; 4]
-      for i in 0..4 {
-        tiles = load(used[min(first + i, used.size - 1)], at)
-        (places[i], bits[i]) = (row(k => tiles[k] >> 3), bit_of(tiles))
-      }
-
+    // Taking a tile out twice does no harm, so the last one fills out the rows.
+    for first in 0..used.size by abreast {
+      tiles = each_row(r => load_row(used[min(first + r, used.size - 1)], at))
+      (places, bits) = (byte_of(tiles), bit_of(tiles))
       for place, edit bitset in bitsets {
-        var left = load(bitset, at)
-        for i in 0..4 {
-          left = blend(places[i], u8(place), row(k => left[k] & ~bits[i][k]), left)
-        }
-
-        store(edit bitset, at, left)
+        gone = blend(places, u8(place), bits, filled(0))
+        var left = load_row(bitset, at)
+        for r in 0..abreast { left = row(k => left[k] & ~gone[r][k]) }
+        for k in 0..width { bitset[at + k] = left[k] }
       }
     }
   }

@@ -6,24 +6,33 @@
 // intersection with a color's set is just that color's word of the other set, and the rest needn't
 // be read.
 import ./pieces { Pieces }
-import ./rows { Places, Row, width, zeros }
+import ./rows { Page, Row, Starts, page_size, width, zeros }
 
 pub const max_word_bytes = 4
+const max_word_bits = 8 * max_word_bytes
 
-// A word for each lane, with each of its bytes in a row.
-pub type Words = [Row; max_word_bytes]
+// A page of words, with each of their bytes apart.
+pub type Words = [Page; max_word_bytes]
 
-// A piece for each lane: its tile, and its colors clockwise after the side that it's looked up by.
-pub data Faces { tiles: Row = zeros, edges: [Row; 3] = [zeros; 3] }
+// A page of pieces: their tiles, and their colors clockwise after the side that they're numbered
+// by.
+pub data Faces { tiles: Page = [0; page_size], edges: [Page; 3] = [[0; page_size]; 3] }
+
+// In the lane of each color, where a bitset of tiles has the tile of one of the color's pieces.
+pub data TileBits {
+  bytes: Row = zeros,
+  bits: Row = zeros,  // This is 0 for a color that has too few pieces.
+}
 
 pub data Lookups {
   word_bytes: Size,
-  // In the lane of each color: its word of the set of all pieces, and the tile for each bit.
-  all: Words,
-  tiles: List<[Row; 8]>,
+  // For each bit of a word: its tiles, and the first and last of a bitset's bytes that they're in.
+  tiles: List<TileBits>,
+  first_bytes: [u8; max_word_bits],
+  last_bytes: [u8; max_word_bits],
   // Where each color's pieces begin in `faces_by`, and where its words begin in `with_edge`.
-  face_starts: Places,
-  word_starts: Places,
+  face_starts: Starts,
+  word_starts: Starts,
   faces: List<Faces>,
   words: List<Words>,
   // For each piece and side, the piece's bit in its color's word.
@@ -50,22 +59,24 @@ inline fn lookups_with(pieces: Pieces, sides: Size) -> Lookups? {
   var counts = [0; width]
   for face in pieces.faces { counts[face[0]] += 1 }
 
-  var all = [zeros; max_word_bytes], face_starts = Places {}, word_starts = Places {}
-  var start = 0, word_bytes = 0
+  var face_starts = Starts {}, word_starts = Starts {}
+  var start = 0, word_bits = 0
   for color, count in counts[..colors] {
-    word_bytes = max(word_bytes, count.ceil_div(8))
-    if word_bytes > max_word_bytes { return none }
-    for byte, bits in u32((u64(1) << count) - 1).le_bytes() { all[byte][color] = bits }
+    word_bits = max(word_bits, count)
+    if count > max_word_bits { return none }
     face_starts.set(color, start)
     word_starts.set(color, color * colors)
     start += count
   }
 
-  (face_rows, word_rows) = (pieces.faces.size.ceil_div(width), (colors * colors).ceil_div(width))
-  var tiles = List.filled(word_bytes, [zeros; 8]), bits = List.filled(pieces.faces.size, [u8(0); 4])
-  var faces = List.filled(4 * face_rows, Faces {})
-  var words = List.filled(12 * word_rows, [zeros; max_word_bytes])
+  (face_pages, word_pages) =
+    (pieces.faces.size.ceil_div(page_size), (colors * colors).ceil_div(page_size))
+  var tiles = List.filled(word_bits, TileBits {}), bits = List.filled(pieces.faces.size, [u8(0); 4])
+  var faces = List.filled(4 * face_pages, Faces {})
+  var words = List.filled(12 * word_pages, [[u8(0); page_size]; max_word_bytes])
   var numbered = [zeros; 4]
+  var first_bytes = [u8(255); max_word_bits]
+  var last_bytes = [u8(0); max_word_bits]
   for piece, face in pieces.faces {
     tile = u8(pieces.placements[piece].tile)
     for side in 0..sides {
@@ -73,20 +84,35 @@ inline fn lookups_with(pieces: Pieces, sides: Size) -> Lookups? {
       bit = numbered[side][color]
       numbered[side][color] += 1
       bits[piece][side] = bit
-      if side == 0 { tiles[bit / 8][bit % 8][color] = tile }
+      if side == 0 {
+        tiles[bit].bytes[color] = tile / 8
+        tiles[bit].bits[color] = u8(1) << (tile % 8)
+        first_bytes[bit] = min(first_bytes[bit], tile / 8)
+        last_bytes[bit] = tile / 8
+      }
 
       at = face_starts.get(color) + Int(bit)
-      edit found = faces[side * face_rows + at / width]
-      found.tiles[at % width] = tile
+      edit found = faces[side * face_pages + at / page_size]
+      found.tiles[at % page_size] = tile
       for edge in 0..sides - 1 {
         other = u8(face[(side + 1 + edge) % sides])
-        found.edges[edge][at % width] = other
+        found.edges[edge][at % page_size] = other
         word = color * colors + Int(other)
-        edit set = words[(3 * side + edge) * word_rows + word / width]
-        set[bit / 8][word % width] |= u8(1) << (bit % 8)
+        edit set = words[(3 * side + edge) * word_pages + word / page_size]
+        set[bit / 8][word % page_size] |= u8(1) << (bit % 8)
       }
     }
   }
 
-  Lookups { word_bytes, all, tiles, face_starts, word_starts, faces, words, bits }
+  Lookups {
+    word_bytes: word_bits.ceil_div(8),
+    tiles,
+    first_bytes,
+    last_bytes,
+    face_starts,
+    word_starts,
+    faces,
+    words,
+    bits,
+  }
 }

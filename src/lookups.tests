@@ -1,7 +1,7 @@
 import ./helpers { puzzle_of, random_puzzle }
 
 fn word_at(words: [Words], place: Int) -> u32 {
-  bytes = words[place / width].map(byte => byte[place % width])
+  bytes = words[place / page_size].map(byte => byte[place % page_size])
   bytes.load_le32(0)
 }
 
@@ -25,7 +25,7 @@ test "a word has the same pieces as the intersection of the walk's bitsets" (see
 
 test "a color's pieces are in the order that a walk tries them" {
   lookups = Lookups.of(Pieces.new(puzzle_of("2x1", "ABAC DAEF")), 4) else panic("it's small")
-  expect word_at([lookups.all], 0) == 0b111
+  expect lookups.tiles.map(tiles => tiles.bits[0]) == [0b01, 0b01, 0b10]
   expect lookups.faces_by(0)[0].tiles[..3] == [0, 0, 1]
   expect lookups.faces_by(0)[0].edges[0][..3] == [1, 2, 4]
   expect lookups.faces_by(1)[0].edges[0][..3] == [2, 1, 4]

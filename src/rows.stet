@@ -17,52 +17,73 @@ pub inline fn row(lane: fn(Lane64) -> u8) -> Row {
 // bits of an index.
 pub inline fn pick(table: Row, indexes: Row) -> Row { row(k => table[indexes[k] & 63]) }
 
-// Returns `chosen` in the lanes whose key is `key`, and `others` in the rest.
-pub inline fn blend(keys: Row, key: u8, chosen: Row, others: Row) -> Row {
-  row(k => if keys[k] == key { chosen[k] } else { others[k] })
-}
-
-pub inline fn count_ones(bits: Row) -> Row { row(k => u8(bits[k].count_ones())) }
-
-// Returns the sum of each lane and all those before it, modulo 256.
-pub inline fn running_totals(counts: Row) -> Row {
-  add_earlier(
-    add_earlier(add_earlier(add_earlier(add_earlier(add_earlier(counts, 1), 2), 4), 8), 16),
-    32,
-  )
-}
-
-inline fn add_earlier(sums: Row, distance: u8) -> Row {
-  earlier = shifted(sums, distance)
-  row(k => sums[k] +% earlier[k])
-}
-
 // Moves each lane's value to a later lane, and fills the first ones with zeros.
 pub inline fn shifted(values: Row, distance: u8) -> Row {
   rotated = pick(values, row(k => u8(k) -% distance))
   row(k => if u8(k) >= distance { rotated[k] } else { 0 })
 }
 
-// Deals out 64 items in order, so that each lane's share stops at its entry in `ends`. Returns the
-// lane that gets each item, with the last lane getting any that are left over.
-pub inline fn owners(ends: Row) -> Row {
-  eighths = bisect(ends, bisect(ends, bisect(ends, zeros, 32), 16), 8)
+// An instruction's result takes several cycles to arrive, so long chains of them are run on several
+// rows abreast.
+pub const abreast = 2
+
+pub type Rows = [Row; abreast]
+pub type RowNumber = Int where 0 <= it < abreast
+
+pub inline fn each_row(make: fn(RowNumber) -> Row) -> Rows {
+  var made: Rows = [[0; width]; abreast]
+  for r in 0..abreast { made[r] = make(r) }
+  made
+}
+
+pub inline fn each_lane(make: fn(RowNumber, Lane64) -> u8) -> Rows {
+  each_row(r => row(k => make(r, k)))
+}
+
+pub inline fn filled(value: u8) -> Rows { each_lane((_, _) => value) }
+
+pub inline fn look_up(table: Row, indexes: Rows) -> Rows { each_row(r => pick(table, indexes[r])) }
+
+// Returns `chosen` in the lanes whose key is `key`, and `others` in the rest.
+pub inline fn blend(keys: Rows, key: u8, chosen: Rows, others: Rows) -> Rows {
+  each_lane((r, k) => if keys[r][k] == key { chosen[r][k] } else { others[r][k] })
+}
+
+pub inline fn count_ones(bits: Rows) -> Rows { each_lane((r, k) => u8(bits[r][k].count_ones())) }
+
+// Returns the sum of each lane and all those before it in its row, modulo 256.
+pub inline fn running_totals(counts: Rows) -> Rows {
+  eights = add_earlier(add_earlier(add_earlier(counts, 1), 2), 4)
+  add_earlier(add_earlier(add_earlier(eights, 8), 16), 32)
+}
+
+inline fn add_earlier(sums: Rows, distance: u8) -> Rows {
+  earlier = each_row(r => shifted(sums[r], distance))
+  each_lane((r, k) => sums[r][k] +% earlier[r][k])
+}
+
+// Deals out 64 items to each row, so that each lane's share stops at its entry in `ends`. Returns
+// the lane that gets each item, with the last lane getting any that are left over.
+pub inline fn owners(ends: Rows) -> Rows {
+  eighths = bisect(ends, bisect(ends, bisect(ends, filled(0), 32), 16), 8)
   bisect(ends, bisect(ends, bisect(ends, eighths, 4), 2), 1)
 }
 
-inline fn bisect(ends: Row, lowest: Row, step: u8) -> Row {
-  probes = pick(ends, row(k => lowest[k] | (step - 1)))
-  row(k => if probes[k] <= u8(k) { lowest[k] +% step } else { lowest[k] })
+inline fn bisect(ends: Rows, lowest: Rows, step: u8) -> Rows {
+  middles = each_lane((r, k) => lowest[r][k] | (step - 1))
+  probes = each_row(r => pick(ends[r], middles[r]))
+  each_lane((r, k) => if probes[r][k] <= u8(k) { lowest[r][k] +% step } else { lowest[r][k] })
 }
 
 // Returns the position of a bit that's set, given how many of the byte's set bits are below it.
-pub inline fn nth_set_bit(bits: Row, ranks: Row) -> Row {
-  low = row(k => bits[k] & 15)
+pub inline fn nth_set_bit(bits: Rows, ranks: Rows) -> Rows {
+  low = each_lane((r, k) => bits[r][k] & 15)
   in_low = count_ones(low)
-  nibbles = row(k => if ranks[k] < in_low[k] { low[k] } else { bits[k] >> 4 })
-  left = row(k => if ranks[k] < in_low[k] { ranks[k] } else { ranks[k] -% in_low[k] })
-  found = pick(nth_in_nibble, row(k => nibbles[k] | (left[k] <<% 4)))
-  row(k => if ranks[k] < in_low[k] { found[k] } else { found[k] +% 4 })
+  nibbles =
+    each_lane((r, k) => if ranks[r][k] < in_low[r][k] { low[r][k] } else { bits[r][k] >> 4 })
+  left = each_lane((r, k) => min(ranks[r][k], ranks[r][k] -% in_low[r][k]))
+  found = look_up(nth_in_nibble, each_lane((r, k) => nibbles[r][k] | (left[r][k] <<% 4)))
+  each_lane((r, k) => if ranks[r][k] < in_low[r][k] { found[r][k] } else { found[r][k] +% 4 })
 }
 
 // The entry at `16 * rank + nibble` is the position of the nibble's set bit with that rank.
@@ -72,24 +93,47 @@ const nth_in_nibble: Row = row(k => {
   u8(nibble.trailing_zeros())
 })
 
-// Returns the bit that stands for each number, within its byte of a bitset.
-pub inline fn bit_of(numbers: Row) -> Row { pick(single_bits, numbers) }
+// Return the byte of a bitset that stands for each number, and the bit within that byte.
+pub inline fn byte_of(numbers: Rows) -> Rows { each_lane((r, k) => numbers[r][k] >> 3) }
+pub inline fn bit_of(numbers: Rows) -> Rows { look_up(single_bits, numbers) }
 
 const single_bits: Row = row(k => u8(1) << (k % 8))
 
-// For each lane, a place in a table that takes several rows.
-pub data Places { rows: Row = zeros, lanes: Row = zeros }
+// A *page* is the largest table that one instruction can read.
+pub const page_size = 128
 
-pub inline fn Places.get(self, lane: Size) -> Size { width * Int(@rows[lane]) + Int(@lanes[lane]) }
+pub type Page = [u8; page_size]
 
-pub fn Places.set(edit self, lane: Size, place: Size) {
-  @rows[lane] = u8(place / width)
-  @lanes[lane] = u8(place % width)
+// For each lane, a place in a table of several pages.
+pub data Places { pages: Rows, offsets: Rows }
+
+// Reads the places that are on one page, and leaves the other lanes as they are in `found`.
+pub inline fn Places.read(self, number: Size, page: Page, found: Rows) -> Rows {
+  blend(@pages, u8(number), @read_first(page), found)
 }
 
-// Picks a place for each lane, and goes on from there by an offset that's less than a row.
-pub inline fn Places.after(self, indexes: Row, offsets: Row) -> Places {
-  (rows, starts) = (pick(@rows, indexes), pick(@lanes, indexes))
-  lanes = row(k => starts[k] +% offsets[k])
-  Places { rows: row(k => if lanes[k] >= width { rows[k] +% 1 } else { rows[k] }), lanes }
+// Reads every place as if it were on the given page.
+pub inline fn Places.read_first(self, page: Page) -> Rows {
+  var table: Page = [0; page_size]
+  for i in 0..page_size { table[i] = page[i] }
+  each_lane((r, k) => table[@offsets[r][k] & 127])
+}
+
+// Where each of 64 lists begins in a table of several pages.
+pub data Starts { pages: Row = zeros, offsets: Row = zeros }
+
+pub inline fn Starts.get(self, list: Size) -> Size {
+  page_size * Int(@pages[list]) + Int(@offsets[list])
+}
+
+pub fn Starts.set(edit self, list: Size, place: Size) {
+  @pages[list] = u8(place / page_size)
+  @offsets[list] = u8(place % page_size)
+}
+
+// Finds an item of a list for each lane. No list may be longer than a page.
+pub inline fn Starts.places(self, lists: Rows, items: Rows) -> Places {
+  (pages, starts) = (look_up(@pages, lists), look_up(@offsets, lists))
+  offsets = each_lane((r, k) => starts[r][k] +% items[r][k])
+  Places { pages: each_lane((r, k) => pages[r][k] +% (offsets[r][k] >> 7)), offsets }
 }

@@ -15,7 +15,10 @@ pub const tile_column = 7
 pub const edge_columns = 8      // The latest piece's colors, clockwise after its first contact.
 pub const carried_columns = 11  // The run's earlier tiles, and then their colors that are needed.
 
-pub const longest_run = 8
+const longest_run = 8
+
+// On a larger board few tiles are used, so it only pays to filter where there's a lone contact.
+const max_filtered_tiles = 64
 
 // The column that has a color, among a layout's own or those of its root.
 pub data Source { is_in_root: Bool, column: Size }
@@ -33,6 +36,7 @@ pub data Stage {
   // Whether the root's used tiles are left out of the candidates, or only caught once placed.
   is_filtered: Bool,
   earlier_tiles: Size,
+  edges: List<Size>,  // Those of the new piece's edge columns that are needed later.
   // The parent's columns that become the carried ones.
   carried: List<Size>,
 }
@@ -54,7 +58,7 @@ pub data Run {
 pub type Schedule {
   pub readonly tile_bytes: Size,
   pub readonly runs: List<Run>,
-  pub readonly first_sides: List<Size>,
+  pub readonly first_sides: List<Size>,  // The side of each space's first contact.
 }
 
 pub fn Schedule.new(board: Board) -> Schedule {
@@ -126,8 +130,11 @@ fn Columns.fill(edit self, board: Board, space: Size) -> Stage {
     Held { slot: needed[i].slot, column: carried_columns + earlier_tiles + i }
   })
 
+  var edges = List<Size>()
   for edge in 0..board.sides - 1 {
     side = (contacts[0].side + 1 + edge) % board.sides
+    if not is_needed(board, space * board.sides + side, space + 1) { continue }
+    edges.push(edge)
     @own.push(Held { slot: space * board.sides + side, column: edge_columns + edge })
   }
 
@@ -140,8 +147,10 @@ fn Columns.fill(edit self, board: Board, space: Size) -> Stage {
     } else {
       (contacts[1].side - contacts[0].side - 1).floor_mod(board.sides)
     },
-    is_filtered: contacts.size == 1,
+    is_filtered: contacts.size == 1
+      or (contacts[0].color.is_in_root and board.size() <= max_filtered_tiles),
     earlier_tiles,
+    edges,
     carried,
   }
 }

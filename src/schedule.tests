@@ -29,7 +29,7 @@ test "moving the columns as the schedule says brings each contact its own edge" 
       }
 
       own = List.filled(carried_columns, -1) + stage.carried.map(column => own[column])
-      for edge in 0..board.sides - 1 {
+      for edge in stage.edges {
         side = (stage.first.side + 1 + edge) % board.sides
         own[edge_columns + edge] = edge_at(board, first_slot + side)
       }

@@ -1,6 +1,7 @@
 // Makes the placements that lie ahead of a walk in bulk, a space at a time, so that the walk can
 // pass over those that come to a dead end.
-import ./batch { Batch, capacity, max_blocks }
+import ./batch { Batch, Deal, capacity, max_blocks }
+import ./forecast { Forecast }
 import ./lookups { Lookups, Words, max_word_bytes }
 import ./pieces { Pieces }
 import ./rows { row, width, zeros }
@@ -11,38 +12,29 @@ import ./tally { Block, Layer, Route }
 // each later space that it has reached.
 pub data Outlook { first_pieces: List<Int>, words: List<u32> }
 
-// What recent surveys have seen of a run. It decides how far a survey goes, and never what it
-// finds.
-data Yield {
-  roots: F64 = 0.0,
-  placements: F64 = 0.0,
-  finished: F64 = 0.0,
-  in_run: F64 = 0.0,
-  in_all: F64 = 0.0,
-}
-
 // The memory for one survey after another.
 pub type Surveyor {
   layers: List<Layer>,
-  yields: List<Yield>,
+  forecast: Forecast,
   roots: Batch = Batch {},
   next_roots: Batch = Batch {},
   layouts: Batch = Batch {},
   children: Batch = Batch {},
-  unused: List<Words> = [],
+  unused: Batch = Batch {},
+  deal: Box<Deal> = Deal.new(),
 }
 
-pub fn Surveyor.new() -> Surveyor { Surveyor { layers: [], yields: [] } }
+pub fn Surveyor.new() -> Surveyor { Surveyor { layers: [], forecast: Forecast.new(0) } }
 
 fn Surveyor.prepare(edit self, schedule: Schedule) {
   @layers.push(Layer { is_space: true })
   for run in schedule.runs {
-    @yields.push(Yield {})
     @layers.push(Layer { is_space: false })
     @layers.grow_by(run.stages.size, Layer { is_space: true })
   }
 
-  @unused = List.filled(max_blocks, [zeros; max_word_bytes])
+  @forecast = Forecast.new(schedule.runs.size)
+  @unused.need_columns(max_word_bytes)
 }
 
 // Tries to cover a walk's next `aim` placements, and returns how many it made.
@@ -56,30 +48,15 @@ pub fn Surveyor.survey(
 ) -> Int {
   if @layers.is_empty() { @prepare(schedule) }
   for edit layer in @layers { layer.clear() }
-  var ahead = 0.0
-  for i in reverse 0..@yields.size {
-    edit seen = @yields[i]
-    share = 1.0 / (seen.roots + 0.1)
-    seen.in_run = (seen.placements + 2.0) * share
-    ahead = seen.in_run + ahead * (seen.finished * share)
-    seen.in_all = ahead
-  }
-
   @plant(schedule.tile_bytes, pieces, outlook.first_pieces)
+
+  // Of the placements that have been made, about `spent` lie before the last of the roots.
   var depth = 1, spent = 0.0, made = 0
   for number, run in schedule.runs {
     have = @roots.size
     if have == 0 { break }
-    seen = @yields[number]
-    exact = F64(aim) / (spent / F64(have) + seen.in_all)
-    margin = if seen.in_run * exact * 50.0 < F64(aim) {
-      2.0
-    } else {
-      1.1 + 2.0 / (exact + 1.0).sqrt()
-    }
-
-    count = min((exact * margin).to_int_clamped(0, capacity) + 2, have)
-    chunk = width * (F64(capacity / width) / seen.in_run).to_int_clamped(1, capacity / width)
+    count = min(@forecast.roots_for(number, aim, spent / F64(have)), have)
+    chunk = @forecast.chunk(number)
     match lookups.word_bytes {
       1 => @cover<1>(run, schedule.tile_bytes, pieces, lookups, outlook, depth, count, chunk)
       2 => @cover<2>(run, schedule.tile_bytes, pieces, lookups, outlook, depth, count, chunk)
@@ -87,18 +64,15 @@ pub fn Surveyor.survey(
       else => @cover<4>(run, schedule.tile_bytes, pieces, lookups, outlook, depth, count, chunk)
     }
 
-    covered = F64(@layers[depth].expanded)
+    covered = @layers[depth].expanded
     placements = @layers[depth + 1..][..run.stages.size].sum(layer => layer.live)
+    @forecast.observe(number, covered, placements, @roots.size)
     made += placements
-    spent = spent * covered / F64(have) + F64(placements)
-    @yields[number] = Yield {
-      roots: 0.8 * seen.roots + covered,
-      placements: 0.8 * seen.placements + F64(placements),
-      finished: 0.8 * seen.finished + F64(@roots.size),
-    }
-
+    spent = spent * F64(covered) / F64(have) + F64(placements)
     depth += 1 + run.stages.size
   }
+
+  @forecast.update()
 
   // A full board is left for the walk to come to.
   edit last = @layers[@layers.size - 1]
@@ -162,7 +136,7 @@ fn Surveyor.cover<bytes>(
     @layouts.start(@roots, from, to, run.turns)
     for i, stage in run.stages {
       if stage.is_filtered and @layouts.size > 0 {
-        @roots.find_unused(from, to, stage.first.color.column, lookups, tile_bytes, edit @unused)
+        @roots.find_unused(from, to, stage.first.color.column, lookups, edit @unused)
       }
 
       first_candidates = if from == 0 { outlook.words.get(stage.space - 1) } else { none }
@@ -170,10 +144,9 @@ fn Surveyor.cover<bytes>(
       edit layer = @layers[depth + i]
       @layouts.find_candidates<bytes>(stage, lookups, @roots, @unused, first_candidates, edit layer)
       @children.need_columns(carried_columns + stage.carried.size)
-      if not @layouts.spread<bytes>(stage, edit @children, edit layer, first_child) {
-        has_room = false
-      }
-
+      @deal.value.plan(@layouts, edit @children, edit layer, first_child)
+      if layer.expanded < layer.size { has_room = false }
+      @deal.value.spread<bytes>(stage, @layouts, edit @children)
       swap(edit @layouts, edit @children)
       @layouts.place<bytes>(stage, lookups, pieces.twins, @roots, tile_bytes)
     }

@@ -4,7 +4,7 @@
 // one's children are in the next layer. Some positions are *dead*: they hold no layout, and have no
 // children. Layers are kept in *blocks* of 64 positions.
 import masks
-import ./rows { Row, width, zeros }
+import ./rows { Row, abreast, width, zeros }
 
 pub data Block {
   // A bit for each position that isn't dead, and how many of those the earlier blocks have.
@@ -32,9 +32,9 @@ pub fn Layer.clear(edit self) { (@size, @live, @expanded) = (0, 0, 0) }
 pub fn Layer.grow(edit self, positions: Size) -> Size {
   first = @size / width
   count = first + positions.ceil_div(width)
-  if count > @blocks.size {
-    @blocks.grow_to(count, Block {})
-    @ends.grow_to(count, zeros)
+  if count + abreast > @blocks.size {
+    @blocks.grow_to(count + abreast, Block {})
+    @ends.grow_to(count + abreast, zeros)
   }
 
   @size = count * width
@@ -42,13 +42,15 @@ pub fn Layer.grow(edit self, positions: Size) -> Size {
 }
 
 inline fn Layer.live_before(self, position: Size) -> Int {
-  if position == 0 { return 0 }
+  require position > 0
+
   block = @blocks[(position - 1) / width]
   block.live_before + (block.live <<% (width - 1 - (position - 1) % width)).count_ones()
 }
 
 inline fn Layer.children_before(self, position: Size) -> Int {
-  if position == 0 { return 0 }
+  require position > 0
+
   (number, lane) = ((position - 1) / width, (position - 1) % width)
   (block, ends) = (@blocks[number], @ends[number][..])
   laps = if block.children < 256 { 0 } else { laps_through(@ends[number], lane) }
@@ -56,7 +58,7 @@ inline fn Layer.children_before(self, position: Size) -> Int {
 }
 
 // Counts the times that running totals have wrapped around, up to and including a lane.
-simd fn laps_through(ends: Row, lane: Size) -> Int {
+inline fn laps_through(ends: Row, lane: Size) -> Int {
   starts = rows.shifted(ends, 1)
   (masks.bitmask_x64(k => ends[k] < starts[k]) <<% (width - 1 - lane)).count_ones()
 }
@@ -65,56 +67,65 @@ simd fn laps_through(ends: Row, lane: Size) -> Int {
 // and all that follows from them. On all but the last, it then places the next candidate.
 pub data Route { skips: List<Size>, placements: Size }
 
+// Where a point of the walk falls in one layer, and how many placements that has before it.
+data Cut { position: Size = 0, placements: Int = 0 }
+
 // Goes as far as `most` placements, or else up to the first layout that wasn't expanded.
 pub simd fn route(layers: [Layer], most: Size) -> Route {
   var skips = List<Size>(), placements = 0
   skips.reserve(layers.size)
+  var cuts = List.filled(layers.size, Cut {}), trial = List.filled(layers.size, Cut {})
 
-  // These are the children of the layout that the route has come to, and the placements that it
-  // has passed or made in the layers above them.
-  var first = 0, end = layers[0].live, above = 0
+  // The children of the layout that the route has come to begin at their layer's cut.
+  var end = layers[0].live
   for depth, layer in layers {
-    var position = first, too_far = min(end, layer.expanded) + 1
+    first = cuts[depth]
+    var too_far = min(end, layer.expanded) + 1
     if depth > 0 { too_far = min(too_far, end) }  // Otherwise the parent would have been passed.
-    while too_far - position > 1 {
-      middle = (position + too_far) / 2
-      if placements_before(layers[depth..], middle) is some(below) and above + below <= most {
-        (position, placements) = (middle, above + below)
+    while too_far - cuts[depth].position > 1 {
+      middle = (cuts[depth].position + too_far) / 2
+      if move_cut(layers[depth..], cuts[depth..], middle, most - placements, edit trial)
+          is some((passed, moved)) {
+        placements += passed
+        cuts[depth..][..moved].copy_from(trial[..moved])
       } else {
         too_far = middle
       }
     }
 
-    if layer.is_space {
-      skips.push(layer.live_before(position) - layer.live_before(first))
-    }
-
+    position = cuts[depth].position
+    if layer.is_space { skips.push(cuts[depth].placements - first.placements) }
     if position >= min(end, layer.expanded) or (layer.is_space and placements == most) {
       if not layer.is_space { skips.push(0) }
       break
     }
 
-    if layer.is_space {
-      above += layer.live_before(position + 1)
-      placements += 1
-    }
-
-    (first, end) = (layer.children_before(position), layer.children_before(position + 1))
+    placements += Int(layer.is_space)
+    end = layer.children_before(position + 1)
   }
 
   Route { skips, placements }
 }
 
-// Counts the first layer's layouts before a position, and all that follow from them. Returns none
-// if some of those weren't expanded.
-inline fn placements_before(layers: [Layer], position: Size) -> Int? {
-  var total = 0, end = position
-  for layer in layers {
-    if end == 0 { break }
-    if end > layer.expanded { return none }
-    if layer.is_space { total += layer.live_before(end) }
-    end = layer.children_before(end)
+// Works out the cuts that follow from moving the first layer's on to a position. Returns how many
+// placements that passes and how many layers' cuts move, or none if it goes too far.
+inline fn move_cut(
+  layers: [Layer],
+  cuts: [Cut],
+  to: Size,
+  most: Int,
+  edit moved: [Cut],
+) -> (Int, Size)? {
+  var passed = 0, position = to
+  for depth, layer in layers {
+    if position <= cuts[depth].position { return (passed, depth) }
+    if position > layer.expanded { return none }
+    placements = Int(layer.is_space) * layer.live_before(position)
+    passed += placements - cuts[depth].placements
+    if passed > most { return none }
+    moved[depth] = Cut { position, placements }
+    position = layer.children_before(position)
   }
 
-  total
+  (passed, layers.size)
 }

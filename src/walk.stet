@@ -155,7 +155,7 @@ fn Walk.leap(
 ) -> Size {
   // A survey starts from the empty board, so it also counts the pieces that are already placed.
   placed = @reached()
-  aim = min(most, first_aim + @made + @placements)
+  aim = min(most, first_aim + (@made + @placements) * 3 / 4)
   surveyed = surveyor.survey(schedule, plan.pieces, lookups, @outlook(schedule, lookups), aim)
   route = surveyor.route(placed + most)
   @follow(plan, route.skips)
