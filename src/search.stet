@@ -1,14 +1,19 @@
 // Searches a set of tiles for solutions, and says what may be concluded from that.
-import parallel
 import ./board { Board }
+import ./crew { Crew }
 import ./puzzle { Layout, Puzzle, is_solution }
-import ./survey { Surveyor }
 import ./walk { Course, Plan, Walk }
 
 // The search goes in rounds, in which each of several walks makes a slice of placements. Neither
 // number depends on the machine, so a search gives the same result on any number of cores.
 const max_walks = 16
 const placements_per_slice = 1 << 16
+
+// A round is *quiet* if no walk is split, finishes or finds a solution. After a spell of those, the
+// search runs several at once, which gives the same result. That's wasted if one of them isn't
+// quiet after all, so it's kept to a fraction of the spell.
+const most_rounds_at_once = 8
+const quiet_rounds_for_each = 5
 
 pub type Verdict =
   | impossible
@@ -22,10 +27,10 @@ pub data Outcome { verdict: Verdict, placements: Size }
 data Findings { solutions: List<Layout>, placements: Size, is_complete: Bool }
 
 // Searches one set after another on the same board, without setting it all up again.
-pub type Solver { course: Course, surveyors: List<Surveyor> }
+pub type Solver { course: Course, crew: Crew }
 
 pub fn Solver.new(board: Board) -> Solver {
-  Solver { course: Course.new(board), surveyors: List.filled(4, Surveyor.new()) }
+  Solver { course: Course.new(board), crew: Crew.new(max_walks) }
 }
 
 // Looks for two solutions, making at most `limit` placements.
@@ -79,18 +84,18 @@ fn Solver.explore(
 ) -> Findings {
   plan = Plan.new(@course, puzzle)
   var walks: List<Walk> = [Walk.new(plan)], solutions = List<Layout>(), placements = 0
+  var quiet_rounds = 0
   loop {
-    // The shares add up to exactly the round's allowance, so the limit is never passed.
-    count = walks.size
-    allowance = min(limit - placements, count * slice)
-    share = count.ceil_div(4)
-    edit surveyors = @surveyors[..]
-    parallel.each_index(count.ceil_div(share), k => {
-      for i, edit walk in walks.chunk_up_to(k, share) {
-        walk.advance(plan, (allowance + k * share + i) / count, edit surveyors[k])
-      }
-    })
+    round = walks.size * slice
+    rounds = min(quiet_rounds / quiet_rounds_for_each, (limit - placements) / round)
+    if rounds > 1 {
+      advance_quietly(edit @crew, edit walks, plan, slice, min(rounds, most_rounds_at_once))
+    } else {
+      @crew.advance(edit walks, plan, min(limit - placements, round))
+    }
 
+    is_quiet = walks.size == max_walks and not walks.any(walk => has_stopped(walk))
+    quiet_rounds = if is_quiet { quiet_rounds + 1 } else { 0 }
     for walk in walks {
       placements += walk.placements
       if walk.solution is some(layout) { solutions.push(layout) }
@@ -108,5 +113,19 @@ fn Solver.explore(
       half = walks[i].split()
       if not half.is_finished() { walks.push(half) }
     }
+  }
+}
+
+fn has_stopped(walk: Walk) -> Bool { walk.is_finished() or walk.solution is not none }
+
+// Runs some rounds as one, but none after the first in which a walk stops.
+fn advance_quietly(edit crew: Crew, edit walks: List<Walk>, plan: Plan, slice: Size, rounds: Size) {
+  before = copy walks
+  crew.advance(edit walks, plan, rounds * slice * walks.size)
+  stopped =
+    walks.filter_map(walk => if has_stopped(walk) { walk.placements.ceil_div(slice) } else { none })
+  if stopped.min() is some(first) and first < rounds {
+    walks = before
+    crew.advance(edit walks, plan, first * slice * walks.size)
   }
 }

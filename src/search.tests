@@ -1,6 +1,7 @@
 import ./puzzle { upright }
 import ./helpers { puzzle_of, random_puzzle }
 import ./model
+import ./walk { plain_advance }
 
 const plenty = 1_000_000_000
 
@@ -127,4 +128,57 @@ test "a split search of several words stops exactly at its limit" {
   limit = needed - each(0..20)
   findings = explore(puzzle, plenty, limit, slice: 7)
   expect findings.placements == limit and findings.is_complete == (limit == needed)
+}
+
+// This is `explore` with a round at a time, and no surveys.
+fn plain_explore(puzzle: Puzzle, wanted: Size, limit: Size, slice: Size) -> Findings {
+  course = Course.new(puzzle.board)
+  plan = Plan.new(course, puzzle)
+  var walks: List<Walk> = [Walk.new(plan)], solutions = List<Layout>(), placements = 0
+  loop {
+    count = walks.size
+    allowance = min(limit - placements, count * slice)
+    for i, edit walk in walks {
+      plain_advance(edit walk, plan, (allowance + i) / count)
+      placements += walk.placements
+      if walk.solution is some(layout) { solutions.push(layout) }
+    }
+
+    walks.retain(walk => not walk.is_finished())
+    if walks.is_empty() or solutions.size >= wanted or placements == limit {
+      return Findings { solutions, placements, is_complete: walks.is_empty() }
+    }
+
+    for i in 0..walks.size {
+      if walks.size == max_walks or walks[i].solution is not none { continue }
+      half = walks[i].split()
+      if not half.is_finished() { walks.push(half) }
+    }
+  }
+}
+
+table Usual | board_name: Str | colors: Int {
+  squares   | "4x4"           | 6
+  oblong    | "5x3"           | 7
+  triangles | "triangle-4"    | 9
+  honeycomb | "hexagon-2"     | 12
+}
+
+test "it finds the same solutions as the plain search, after just as many placements" (
+  usual: Usual,
+  extra_colors: Few,
+  slice: Slice,
+  shortfall: u16,
+  seed: u32,
+) {
+  puzzle = random_puzzle(usual.board_name, usual.colors + extra_colors, seed)
+  limit = 70_000 - Int(shortfall)
+  expect explore(puzzle, 2, limit, slice) == plain_explore(puzzle, 2, limit, slice)
+}
+
+test "it does so with slices that are long enough to survey" {
+  set_time_limit(120s)
+  (board_name, colors) = each(("5x5", 9), ("6x4", 9), ("hexagon-2", 11), ("8x8", 18))
+  (puzzle, slice) = (random_puzzle(board_name, colors, 1), each(1000, placements_per_slice))
+  expect explore(puzzle, 2, 1_000_000, slice) == plain_explore(puzzle, 2, 1_000_000, slice)
 }

@@ -15,6 +15,7 @@ const steps_per_survey = 300
 
 // A survey is wasted beyond a solution, so a walk's first one is short, and later ones grow.
 const first_aim = 4000
+const largest_aim = 120_000
 
 // A side of the space that's being filled, and the side of an earlier space that it touches.
 data Contact { side: u8, other_space: u16, other_side: u8 }
@@ -102,10 +103,11 @@ pub fn Walk.split(edit self) -> Walk {
   var kept = 0, is_given = false
   for level in 0..@depth {
     frame = @stack[level]
-    var given: u64 = 0
-    for bit in 0..64 {
-      if (frame.candidates >> bit) & 1 == 0 { continue }
-      if is_given { given |= u64(1) << bit }
+    var given: u64 = 0, left = frame.candidates
+    while left != 0 {
+      others = left & (left - 1)
+      given |= (left ^ others) * u64(Int(is_given))
+      left = others
       is_given = not is_given
     }
 
@@ -155,7 +157,7 @@ fn Walk.leap(
 ) -> Size {
   // A survey starts from the empty board, so it also counts the pieces that are already placed.
   placed = @reached()
-  aim = min(most, first_aim + (@made + @placements) * 3 / 4)
+  aim = min(min(most, largest_aim), first_aim + (@made + @placements) * 3 / 4)
   surveyed = surveyor.survey(schedule, plan.pieces, lookups, @outlook(schedule, lookups), aim)
   route = surveyor.route(placed + most)
   @follow(plan, route.skips)
