@@ -13,7 +13,7 @@ import ./schedule {
 import ./tally { Layer }
 
 // This is room enough for all the children of any one block.
-pub const capacity = 8192
+pub const capacity = 6144
 pub const max_blocks = capacity / width + 1 + abreast
 
 type Position = Int where 0 <= it <= capacity + width

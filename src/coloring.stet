@@ -57,13 +57,14 @@ pub fn Coloring.spoil(edit self, board: Board, rival: [Placement], edit rng: Rng
     }
   }
 
-  var strangers = List<Int>()
+  var strangers = List.filled(board.slot_count(), 0), count = 0
   for slot, touching in board.across {
     other = touching else continue
-    if board.across[origins[slot]] != origins[other] { strangers.push(origins[slot]) }
+    strangers[count] = origins[slot]
+    count += Int(board.across[origins[slot]] != origins[other])
   }
 
-  slot = rng.choice(strangers) else panic("a rival joins edges that the answer doesn't")
+  slot = rng.choice(strangers[..count]) else panic("a rival joins edges that the answer doesn't")
   @paint(board, slot, @rarest_color_except(@picture[slot], edit rng))
   @turn_first(board)
 }
