@@ -153,6 +153,7 @@ pub simd fn Batch.find_candidates<bytes>(
   lookups: Lookups,
   roots: Batch,
   unused: Batch,
+  screen: [Words],
   first_candidates: u32?,
   edit layer: Layer,
 ) {
@@ -162,6 +163,8 @@ pub simd fn Batch.find_candidates<bytes>(
   (first, second) = (stage.first.color, (stage.second else stage.first).color)
   has_second = stage.second is not none
   with_edge = lookups.with_edge(stage.first.side, stage.second_edge)
+  screened_by = stage.screening?.color else first
+  if not screen.is_empty() { layer.expect_barren() }
   unused_bytes = unused.columns[..bytes]
   edit columns = @columns[..]
   for at in 0..@size by abreast * width {
@@ -171,13 +174,8 @@ pub simd fn Batch.find_candidates<bytes>(
 
     var candidates = [filled(255); bytes]
     if has_second {
-      places = lookups.word_starts.places(colors, colors_from(second, columns, at, roots, of_root))
-      for byte in 0..bytes { candidates[byte] = places.read_first(with_edge[0][byte]) }
-      for page in 1..with_edge.size {
-        for byte in 0..bytes {
-          candidates[byte] = places.read(page, with_edge[page][byte], candidates[byte])
-        }
-      }
+      others = colors_from(second, columns, at, roots, of_root)
+      candidates = read_words<bytes>(with_edge, lookups.word_starts.places(colors, others))
     }
 
     if stage.is_filtered {
@@ -194,6 +192,23 @@ pub simd fn Batch.find_candidates<bytes>(
       }
     }
 
+    if not screen.is_empty() {
+      others = colors_from(screened_by, columns, at, roots, of_root)
+      kept = read_words<bytes>(screen, lookups.word_starts.places(colors, others))
+      var barren = filled(0)
+      for byte in 0..bytes {
+        ones = count_ones(each_lane((r, k) => candidates[byte][r][k] & ~kept[byte][r][k]))
+        barren = each_lane((r, k) => barren[r][k] +% ones[r][k])
+        candidates[byte] = each_lane((r, k) => candidates[byte][r][k] & kept[byte][r][k])
+      }
+
+      record_barren(
+        edit layer,
+        first_block + at / width,
+        blend(of_root.lanes, dead, filled(0), barren),
+      )
+    }
+
     var counts = filled(0)
     for byte in 0..bytes {
       store(edit columns[candidate_columns + byte], at, candidates[byte])
@@ -202,6 +217,29 @@ pub simd fn Batch.find_candidates<bytes>(
     }
 
     record(edit layer, first_block + at / width, of_root.lanes, counts)
+  }
+}
+
+inline fn read_words<bytes>(pages: [Words], places: rows.Places) -> [Rows; bytes] {
+  var words = [filled(0); bytes]
+  for byte in 0..bytes { words[byte] = places.read_first(pages[0][byte]) }
+  for page in 1..pages.size {
+    for byte in 0..bytes {
+      words[byte] = places.read(page, pages[page][byte], words[byte])
+    }
+  }
+
+  words
+}
+
+inline fn record_barren(edit layer: Layer, first_block: Size, counts: Rows) {
+  totals = running_totals(counts)
+  for r in 0..abreast {
+    (ends, own) = (totals[r], counts[r])
+    layer.barren_ends[first_block + r] = ends
+    layer.barren_before[first_block + r] = layer.barren
+    laps = masks.bitmask_x64(k => ends[k] < own[k]).count_ones()
+    layer.barren += 256 * laps + Int(ends[width - 1])
   }
 }
 

@@ -47,14 +47,15 @@ pub fn Board.edges(self) -> List<Int> {
 
 pub fn Board.edge_count(self) -> Size { @edges().size }
 
-// Returns each side of a space that touches an earlier space, with the slot that it touches.
+// Returns each side of a space that touches an earlier space, with the slot that it touches, in
+// the order of those slots.
 pub fn Board.contacts(self, space: Size) -> List<(Size, Size)> {
   var contacts = List<(Size, Size)>()
   for side, touching in @across.chunk(space, @sides) {
     if touching is some(slot) and slot < space * @sides { contacts.push((side, slot)) }
   }
 
-  contacts
+  contacts.sorted_by(((_, slot)) => slot)
 }
 
 // Returns the spaces of each row, from the top down and from left to right.

@@ -26,6 +26,17 @@ pub data Source { is_in_root: Bool, column: Size }
 // A side of the space that's being filled, and the color that it has to match.
 pub data Contact { side: Size, color: Source }
 
+// How a space with a lone contact meets the next, which has one more contact of its own.
+pub data Corner {
+  side: Size,          // The side of the lone contact.
+  next_side: Size,     // The side that the next space touches.
+  next_gap: Size,      // How many sides clockwise from there the next space has its other contact.
+  follows_tile: Bool,  // Whether that's with the run's only earlier tile, or else the run has none.
+}
+
+// One of the schedule's corners, and the space, side and color that its other contact is with.
+pub data Screening { corner: Size, space: Size, side: Size, color: Source }
+
 // The filling of one space.
 pub data Stage {
   space: Size,
@@ -35,6 +46,7 @@ pub data Stage {
   second_edge: Size,  // How many sides lie between the two, going clockwise.
   // Whether the root's used tiles are left out of the candidates, or only caught once placed.
   is_filtered: Bool,
+  screening: Screening?,
   earlier_tiles: Size,
   edges: List<Size>,  // Those of the new piece's edge columns that are needed later.
   // The parent's columns that become the carried ones.
@@ -58,18 +70,20 @@ pub data Run {
 pub type Schedule {
   pub readonly tile_bytes: Size,
   pub readonly runs: List<Run>,
-  pub readonly first_sides: List<Size>,  // The side of each space's first contact.
+  pub readonly corners: List<Corner>,
+  pub readonly stages: List<Stage>,  // Those of all the runs, from the second space on.
 }
 
 pub fn Schedule.new(board: Board) -> Schedule {
   tile_bytes = board.size().ceil_div(8)
   var runs = List<Run>(), space = 1, in_root = List.filled_by(board.sides, slot => slot)
+  var corners = List<Corner>()
   while space < board.size() {
     var columns = Columns { first_slot: space * board.sides, tile_bytes, in_root }
-    var stages: List<Stage> = [columns.fill(board, space)]
+    var stages: List<Stage> = [columns.fill(board, space, edit corners)]
     space += 1
     while stages.size < longest_run and columns.can_go_on(board, space, stages[stages.size - 1]) {
-      stages.push(columns.fill(board, space))
+      stages.push(columns.fill(board, space, edit corners))
       space += 1
     }
 
@@ -85,12 +99,7 @@ pub fn Schedule.new(board: Board) -> Schedule {
     in_root = kept + added.map(held => held.slot)
   }
 
-  var first_sides: List<Size> = [0]
-  for run in runs {
-    first_sides.append(run.stages.map(stage => stage.first.side))
-  }
-
-  Schedule { tile_bytes, runs, first_sides }
+  Schedule { tile_bytes, corners, stages: runs.flat_map(run => run.stages), runs }
 }
 
 // Says whether a filled slot's color is still needed once the walk has reached a space.
@@ -116,10 +125,14 @@ fn Columns.can_go_on(self, board: Board, space: Size, latest: Stage) -> Bool {
   only < @first_slot and latest.second is none
 }
 
-fn Columns.fill(edit self, board: Board, space: Size) -> Stage {
-  contacts = board.contacts(space)
-    .sorted_by(((_, slot)) => slot)
-    .map(((side, slot)) => Contact { side, color: @source(slot) })
+fn Columns.fill(edit self, board: Board, space: Size, edit corners: List<Corner>) -> Stage {
+  contacts = board.contacts(space).map(((side, slot)) => Contact { side, color: @source(slot) })
+  screening = if contacts.size == 1 {
+    @screening(board, space, contacts[0].side, edit corners)
+  } else {
+    none
+  }
+
   needed = @own.filter(held => is_needed(board, held.slot, space + 1))
   carried = @tiles + needed.map(held => held.column)
   earlier_tiles = @tiles.size
@@ -149,9 +162,39 @@ fn Columns.fill(edit self, board: Board, space: Size) -> Stage {
     },
     is_filtered: contacts.size == 1
       or (contacts[0].color.is_in_root and board.size() <= max_filtered_tiles),
+    screening,
     earlier_tiles,
     edges,
     carried,
+  }
+}
+
+fn Columns.screening(
+  self,
+  board: Board,
+  space: Size,
+  side: Size,
+  edit corners: List<Corner>,
+) -> Screening? {
+  if space + 1 == board.size() { return none }
+  [(other_side, slot), (facing_side, own_slot)] = board.contacts(space + 1) else return none
+  if own_slot / board.sides != space { return none }
+  color = @source(slot)
+  if @tiles.size != Int(not color.is_in_root) { return none }
+
+  corner = Corner {
+    side,
+    next_side: own_slot % board.sides,
+    next_gap: (other_side - facing_side).floor_mod(board.sides),
+    follows_tile: not color.is_in_root,
+  }
+
+  _ = corners.push_unique(corner)
+  Screening {
+    corner: corners.find(corner) else panic("it was just added"),
+    space: slot / board.sides,
+    side: slot % board.sides,
+    color,
   }
 }
 

@@ -1,12 +1,49 @@
 // Makes the placements that lie ahead of a walk in bulk, a space at a time, so that the walk can
 // pass over those that come to a dead end.
-import ./batch { Batch, Deal, capacity, max_blocks }
+import ./batch { Batch, Deal }
 import ./forecast { Forecast }
 import ./lookups { Lookups, Words, max_word_bytes }
-import ./pieces { Pieces }
-import ./rows { row, width, zeros }
-import ./schedule { Run, Schedule, carried_columns }
+import ./pieces { Face, Pieces }
+import ./rows { row, width }
+import ./schedule { Run, Schedule, Stage, carried_columns }
+import ./screens { Screens }
 import ./tally { Block, Layer, Route }
+
+// The tables that a survey reads, besides the walk's own.
+pub data Atlas { schedule: read Schedule, lookups: Lookups, screens: Screens? }
+
+// Returns none if the set's colors don't fit the tables.
+pub fn Atlas.of(schedule: Schedule, pieces: Pieces, sides: Size) -> Atlas? {
+  from schedule
+
+  lookups = try Lookups.of(pieces, sides)
+  screens = Screens.of(schedule.corners, pieces, lookups, sides)
+  Atlas { schedule, lookups, screens }
+}
+
+// This is empty for a stage that isn't screened.
+fn Atlas.screen(self, stage: Stage) -> [Words] {
+  if @screens is some(screens) and stage.screening is some(screening) {
+    screens.get(screening.corner)
+  } else {
+    []
+  }
+}
+
+// Returns a piece's bit in a word of the candidates for any space but the first.
+pub inline fn Atlas.bit(self, piece: Size, space: Size) -> u8 {
+  @lookups.bits[piece][@schedule.stages[space - 1].first.side]
+}
+
+// Says whether surveys screen out a candidate for the space that follows some faces.
+pub inline fn Atlas.is_barren(self, pieces: Pieces, piece: Size, placed: [Face]) -> Bool {
+  screens = @screens else return false
+  stage = @schedule.stages.get(placed.size - 1) else return false
+  screening = stage.screening else return false
+  color = pieces.faces[piece][stage.first.side]
+  word = @lookups.word_starts.get(color) + placed[screening.space][screening.side]
+  not screens.keeps(screening.corner, word, @bit(piece, placed.size))
+}
 
 // What a walk has placed or has yet to try: the pieces for the first space, and a word of them for
 // each later space that it has reached.
@@ -40,12 +77,12 @@ fn Surveyor.prepare(edit self, schedule: Schedule) {
 // Tries to cover a walk's next `aim` placements, and returns how many it made.
 pub fn Surveyor.survey(
   edit self,
-  schedule: Schedule,
+  atlas: Atlas,
   pieces: Pieces,
-  lookups: Lookups,
   outlook: Outlook,
   aim: Size,
 ) -> Int {
+  schedule = atlas.schedule
   if @layers.is_empty() { @prepare(schedule) }
   for edit layer in @layers { layer.clear() }
   @plant(schedule.tile_bytes, pieces, outlook.first_pieces)
@@ -57,15 +94,16 @@ pub fn Surveyor.survey(
     if have == 0 { break }
     count = min(@forecast.roots_for(number, aim, spent / F64(have)), have)
     chunk = @forecast.chunk(number)
-    match lookups.word_bytes {
-      1 => @cover<1>(run, schedule.tile_bytes, pieces, lookups, outlook, depth, count, chunk)
-      2 => @cover<2>(run, schedule.tile_bytes, pieces, lookups, outlook, depth, count, chunk)
-      3 => @cover<3>(run, schedule.tile_bytes, pieces, lookups, outlook, depth, count, chunk)
-      else => @cover<4>(run, schedule.tile_bytes, pieces, lookups, outlook, depth, count, chunk)
+    match atlas.lookups.word_bytes {
+      1 => @cover<1>(run, atlas, pieces, outlook, depth, count, chunk)
+      2 => @cover<2>(run, atlas, pieces, outlook, depth, count, chunk)
+      3 => @cover<3>(run, atlas, pieces, outlook, depth, count, chunk)
+      else => @cover<4>(run, atlas, pieces, outlook, depth, count, chunk)
     }
 
     covered = @layers[depth].expanded
-    placements = @layers[depth + 1..][..run.stages.size].sum(layer => layer.live)
+    positions = @layers[depth + 1..][..run.stages.size].sum(layer => layer.live)
+    placements = positions + @layers[depth..][..run.stages.size].sum(layer => layer.barren)
     @forecast.observe(number, covered, placements, @roots.size)
     made += placements
     spent = spent * F64(covered) / F64(have) + F64(placements)
@@ -118,14 +156,15 @@ fn Surveyor.plant(edit self, tile_bytes: Size, pieces: Pieces, first_pieces: [In
 fn Surveyor.cover<bytes>(
   edit self,
   run: Run,
-  tile_bytes: Size,
+  atlas: Atlas,
   pieces: Pieces,
-  lookups: Lookups,
   outlook: Outlook,
   depth: Size,
   count: Size,
   chunk: Size,
 ) {
+  lookups = atlas.lookups
+  tile_bytes = atlas.schedule.tile_bytes
   columns = tile_bytes + run.kept.size + run.added.size
   @next_roots.need_columns(columns)
   @next_roots.size = 0
@@ -142,7 +181,15 @@ fn Surveyor.cover<bytes>(
       first_candidates = if from == 0 { outlook.words.get(stage.space - 1) } else { none }
       first_child = @layers[depth + i + 1].size
       edit layer = @layers[depth + i]
-      @layouts.find_candidates<bytes>(stage, lookups, @roots, @unused, first_candidates, edit layer)
+      @layouts.find_candidates<bytes>(
+        stage,
+        lookups,
+        @roots,
+        @unused,
+        atlas.screen(stage),
+        first_candidates,
+        edit layer,
+      )
       @children.need_columns(carried_columns + stage.carried.size)
       @deal.value.plan(@layouts, edit @children, edit layer, first_child)
       if layer.expanded < layer.size { has_room = false }

@@ -20,13 +20,18 @@ pub data Layer {
   // These only grow, so that the next survey can use them again.
   blocks: List<Block> = [],
   ends: List<Row> = [],  // The running totals of each block's children, modulo 256.
+  // Barren children have no positions. If there are any, these are their running totals in each
+  // block, and how many the earlier blocks have.
+  barren_ends: List<Row> = [],
+  barren_before: List<Int> = [],
+  barren: Int = 0,
   size: Int = 0,
   live: Int = 0,
   // How many positions have all their children in the next layer.
   expanded: Int = 0,
 }
 
-pub fn Layer.clear(edit self) { (@size, @live, @expanded) = (0, 0, 0) }
+pub fn Layer.clear(edit self) { (@size, @live, @barren, @expanded) = (0, 0, 0, 0) }
 
 // Adds whole blocks for some more positions, and returns the number of the first block.
 pub fn Layer.grow(edit self, positions: Size) -> Size {
@@ -39,6 +44,22 @@ pub fn Layer.grow(edit self, positions: Size) -> Size {
 
   @size = count * width
   first
+}
+
+// Makes room to count barren children in all of the blocks.
+pub fn Layer.expect_barren(edit self) {
+  if @barren_ends.size < @blocks.size {
+    @barren_ends.grow_to(@blocks.size, zeros)
+    @barren_before.grow_to(@blocks.size, 0)
+  }
+}
+
+inline fn Layer.barren_children_before(self, position: Size) -> Int {
+  if @barren == 0 or position == 0 { return 0 }
+  (number, lane) = ((position - 1) / width, (position - 1) % width)
+  @barren_before[number]
+    + 256 * laps_through(@barren_ends[number], lane)
+    + Int(@barren_ends[number][lane])
 }
 
 inline fn Layer.live_before(self, position: Size) -> Int {
@@ -64,11 +85,13 @@ inline fn laps_through(ends: Row, lane: Size) -> Int {
 }
 
 // The way to a later point of a search. On each space in turn, a walk passes over some candidates
-// and all that follows from them. On all but the last, it then places the next candidate.
+// and all that follows from them. On all but the last, it then places the next candidate. Barren
+// candidates on those spaces aren't counted here, and the walk passes those that it comes to.
 pub data Route { skips: List<Size>, placements: Size }
 
-// Where a point of the walk falls in one layer, and how many placements that has before it.
-data Cut { position: Size = 0, placements: Int = 0 }
+// Where a point of the walk falls in one layer, and how many layouts and barren children are before
+// it.
+data Cut { position: Size = 0, placements: Int = 0, barren: Int = 0 }
 
 // Goes as far as `most` placements, or else up to the first layout that wasn't expanded.
 pub simd fn route(layers: [Layer], most: Size) -> Route {
@@ -78,13 +101,14 @@ pub simd fn route(layers: [Layer], most: Size) -> Route {
 
   // The children of the layout that the route has come to begin at their layer's cut.
   var end = layers[0].live
+  var limit = most  // This leaves room for the barren candidates along the way.
   for depth, layer in layers {
     first = cuts[depth]
     var too_far = min(end, layer.expanded) + 1
     if depth > 0 { too_far = min(too_far, end) }  // Otherwise the parent would have been passed.
     while too_far - cuts[depth].position > 1 {
       middle = (cuts[depth].position + too_far) / 2
-      if move_cut(layers[depth..], cuts[depth..], middle, most - placements, edit trial)
+      if move_cut(layers[depth..], cuts[depth..], middle, limit - placements, edit trial)
           is some((passed, moved)) {
         placements += passed
         cuts[depth..][..moved].copy_from(trial[..moved])
@@ -95,7 +119,12 @@ pub simd fn route(layers: [Layer], most: Size) -> Route {
 
     position = cuts[depth].position
     if layer.is_space { skips.push(cuts[depth].placements - first.placements) }
-    if position >= min(end, layer.expanded) or (layer.is_space and placements == most) {
+    is_known = position < min(end, layer.expanded)
+    if is_known {
+      limit -= layer.barren_children_before(position + 1) - cuts[depth].barren
+    }
+
+    if not is_known or placements + Int(layer.is_space) > limit {
       if not layer.is_space { skips.push(0) }
       break
     }
@@ -121,9 +150,10 @@ inline fn move_cut(
     if position <= cuts[depth].position { return (passed, depth) }
     if position > layer.expanded { return none }
     placements = Int(layer.is_space) * layer.live_before(position)
-    passed += placements - cuts[depth].placements
+    barren = layer.barren_children_before(position)
+    passed += placements - cuts[depth].placements + barren - cuts[depth].barren
     if passed > most { return none }
-    moved[depth] = Cut { position, placements }
+    moved[depth] = Cut { position, placements, barren }
     position = layer.children_before(position)
   }
 

@@ -51,3 +51,13 @@ test "a block can have more children than a byte counts" {
   layers = [layer_of(List.filled(100, 30)), layer_of(List.filled(3000, 0)), layer_of([])]
   expect route(layers, 90 * 31 + 8) == Route { skips: [90, 7], placements: 90 * 31 + 8 }
 }
+
+test "barren children are counted when their parent is passed, and left room for when it's placed" {
+  var layers = [layer_of([0, 1]), layer_of([0]), layer_of([])]
+  layers[0].expect_barren()
+  layers[0].barren = 8
+  layers[0].barren_ends[0] = rows.row(k => if k == 0 { 5 } else { 8 })
+  expect route(layers, 9) == Route { skips: [1], placements: 6 }
+  expect route(layers, 10) == Route { skips: [1, 0], placements: 7 }
+  expect route(layers, 11) == Route { skips: [2], placements: 11 }
+}

@@ -1,11 +1,10 @@
 // The backtracking loop. A walk fills the board's spaces in order, and can be paused and resumed.
 // Where it can, it has a survey make the placements ahead of it in bulk, and leaps past them.
 import ./board { Board }
-import ./lookups { Lookups }
 import ./pieces { Face, Pieces, edge_index }
 import ./puzzle { Layout, Puzzle }
 import ./schedule { Schedule }
-import ./survey { Outlook, Surveyor }
+import ./survey { Atlas, Outlook, Surveyor }
 
 // A survey keeps a tile's number in a byte. Larger sets are searched one step at a time.
 const max_surveyed_tiles = 256
@@ -35,12 +34,17 @@ pub fn Course.new(board: Board) -> Course {
 }
 
 // All that a search reads and never changes.
-pub type Plan { course: read Course, pieces: Pieces, lookups: Lookups? }
+pub type Plan { course: read Course, pieces: Pieces, atlas: Atlas? }
 
 pub fn Plan.new(course: Course, puzzle: Puzzle) -> Plan {
   pieces = Pieces.new(puzzle)
-  lookups = if course.schedule is none { none } else { Lookups.of(pieces, course.board.sides) }
-  Plan { course, pieces, lookups }
+  atlas = if course.schedule is some(schedule) {
+    Atlas.of(schedule, pieces, course.board.sides)
+  } else {
+    none
+  }
+
+  Plan { course, pieces, atlas }
 }
 
 fn step_after(board: Board, space: Size) -> Step {
@@ -124,7 +128,7 @@ pub fn Walk.split(edit self) -> Walk {
 // Goes on until the walk is finished, has made `allowance` more placements, or finds a solution.
 pub fn Walk.advance(edit self, plan: Plan, allowance: Size, edit surveyor: Surveyor) {
   (@placements, @solution) = (0, none)
-  (some(schedule), some(lookups)) = (plan.course.schedule, plan.lookups) else {
+  atlas = plan.atlas else {
     @placements = @step(plan, allowance)
     return
   }
@@ -135,11 +139,7 @@ pub fn Walk.advance(edit self, plan: Plan, allowance: Size, edit surveyor: Surve
     @placements += @step(plan, min(steps, allowance - @placements))
     left = allowance - @placements
     if @is_finished() or @solution is not none or left == 0 { break }
-    steps = if left < steps_per_survey {
-      left
-    } else {
-      @leap(plan, schedule, lookups, left, edit surveyor)
-    }
+    steps = if left < steps_per_survey { left } else { @leap(plan, atlas, left, edit surveyor) }
   }
 
   @made += @placements
@@ -147,21 +147,16 @@ pub fn Walk.advance(edit self, plan: Plan, allowance: Size, edit surveyor: Surve
 
 // Makes up to `most` placements by a survey, and stops short of any that fills the board. Returns
 // how many steps should come before the next leap, which is many if this one didn't pay.
-fn Walk.leap(
-  edit self,
-  plan: Plan,
-  schedule: Schedule,
-  lookups: Lookups,
-  most: Size,
-  edit surveyor: Surveyor,
-) -> Size {
+fn Walk.leap(edit self, plan: Plan, atlas: Atlas, most: Size, edit surveyor: Surveyor) -> Size {
   // A survey starts from the empty board, so it also counts the pieces that are already placed.
   placed = @reached()
   aim = min(min(most, largest_aim), first_aim + (@made + @placements) * 3 / 4)
-  surveyed = surveyor.survey(schedule, plan.pieces, lookups, @outlook(schedule, lookups), aim)
+  surveyed = surveyor.survey(atlas, plan.pieces, @outlook(atlas), aim)
   route = surveyor.route(placed + most)
-  @follow(plan, route.skips)
-  gained = route.placements - placed
+  barren = @follow(plan, atlas, route.skips)
+
+  // A route that ends before the last of those pieces leaves the walk where it is.
+  gained = max(route.placements - placed, 0) + barren
   @placements += gained
 
   cost = steps_per_survey + surveyed / 8
@@ -171,13 +166,13 @@ fn Walk.leap(
 // Returns the space that the next placement is on.
 fn Walk.reached(self) -> Int { @stack[@depth - 1].space }
 
-fn Walk.outlook(self, schedule: Schedule, lookups: Lookups) -> Outlook {
+fn Walk.outlook(self, atlas: Atlas) -> Outlook {
   reached = @reached()
   var first_pieces = List<Int>(), words = List.filled(reached, u32(0))
-  first_pieces.reserve(lookups.bits.size)
+  first_pieces.reserve(atlas.lookups.bits.size)
   if reached > 0 { first_pieces.push(@placed[0]) }
   for space in 1..reached {
-    words[space - 1] = u32(1) << lookups.bits[@placed[space]][schedule.first_sides[space]]
+    words[space - 1] = u32(1) << atlas.bit(@placed[space], space)
   }
 
   for frame in reverse @stack[..@depth] {
@@ -188,7 +183,7 @@ fn Walk.outlook(self, schedule: Schedule, lookups: Lookups) -> Outlook {
       if frame.space == 0 {
         first_pieces.push(piece)
       } else {
-        words[frame.space - 1] |= u32(1) << lookups.bits[piece][schedule.first_sides[frame.space]]
+        words[frame.space - 1] |= u32(1) << atlas.bit(piece, frame.space)
       }
     }
   }
@@ -196,8 +191,9 @@ fn Walk.outlook(self, schedule: Schedule, lookups: Lookups) -> Outlook {
   Outlook { first_pieces, words }
 }
 
-fn Walk.follow(edit self, plan: Plan, skips: [Size]) {
-  var reached = @reached()
+// Returns how many barren candidates it passed along the way.
+fn Walk.follow(edit self, plan: Plan, atlas: Atlas, skips: [Size]) -> Int {
+  var reached = @reached(), barren = 0
   for space, count in skips {
     var left = count
     if space < reached {
@@ -207,14 +203,23 @@ fn Walk.follow(edit self, plan: Plan, skips: [Size]) {
       (reached, left) = (space, count - 1)
     }
 
-    for _ in 0..left {
-      edit candidates = @stack[@depth - 1].candidates
-      candidates &= candidates - 1
-      @depth -= Int(candidates == 0)
+    goes_on = space + 1 < skips.size
+    while left > 0 or goes_on {
+      Frame { candidates, word, .. } = @stack[@depth - 1]
+      piece = 64 * Int(word) + candidates.trailing_zeros()
+      is_barren = atlas.is_barren(plan.pieces, piece, @faces[..space])
+      if left == 0 and not is_barren { break }
+      left -= Int(not is_barren)
+      barren += Int(is_barren)
+      others = candidates & (candidates - 1)
+      @stack[@depth - 1].candidates = others
+      @depth -= Int(others == 0)
     }
 
-    if space + 1 < skips.size { _ = @step(plan, 1) }
+    if goes_on { _ = @step(plan, 1) }
   }
+
+  barren
 }
 
 // Does what `advance` does, one placement at a time, and returns how many it made.

@@ -64,3 +64,8 @@ test "leaps never swap identical tiles" (seed: u32) {
     seed,
   )
 }
+
+test "nor do they when barren candidates are screened out" (seed: u32) {
+  Puzzle { board, tiles } = random_puzzle(each("hexagon-2", "6x4"), 10, seed)
+  expect_same_as_plain(Puzzle { board, tiles: tiles[..16] + tiles[..4] + tiles[..4] }, 3000, seed)
+}
