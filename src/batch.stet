@@ -13,7 +13,7 @@ import ./schedule {
 import ./tally { Layer }
 
 // This is room enough for all the children of any one block.
-pub const capacity = 6144
+pub const capacity = 4096
 pub const max_blocks = capacity / width + 1 + abreast
 
 type Position = Int where 0 <= it <= capacity + width
@@ -29,12 +29,20 @@ const dead: u8 = 255
 // A *group* is a block of roots. A block of layouts all come from one group, so that a single
 // `pick` reads a column of their roots.
 pub data Batch {
-  columns: List<Column> = [],
+  columns: List<Column>,
   size: Position = 0,
   groups: Box<Groups> = Box.of([0; max_blocks + 1]),             // The group of each block.
   group_ends: Box<[u16; max_blocks]> = Box.of([0; max_blocks]),  // Where each group's layouts end.
 }
 
+// Room that isn't used takes no memory, but a list that outgrows its room leaves a copy behind.
+pub fn Batch.new(most_columns: Size) -> Batch {
+  var columns = List<Column>()
+  columns.reserve(most_columns)
+  Batch { columns }
+}
+
+// Columns are only made as they're needed, since most surveys never come to the later runs.
 pub fn Batch.need_columns(edit self, count: Size) {
   if count > @columns.size { @columns.grow_to(count, [0; max_blocks * width]) }
 }
@@ -159,12 +167,11 @@ pub simd fn Batch.find_candidates<bytes>(
 ) {
   require @columns.size >= carried_columns
 
-  first_block = layer.grow(@size)
+  first_block = layer.grow(@size, has_barren: not screen.is_empty())
   (first, second) = (stage.first.color, (stage.second else stage.first).color)
   has_second = stage.second is not none
   with_edge = lookups.with_edge(stage.first.side, stage.second_edge)
   screened_by = stage.screening?.color else first
-  if not screen.is_empty() { layer.expect_barren() }
   unused_bytes = unused.columns[..bytes]
   edit columns = @columns[..]
   for at in 0..@size by abreast * width {
@@ -237,7 +244,7 @@ inline fn record_barren(edit layer: Layer, first_block: Size, counts: Rows) {
   for r in 0..abreast {
     (ends, own) = (totals[r], counts[r])
     layer.barren_ends[first_block + r] = ends
-    layer.barren_before[first_block + r] = layer.barren
+    layer.blocks[first_block + r].barren_before = u32(layer.barren)
     laps = masks.bitmask_x64(k => ends[k] < own[k]).count_ones()
     layer.barren += 256 * laps + Int(ends[width - 1])
   }
@@ -266,7 +273,7 @@ inline fn record(edit layer: Layer, first_block: Size, of_root: Rows, children: 
     lanes = of_root[r]
     mask = masks.bitmask_x64(k => lanes[k] != dead)
     ends[r] = totals[r]
-    (blocks[r].live, blocks[r].live_before) = (mask, live)
+    (blocks[r].live, blocks[r].live_before) = (mask, u32(live))
     live += mask.count_ones()
   }
 
@@ -324,7 +331,7 @@ pub simd fn Deal.plan(
     }
 
     edit block = layer.blocks[number]
-    (block.first_child, block.children) = (first_child + size, count)
+    (block.first_child, block.children) = (u32(first_child + size), u32(count))
     size += count
     children.group_ends.value[group] = u16(size)
   }
@@ -478,7 +485,7 @@ pub simd fn Batch.finish(
   edit next: Batch,
   edit layer: Layer,
 ) -> Bool {
-  first_block = layer.grow(@size)
+  first_block = layer.grow(@size, has_barren: false)
   for at in 0..@size by abreast * width {
     record(edit layer, first_block + at / width, load(@columns[root_column], at), filled(1))
   }
@@ -493,7 +500,11 @@ pub simd fn Batch.finish(
     }
 
     to = positions(r => blocks[r].live_before)
-    for r in 0..abreast { blocks[r].first_child = to[r] }
+    for r in 0..abreast {
+      (blocks[r].first_child, blocks[r].children) =
+        (blocks[r].live_before, u32(blocks[r].live.count_ones()))
+    }
+
     parents = Picks {
       blocks: positions(r => min(at + r * width, capacity)),
       lanes: rows.owners(each_row(r => layer.ends[number + r])),

@@ -5,10 +5,10 @@ import ./survey { Surveyor }
 import ./walk { Plan, Walk }
 
 // There's a surveyor for each core, since one's memory about fills a core's cache.
-pub type Crew { surveyors: List<Surveyor> }
+pub type Crew { surveyors: List<Surveyor?> }
 
 pub fn Crew.new(most: Size) -> Crew {
-  Crew { surveyors: List.filled(min(cores.count(), most), Surveyor.new()) }
+  Crew { surveyors: List<Surveyor?>.filled(min(cores.count(), most), none) }
 }
 
 // Advances each walk by an equal share of the allowance. The shares add up to exactly that.

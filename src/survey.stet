@@ -52,26 +52,36 @@ pub data Outlook { first_pieces: List<Int>, words: List<u32> }
 // The memory for one survey after another.
 pub type Surveyor {
   layers: List<Layer>,
+  depth: Size = 0,  // How many of the layers the survey has filled.
   forecast: Forecast,
-  roots: Batch = Batch {},
-  next_roots: Batch = Batch {},
-  layouts: Batch = Batch {},
-  children: Batch = Batch {},
-  unused: Batch = Batch {},
-  deal: Box<Deal> = Deal.new(),
+  roots: Batch,
+  next_roots: Batch,
+  layouts: Batch,
+  children: Batch,
+  unused: Batch,  // For each root, the word of unused pieces that have the color it needs.
+  deal: Box<Deal>,
 }
 
-pub fn Surveyor.new() -> Surveyor { Surveyor { layers: [], forecast: Forecast.new(0) } }
-
-fn Surveyor.prepare(edit self, schedule: Schedule) {
-  @layers.push(Layer { is_space: true })
+pub fn Surveyor.new(schedule: Schedule) -> Surveyor {
+  var layers: List<Layer> = [Layer { is_space: true }]
+  var root_colors = 4, carried = 0
   for run in schedule.runs {
-    @layers.push(Layer { is_space: false })
-    @layers.grow_by(run.stages.size, Layer { is_space: true })
+    layers.push(Layer { is_space: false })
+    layers.grow_by(run.stages.size, Layer { is_space: true })
+    root_colors = max(root_colors, run.kept.size + run.added.size)
+    for stage in run.stages { carried = max(carried, stage.carried.size) }
   }
 
-  @forecast = Forecast.new(schedule.runs.size)
-  @unused.need_columns(max_word_bytes)
+  Surveyor {
+    layers,
+    forecast: Forecast.new(schedule.runs.size),
+    roots: Batch.new(schedule.tile_bytes + root_colors),
+    next_roots: Batch.new(schedule.tile_bytes + root_colors),
+    layouts: Batch.new(carried_columns + carried),
+    children: Batch.new(carried_columns + carried),
+    unused: Batch.new(max_word_bytes),
+    deal: Deal.new(),
+  }
 }
 
 // Tries to cover a walk's next `aim` placements, and returns how many it made.
@@ -83,47 +93,38 @@ pub fn Surveyor.survey(
   aim: Size,
 ) -> Int {
   schedule = atlas.schedule
-  if @layers.is_empty() { @prepare(schedule) }
-  for edit layer in @layers { layer.clear() }
-  @plant(schedule.tile_bytes, pieces, outlook.first_pieces)
+  first_pieces = outlook.first_pieces.first_items(@forecast.roots_for(0, aim, 0.0))
+  @plant(schedule.tile_bytes, pieces, first_pieces)
 
   // Of the placements that have been made, about `spent` lie before the last of the roots.
-  var depth = 1, spent = 0.0, made = 0
+  var spent = 0.0, made = 0
   for number, run in schedule.runs {
     have = @roots.size
     if have == 0 { break }
     count = min(@forecast.roots_for(number, aim, spent / F64(have)), have)
     chunk = @forecast.chunk(number)
     match atlas.lookups.word_bytes {
-      1 => @cover<1>(run, atlas, pieces, outlook, depth, count, chunk)
-      2 => @cover<2>(run, atlas, pieces, outlook, depth, count, chunk)
-      3 => @cover<3>(run, atlas, pieces, outlook, depth, count, chunk)
-      else => @cover<4>(run, atlas, pieces, outlook, depth, count, chunk)
+      1 => @cover<1>(run, atlas, pieces, outlook, count, chunk)
+      2 => @cover<2>(run, atlas, pieces, outlook, count, chunk)
+      3 => @cover<3>(run, atlas, pieces, outlook, count, chunk)
+      else => @cover<4>(run, atlas, pieces, outlook, count, chunk)
     }
 
-    covered = @layers[depth].expanded
-    positions = @layers[depth + 1..][..run.stages.size].sum(layer => layer.live)
-    placements = positions + @layers[depth..][..run.stages.size].sum(layer => layer.barren)
+    layers = @layers[@depth..][..run.stages.size + 1]
+    covered = layers[0].expanded
+    placements = layers[1..].sum(layer => layer.live) + layers.sum(layer => layer.barren)
+    @depth += run.stages.size + 1
     @forecast.observe(number, covered, placements, @roots.size)
     made += placements
     spent = spent * F64(covered) / F64(have) + F64(placements)
-    depth += 1 + run.stages.size
   }
 
   @forecast.update()
-
-  // A full board is left for the walk to come to.
-  edit last = @layers[@layers.size - 1]
-  if last.live > 0 {
-    block = last.blocks.find_where(block => block.live != 0) else panic("one is live")
-    last.expanded = min(last.expanded, block * width + last.blocks[block].live.trailing_zeros())
-  }
-
   made
 }
 
 // Returns the way through the latest survey, as far as it went or to `most` placements.
-pub fn Surveyor.route(self, most: Size) -> Route { tally.route(@layers, most) }
+pub fn Surveyor.route(self, most: Size) -> Route { tally.route(@layers[..@depth], most) }
 
 // Makes a root of each piece for the first space.
 fn Surveyor.plant(edit self, tile_bytes: Size, pieces: Pieces, first_pieces: [Int]) {
@@ -143,12 +144,20 @@ fn Surveyor.plant(edit self, tile_bytes: Size, pieces: Pieces, first_pieces: [In
   }
 
   edit layer = @layers[0]
-  _ = layer.grow(count)
+  layer.clear()
+  _ = layer.grow(count, has_barren: false)
   (layer.live, layer.expanded) = (count, count)
   for at in 0..count by width {
-    layer.blocks[at / width] = Block { live: u64.max_value(), live_before: at, first_child: at }
+    layer.blocks[at / width] = Block {
+      live: u64.max_value(),
+      live_before: u32(at),
+      first_child: u32(at),
+    }
+
     layer.ends[at / width] = row(k => u8(k + 1))
   }
+
+  @depth = 1
 }
 
 // Takes the first `count` roots through a run, a chunk at a time so that the layouts stay in the
@@ -159,16 +168,17 @@ fn Surveyor.cover<bytes>(
   atlas: Atlas,
   pieces: Pieces,
   outlook: Outlook,
-  depth: Size,
   count: Size,
   chunk: Size,
 ) {
   lookups = atlas.lookups
   tile_bytes = atlas.schedule.tile_bytes
   columns = tile_bytes + run.kept.size + run.added.size
+  edit layers = @layers[@depth..][..run.stages.size + 1]
+  for edit layer in layers { layer.clear() }
   @next_roots.need_columns(columns)
-  @next_roots.size = 0
   @layouts.need_columns(carried_columns)
+  @unused.need_columns(bytes)
   var from = 0, has_room = true
   while has_room and from < count {
     to = min(from + chunk, count)
@@ -179,8 +189,8 @@ fn Surveyor.cover<bytes>(
       }
 
       first_candidates = if from == 0 { outlook.words.get(stage.space - 1) } else { none }
-      first_child = @layers[depth + i + 1].size
-      edit layer = @layers[depth + i]
+      first_child = layers[i + 1].size
+      edit layer = layers[i]
       @layouts.find_candidates<bytes>(
         stage,
         lookups,
@@ -198,7 +208,7 @@ fn Surveyor.cover<bytes>(
       @layouts.place<bytes>(stage, lookups, pieces.twins, @roots, tile_bytes)
     }
 
-    edit last = @layers[depth + run.stages.size]
+    edit last = layers[run.stages.size]
     if not @layouts.finish(run, @roots, tile_bytes, edit @next_roots, edit last) {
       has_room = false
     }
@@ -206,7 +216,13 @@ fn Surveyor.cover<bytes>(
     from = to
   }
 
-  @layers[depth].expanded = min(@layers[depth].expanded, count)
+  layers[0].expanded = min(layers[0].expanded, count)
+
+  // A full board is left for the walk to come to.
+  if run.stages[run.stages.size - 1].space == atlas.schedule.stages.size {
+    layers[run.stages.size].stop_at_first_layout()
+  }
+
   swap(edit @roots, edit @next_roots)
   @roots.use_tiles(tile_bytes, columns - run.stages.size, run.stages.size)
 }

@@ -1,13 +1,13 @@
 // Makes a layer from each position's number of children, with -1 for one that's dead.
 fn layer_of(children: [Int], is_space: Bool = true) -> Layer {
-  var layer = Layer { is_space, expanded: children.size }, first_child = 0
+  var layer = Layer { is_space, expanded: children.size }, first_child: u32 = 0
   for counts in children.chunks(width) {
-    number = layer.grow(counts.size)
-    var block = Block { live_before: layer.live, first_child }
+    number = layer.grow(counts.size, true)
+    var block = Block { live_before: u32(layer.live), first_child }
     for lane in 0..width {
       count = counts.get(lane) else -1
       if count >= 0 { block.live |= u64(1) << lane }
-      block.children += max(count, 0)
+      block.children += u32(max(count, 0))
       layer.ends[number][lane] = u8.wrap(block.children)
     }
 
@@ -54,7 +54,6 @@ test "a block can have more children than a byte counts" {
 
 test "barren children are counted when their parent is passed, and left room for when it's placed" {
   var layers = [layer_of([0, 1]), layer_of([0]), layer_of([])]
-  layers[0].expect_barren()
   layers[0].barren = 8
   layers[0].barren_ends[0] = rows.row(k => if k == 0 { 5 } else { 8 })
   expect route(layers, 9) == Route { skips: [1], placements: 6 }

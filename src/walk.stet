@@ -126,7 +126,8 @@ pub fn Walk.split(edit self) -> Walk {
 }
 
 // Goes on until the walk is finished, has made `allowance` more placements, or finds a solution.
-pub fn Walk.advance(edit self, plan: Plan, allowance: Size, edit surveyor: Surveyor) {
+// The surveyor is only made once it's needed.
+pub fn Walk.advance(edit self, plan: Plan, allowance: Size, edit surveyor: Surveyor?) {
   (@placements, @solution) = (0, none)
   atlas = plan.atlas else {
     @placements = @step(plan, allowance)
@@ -147,7 +148,10 @@ pub fn Walk.advance(edit self, plan: Plan, allowance: Size, edit surveyor: Surve
 
 // Makes up to `most` placements by a survey, and stops short of any that fills the board. Returns
 // how many steps should come before the next leap, which is many if this one didn't pay.
-fn Walk.leap(edit self, plan: Plan, atlas: Atlas, most: Size, edit surveyor: Surveyor) -> Size {
+fn Walk.leap(edit self, plan: Plan, atlas: Atlas, most: Size, edit hired: Surveyor?) -> Size {
+  if hired is none { hired = Surveyor.new(atlas.schedule) }
+  edit surveyor = hired else panic("it was just made")
+
   // A survey starts from the empty board, so it also counts the pieces that are already placed.
   placed = @reached()
   aim = min(min(most, largest_aim), first_aim + (@made + @placements) * 3 / 4)

@@ -11,7 +11,7 @@ pub fn plain_advance(edit walk: Walk, plan: Plan, allowance: Size) {
 fn expect_same_as_plain(puzzle: Puzzle, most: Size, seed: u32) {
   course = Course.new(puzzle.board)
   plan = Plan.new(course, puzzle)
-  var rng = random.new(seed), surveyor = Surveyor.new()
+  var rng = random.new(seed), surveyor: Surveyor? = none
   var fast = Walk.new(plan), plain = Walk.new(plan)
   for _ in 0..4 {
     allowance = rng.below(most)
