@@ -10,8 +10,8 @@ const max_walks = 16
 const placements_per_slice = 1 << 16
 
 // A round is *quiet* if no walk is split, finishes or finds a solution. After a spell of those, the
-// search runs several at once, which gives the same result. That's wasted if one of them isn't
-// quiet after all, so it's kept to a fraction of the spell.
+// search runs several at once, which gives the same result with longer surveys. That's wasted if
+// one of them isn't quiet after all, so it's kept to a fraction of the spell.
 const most_rounds_at_once = 8
 const quiet_rounds_for_each = 5
 
@@ -88,7 +88,7 @@ fn Solver.explore(
   loop {
     round = walks.size * slice
     rounds = min(quiet_rounds / quiet_rounds_for_each, (limit - placements) / round)
-    if rounds > 1 {
+    if rounds > 1 and plan.has_surveys() {
       advance_quietly(edit @crew, edit walks, plan, slice, min(rounds, most_rounds_at_once))
     } else {
       @crew.advance(edit walks, plan, min(limit - placements, round))

@@ -9,6 +9,10 @@ import ./schedule { Run, Schedule, Stage, carried_columns }
 import ./screens { Screens }
 import ./tally { Block, Layer, Route }
 
+// What a survey costs, in the time of a walk's steps.
+const steps_per_layer = 16
+const positions_per_step = 12
+
 // The tables that a survey reads, besides the walk's own.
 pub data Atlas { schedule: read Schedule, lookups: Lookups, screens: Screens? }
 
@@ -84,7 +88,8 @@ pub fn Surveyor.new(schedule: Schedule) -> Surveyor {
   }
 }
 
-// Tries to cover a walk's next `aim` placements, and returns how many it made.
+// Tries to cover a walk's next `aim` placements, and returns roughly how many steps a walk could
+// have taken in the time.
 pub fn Surveyor.survey(
   edit self,
   atlas: Atlas,
@@ -97,7 +102,7 @@ pub fn Surveyor.survey(
   @plant(schedule.tile_bytes, pieces, first_pieces)
 
   // Of the placements that have been made, about `spent` lie before the last of the roots.
-  var spent = 0.0, made = 0
+  var spent = 0.0
   for number, run in schedule.runs {
     have = @roots.size
     if have == 0 { break }
@@ -115,12 +120,11 @@ pub fn Surveyor.survey(
     placements = layers[1..].sum(layer => layer.live) + layers.sum(layer => layer.barren)
     @depth += run.stages.size + 1
     @forecast.observe(number, covered, placements, @roots.size)
-    made += placements
     spent = spent * F64(covered) / F64(have) + F64(placements)
   }
 
   @forecast.update()
-  made
+  @layers[..@depth].sum(layer => steps_per_layer + layer.size / positions_per_step)
 }
 
 // Returns the way through the latest survey, as far as it went or to `most` placements.

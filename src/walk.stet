@@ -6,11 +6,17 @@ import ./puzzle { Layout, Puzzle }
 import ./schedule { Schedule }
 import ./survey { Atlas, Outlook, Surveyor }
 
-// A survey keeps a tile's number in a byte. Larger sets are searched one step at a time.
+// Other sets are searched one step at a time. A smaller one's searches are too short to repay a
+// survey's tables, and a survey keeps a tile's number in a byte.
+const min_surveyed_tiles = 13
 const max_surveyed_tiles = 256
 
 // Even the smallest survey takes about as long as this many steps.
 const steps_per_survey = 300
+
+// Once its leaps have lost the time of this many steps, a walk just steps for some times as long.
+const tolerable_loss = 5000
+const steps_for_each_lost = 8
 
 // A survey is wasted beyond a solution, so a walk's first one is short, and later ones grow.
 const first_aim = 4000
@@ -29,7 +35,11 @@ pub fn Course.new(board: Board) -> Course {
   Course {
     board,
     steps: List.filled_by(board.size(), space => step_after(board, space)),
-    schedule: if 2 <= board.size() <= max_surveyed_tiles { Schedule.new(board) } else { none },
+    schedule: if min_surveyed_tiles <= board.size() <= max_surveyed_tiles {
+      Schedule.new(board)
+    } else {
+      none
+    },
   }
 }
 
@@ -46,6 +56,8 @@ pub fn Plan.new(course: Course, puzzle: Puzzle) -> Plan {
 
   Plan { course, pieces, atlas }
 }
+
+pub fn Plan.has_surveys(self) -> Bool { @atlas is not none }
 
 fn step_after(board: Board, space: Size) -> Step {
   next = space + 1
@@ -77,6 +89,7 @@ pub type Walk {
   placed: List<u16>,
   faces: List<Face>,
   made: Size = 0,  // The placements so far, with those of the walk that it was split from.
+  lost: Size = 0,
   // What the latest call of `advance` made and found.
   pub readonly placements: Size = 0,
   pub readonly solution: Layout? = none,
@@ -147,7 +160,7 @@ pub fn Walk.advance(edit self, plan: Plan, allowance: Size, edit surveyor: Surve
 }
 
 // Makes up to `most` placements by a survey, and stops short of any that fills the board. Returns
-// how many steps should come before the next leap, which is many if this one didn't pay.
+// how many steps should come before the next leap, which is many if leaps aren't paying.
 fn Walk.leap(edit self, plan: Plan, atlas: Atlas, most: Size, edit hired: Surveyor?) -> Size {
   if hired is none { hired = Surveyor.new(atlas.schedule) }
   edit surveyor = hired else panic("it was just made")
@@ -155,7 +168,7 @@ fn Walk.leap(edit self, plan: Plan, atlas: Atlas, most: Size, edit hired: Survey
   // A survey starts from the empty board, so it also counts the pieces that are already placed.
   placed = @reached()
   aim = min(min(most, largest_aim), first_aim + (@made + @placements) * 3 / 4)
-  surveyed = surveyor.survey(atlas, plan.pieces, @outlook(atlas), aim)
+  cost = surveyor.survey(atlas, plan.pieces, @outlook(atlas), aim)
   route = surveyor.route(placed + most)
   barren = @follow(plan, atlas, route.skips)
 
@@ -163,8 +176,8 @@ fn Walk.leap(edit self, plan: Plan, atlas: Atlas, most: Size, edit hired: Survey
   gained = max(route.placements - placed, 0) + barren
   @placements += gained
 
-  cost = steps_per_survey + surveyed / 8
-  if 4 * gained < cost { cost } else { 1 }
+  @lost = max(@lost + cost - gained, 0)
+  if @lost < tolerable_loss { 1 } else { steps_for_each_lost * replace(edit @lost, 0) }
 }
 
 // Returns the space that the next placement is on.

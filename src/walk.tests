@@ -25,8 +25,8 @@ fn expect_same_as_plain(puzzle: Puzzle, most: Size, seed: u32) {
 
 // These have words of one to four bytes, each size of core, and runs of the longest kind.
 table Sample     | board_name: Str | fewest_colors: Int {
-  pair           | "2x1"           | 1
-  strip          | "1x12"          | 9
+  smallest       | "13x1"          | 2
+  strip          | "1x14"          | 9
   ribbon         | "15x2"          | 10
   few_colors     | "4x4"           | 3
   small          | "4x4"           | 6
