@@ -1,6 +1,6 @@
 // The vector loops of a survey, each of which takes a batch of partial layouts 64 at a time.
 import masks
-import ./lookups { Faces, Lookups, Words, max_word_bytes }
+import ./lookups { Lookups, Words }
 import ./pieces { Twins }
 import ./rows {
   Row, Rows, abreast, bit_of, blend, byte_of, count_ones, each_lane, each_row, filled, look_up,
@@ -264,6 +264,7 @@ inline fn colors_from(
   }
 }
 
+// Notes which positions of some blocks are live, and how many children each of those has.
 inline fn record(edit layer: Layer, first_block: Size, of_root: Rows, children: Rows) {
   totals = running_totals(blend(of_root, dead, filled(0), children))
   edit ends = layer.ends[first_block..first_block + abreast]

@@ -43,7 +43,7 @@ pub fn Puzzle.picture(self, layout: [Placement]) -> Picture {
 
 // The search proposes layouts, and this has the last word on them.
 pub fn Puzzle.is_solved_by(self, layout: [Placement]) -> Bool {
-  tested claim result == is_solution(self, layout)
+  claim result == is_solution(self, layout)
 
   sides = @board.sides
   if layout.size != @tiles.size { return false }
