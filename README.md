@@ -42,21 +42,29 @@ The search fills the board in a spiral from the middle. It keeps a bitset of til
 color and side, so a space's candidates are the intersection of two of those and the unused tiles.
 The *measure* is the number of placements in a complete search.
 
+Nearly every placement leads to a dead end, so the backtracking loop (src/walk.stet) has a *survey*
+(src/survey.stet) make the ones ahead of it in bulk. That takes the same intersections for 64 layouts
+at once, in vector registers, and counts the placements in the loop's own order. The loop then leaps
+past them, so it finds just what it would have found alone, with the same measure.
+
 The designer colors a board at random and cuts it up. While the search finds a rival solution, it
 recolors an edge that the rival depends on. It does that with fewer and fewer colors, and spends what
 effort is left on small changes that lengthen the search.
 
-On four cores it makes about 200 million placements a second on sets of a usual size, and 2 to 4
-million on the largest, where the default effort takes minutes. With the defaults:
+On four cores with AVX-512, a long search makes 2 to 4 billion placements a second, and with only
+AVX2 it takes about four times as long. Surveys serve sets of 13 to 256 tiles that keep to the first
+64 colors, with none on more than 32 edges. Other sets go a placement at a time, from 100 million a
+second on 20x20 down to 10 million on the largest board, where the default effort takes over a
+minute. With the defaults, these take under 20 MB:
 
 | Board | Tiles | Colors | Measure | Time |
 |-|-:|-:|-:|-:|
-| 4x4 | 16 | 7 | 82,531 | 2 s |
-| 5x5 | 25 | 9 | 4,897,094 | 7 s |
-| 6x6 | 36 | 11 | 109,639,341 | 7 s |
-| hexagon-2 | 24 | 11 | 1,037,443 | 6 s |
-| hexagon-3 | 54 | 25 | 167,658,145 | 7 s |
-| 16x16 | 256 | 53 | 44,609,737 | 12 s |
+| 4x4 | 16 | 7 | 82,531 | 0.5 s |
+| 5x5 | 25 | 9 | 4,897,094 | 0.7 s |
+| 6x6 | 36 | 11 | 109,639,341 | 0.5 s |
+| hexagon-2 | 24 | 11 | 1,037,443 | 0.7 s |
+| hexagon-3 | 54 | 25 | 167,658,145 | 0.3 s |
+| 16x16 | 256 | 53 | 44,609,737 | 0.6 s |
 
 ## What's proved, checked and tested
 **Proved:** The check of a layout accepts it exactly when each tile is used once and all touching
@@ -70,6 +78,8 @@ once more, in full, as the very tiles that are printed.
 - The search misses no solution, and counts none twice for a turn of the board or a swap of identical
   tiles. Its counts, and the designs' uniqueness, are compared with a plain solver that shares no
   code with it (src/model.tests).
+- Surveys change no result. A search that leaps is compared with one that makes every placement
+  singly (src/walk.tests and src/search.tests), and test/designs.sh pins ten whole designs.
 - The text and the drawing show the set and its answer faithfully. The drawing is read back and
   measured.
 - The tiles' order and rotation in the box don't depend on where the answer has them.
