@@ -27,3 +27,48 @@ pub fn random_puzzle(board_name: Str, colors: Int, seed: u32) -> Puzzle {
   rng.shuffle(edit tiles)
   Puzzle { board, tiles }
 }
+
+// Cuts up a board whose edges have the given colors, and leaves the tiles in the order of its
+// spaces, as the designer does. A search of those soon reaches the last spaces.
+pub fn cut_up(board: Board, edge_colors: [u16]) -> Puzzle {
+  var picture = List.filled(board.slot_count(), u16(0))
+  for edge, slot in board.edges() {
+    picture[slot] = edge_colors[edge]
+    picture[board.across[slot] else slot] = edge_colors[edge]
+  }
+
+  Puzzle { board, tiles: picture.chunks(board.sides).map(tile => copy tile) }
+}
+
+// Uses every color, and each on about as many edges.
+pub fn even_puzzle(board_name: Str, colors: Int, seed: u32) -> Puzzle {
+  board = board_of(board_name)
+  var rng = random.new(seed)
+  var edge_colors = List.filled_by(board.edge_count(), edge => u16(edge % colors))
+  rng.shuffle(edit edge_colors)
+  cut_up(board, edge_colors)
+}
+
+// Has an answer that one of the board's turns, chosen at random, leaves as it was.
+pub fn symmetric_puzzle(board_name: Str, colors: Int, seed: u32) -> Puzzle {
+  board = board_of(board_name)
+  var rng = random.new(seed), picture = List<u16?>.filled(board.slot_count(), none)
+  turn = board.turns[rng.below(board.turns.size)]
+  for first in board.edges() {
+    color = u16(rng.below(colors))
+    var slot = first
+    while picture[slot] is none {
+      picture[slot] = color
+      picture[board.across[slot] else slot] = color
+      slot = turn[slot]
+    }
+  }
+
+  cut_up(board, board.edges().map(slot => picture[slot] else panic("it was colored")))
+}
+
+pub fn shuffled(puzzle: Puzzle, seed: u32) -> Puzzle {
+  var rng = random.new(seed), tiles = puzzle.tiles.map(tile => turned(tile, rng.below(tile.size)))
+  rng.shuffle(edit tiles)
+  Puzzle { ..puzzle, tiles }
+}

@@ -1,5 +1,5 @@
 import ./puzzle { upright }
-import ./helpers { puzzle_of, random_puzzle }
+import ./helpers { puzzle_of, random_puzzle, shuffled, symmetric_puzzle }
 import ./model
 import ./walk { plain_advance }
 
@@ -89,6 +89,17 @@ test "it agrees with the model when an edge is spoiled" (small: Small, seed: u32
   var spoiled = copy tiles
   spoiled[0][Int(edge) % board.sides] = 0
   expect_same_count_as_model(Puzzle { board, tiles: spoiled })
+}
+
+test "it agrees with the model when a turn leaves the answer as it was" (small: Small, seed: u32) {
+  puzzle = symmetric_puzzle(small.board_name, small.fewest_colors + 3, seed)
+  expect_same_count_as_model(shuffled(puzzle, seed))
+}
+
+test "it does so on boards that are surveyed, too" {
+  set_time_limit(120s)
+  (board_name, seed) = (each("4x4", "5x3", "triangle-4", "hexagon-2"), u32(each(1..=6)))
+  expect_same_count_as_model(shuffled(symmetric_puzzle(board_name, 40, seed), seed))
 }
 
 // There's a board for each copy of the loop, from two words to five.
