@@ -29,8 +29,9 @@ data Findings { solutions: List<Layout>, placements: Size, is_complete: Bool }
 // Searches one set after another on the same board, without setting it all up again.
 pub type Solver { course: Course, crew: Crew }
 
-pub fn Solver.new(board: Board) -> Solver {
-  Solver { course: Course.new(board), crew: Crew.new(max_walks) }
+// Surveys only save time, so a solver that may not use them is a check on one that does.
+pub fn Solver.new(board: Board, may_survey: Bool = true) -> Solver {
+  Solver { course: Course.new(board, may_survey), crew: Crew.new(max_walks) }
 }
 
 // Looks for two solutions, making at most `limit` placements.

@@ -31,11 +31,11 @@ data Step { first: Contact, second: Contact, is_checkpoint: Bool }
 // What's the same for every search on one board.
 pub type Course { pub readonly board: Board, steps: List<Step>, schedule: Schedule? }
 
-pub fn Course.new(board: Board) -> Course {
+pub fn Course.new(board: Board, may_survey: Bool = true) -> Course {
   Course {
     board,
     steps: List.filled_by(board.size(), space => step_after(board, space)),
-    schedule: if min_surveyed_tiles <= board.size() <= max_surveyed_tiles {
+    schedule: if may_survey and min_surveyed_tiles <= board.size() <= max_surveyed_tiles {
       Schedule.new(board)
     } else {
       none
