@@ -2,7 +2,7 @@
 //
 // A *slot* is one side of one space, and its number is `space * sides + side`. Sides are counted
 // clockwise from the space's leftmost corner, which for a square is the upper one.
-import ./outline { Outline, Point, Polygon }
+import ./outline { Outline, Point, Polygon, turned_point }
 
 // Spaces are numbered in the order that the search fills them, which spirals out from the middle.
 pub type Board {
@@ -16,21 +16,79 @@ pub type Board {
   // The first few spaces, which every turn only moves among themselves, are the *core*.
   pub readonly core_size: Size,
 } where 3 <= sides <= 4
+  claim @sides == @outline.sides() and @across.size == @spaces.size * @sides
+  claim tells_what_touches(@across, segments_in(@spaces, @sides))
+  claim are_the_turns(@turns, @outline, segments_in(@spaces, @sides))
 
 // A side of a space, from one corner to the next one clockwise.
 type Segment = (Point, Point)
 
+// Returns where each slot is on the grid.
+spec fn segments_in(spaces: [Polygon], sides: Int) -> [Segment] {
+  range_list(0, spaces.size * sides).map(slot => {
+    (
+      corner_of(spaces, slot / max(sides, 1), slot % max(sides, 1)),
+      corner_of(spaces, slot / max(sides, 1), (slot + 1) % max(sides, 1)),
+    )
+  })
+}
+
+spec fn corner_of(spaces: [Polygon], space: Int, corner: Int) -> Point {
+  (spaces.get(space) else []).get(corner) else Point { x: 0, y: 0 }
+}
+
+// Two slots touch exactly when they run between the same corners, in opposite directions.
+spec fn tells_what_touches(across: [Size?], segments: [Segment]) -> Bool {
+  opaque
+  across.size == segments.size and every slot, (from, to) in segments {
+    if across[slot] is some(other) { other < segments.size }
+      and every other, segment in segments { (across[slot] == other) == (segment == (to, from)) }
+  }
+}
+
+// Each is a turn of the grid, and no turn of the grid that keeps the board in place is left out.
+spec fn are_the_turns(turns: [List<Size>], outline: Outline, segments: [Segment]) -> Bool {
+  opaque
+  circle = outline.turns_in_a_circle()
+  (every turn in turns {
+    any times in 1..circle { turns_by(turn, times, outline, segments) }
+  })
+    and every times in 1..circle {
+      if stays_on_board(times, outline, segments) {
+        any turn in turns { turns_by(turn, times, outline, segments) }
+      }
+    }
+}
+
+spec fn turns_by(turn: [Size], times: Int, outline: Outline, segments: [Segment]) -> Bool {
+  turn.size == segments.size and every slot, segment in segments {
+    turn[slot] < segments.size and lands_on(segment, segments[turn[slot]], times, outline)
+  }
+}
+
+spec fn stays_on_board(times: Int, outline: Outline, segments: [Segment]) -> Bool {
+  every segment in segments {
+    any other in segments { lands_on(segment, other, times, outline) }
+  }
+}
+
+spec fn lands_on(segment: Segment, other: Segment, times: Int, outline: Outline) -> Bool {
+  turned_point(outline, segment.0, times) == (other.0.x, other.0.y)
+    and turned_point(outline, segment.1, times) == (other.1.x, other.1.y)
+}
+
 pub fn Board.new(outline: Outline) -> Board {
+  claim result.outline == outline
+
   spaces = in_spiral_order(outline, outline.spaces())
-  segments = segments_of(spaces)
+  segments = segments_of(spaces, outline.sides())
   slots = slots_by_segment(segments)
   turns = turns_of(outline, segments, slots)
   Board {
     outline,
     sides: outline.sides(),
     spaces,
-    // Two spaces that touch run along their shared side in opposite directions.
-    across: segments.map(((from, to)) => slots.get((to, from))),
+    across: across_of(segments, slots),
     turns,
     core_size: core_size_of(turns, outline.sides()),
   }
@@ -68,25 +126,72 @@ pub fn Board.rows(self) -> List<List<Int>> {
     .map(row => copy row)
 }
 
-fn segments_of(spaces: [Polygon]) -> List<Segment> {
-  spaces.flat_map(corners => {
-    List.filled_by(corners.size, side => (corners[side], corners[(side + 1) % corners.size]))
+fn segments_of(spaces: [Polygon], sides: Int) -> List<Segment> {
+  require 3 <= sides <= 4, every corners in spaces { corners.size == sides }
+  claim result == segments_in(spaces, sides)
+
+  List.filled_by(spaces.size * sides, slot => {
+    (spaces[slot / sides][slot % sides], spaces[slot / sides][(slot + 1) % sides])
   })
 }
 
+spec fn finds_each(slots: Map<Segment, Size>, segments: [Segment]) -> Bool {
+  (every slot, segment in segments { slots.get(segment) == slot })
+    and every segment, slot in slots { segments.get(slot) == segment }
+}
+
 fn slots_by_segment(segments: [Segment]) -> Map<Segment, Size> {
+  claim finds_each(result, segments)
+
   var slots = Map<Segment, Size>()
-  for slot, segment in segments { slots[segment] = slot }
+  for slot, segment in segments {
+    invariant finds_each(slots, segments[..slot])
+
+    if slots.has(segment) { panic("two spaces overlap") }
+    slots[segment] = slot
+  }
+
   slots
+}
+
+fn across_of(segments: [Segment], slots: Map<Segment, Size>) -> List<Size?> {
+  proved require finds_each(slots, segments)
+  claim result.size == segments.size and tells_what_touches(result, segments)
+
+  segments.map(((from, to)) => slots.get((to, from)))
 }
 
 // Tries each turn of the grid, and keeps those that land every slot on the board.
 fn turns_of(outline: Outline, segments: [Segment], slots: Map<Segment, Size>) -> List<List<Size>> {
+  proved require finds_each(slots, segments)
+  claim are_the_turns(result, outline, segments)
+
   var turns = List<List<Size>>(), turned = copy segments
-  for _ in 1..outline.turns_in_a_circle() {
+  for times in 1..outline.turns_in_a_circle() {
+    invariant turned.size == segments.size
+    invariant every slot, segment in segments {
+      lands_on(segment, turned[slot], times - 1, outline)
+    }
+
+    invariant every turn in turns {
+      any done in 1..times { turns_by(turn, done, outline, segments) }
+    }
+
+    invariant every done in 1..times {
+      if stays_on_board(done, outline, segments) {
+        any turn in turns { turns_by(turn, done, outline, segments) }
+      }
+    }
+
     turned = turned.map(((from, to)) => (outline.turn(from), outline.turn(to)))
-    landed = turned.filter_map(segment => slots.get(segment))
-    if landed.size == segments.size { turns.push(landed) }
+    prove every slot, segment in segments { lands_on(segment, turned[slot], times, outline) }
+    if turned.all(segment => slots.has(segment)) {
+      landed = turned.map(segment => slots.get(segment) else panic("it's on the board"))
+      prove turns_by(landed, times, outline, segments)
+      turns.push(landed)
+    } else {
+      prove not stays_on_board(times, outline, segments)
+    }
   }
 
   turns
@@ -102,7 +207,7 @@ fn core_size_of(turns: [List<Size>], sides: Int) -> Size {
 // neighbors, then the one that's closest to completing a ring around a corner, and then the one
 // that's nearest the middle.
 fn in_spiral_order(outline: Outline, spaces: [Polygon]) -> List<Polygon> {
-  slots = slots_by_segment(segments_of(spaces))
+  slots = slots_by_segment(segments_of(spaces, outline.sides()))
   var spaces_around = Map<Point, Int>(), filled_around = Map<Point, Int>()
   for corners in spaces {
     for corner in corners { spaces_around.increment(corner) }
@@ -122,7 +227,7 @@ fn in_spiral_order(outline: Outline, spaces: [Polygon]) -> List<Polygon> {
 
     corners = spaces[frontier.remove(best)]
     order.push(corners)
-    for (from, to) in segments_of([corners]) {
+    for (from, to) in segments_of([corners], outline.sides()) {
       filled_around.increment(from)
       neighbor = (slots.get((to, from)) else continue) / corners.size
       if filled_neighbors[neighbor] == 0 and neighbor != middle { frontier.push(neighbor) }

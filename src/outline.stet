@@ -78,8 +78,33 @@ pub fn Outline.turns_in_a_circle(self) -> Int {
 
 // Turns a corner around the middle of the board, by a quarter or a sixth of a circle.
 pub fn Outline.turn(self, point: Point) -> Point {
+  claim (result.x, result.y) == turned_once(self, point.x, point.y)
+
   if @has_square_tiles() { return Point { x: -point.y, y: point.x } }
   Point { x: (point.x - 3 * point.y) / 2, y: (point.x + point.y) / 2 }
+}
+
+pub spec fn turned_point(outline: Outline, point: Point, times: Int) -> (Int, Int) {
+  if times <= 0 { return (point.x, point.y) }
+  (x, y) = turned_point(outline, point, times - 1)
+  turned_once(outline, x, y)
+}
+
+spec fn turned_once(outline: Outline, x: Int, y: Int) -> (Int, Int) {
+  if outline.has_square_tiles() { (-y, x) } else { ((x - 3 * y) / 2, (x + y) / 2) }
+}
+
+// A corner keeps its distance from the middle. On the grid of triangles, a unit of y is the square
+// root of 3 times as long as one of x, and a turned corner is that far from where it was, too.
+pub proof fn a_turn_is_rigid(outline: Outline, x: Int, y: Int, u: Int, v: Int) {
+  require (x + y) % 2 == 0, (u, v) == turned_once(outline, x, y)
+  claim (u + v) % 2 == 0
+  claim if outline.has_square_tiles() {
+    u * u + v * v == x * x + y * y and u * x + v * y == 0
+  } else {
+    u * u + 3 * v * v == x * x + 3 * y * y
+      and (u - x) * (u - x) + 3 * (v - y) * (v - y) == x * x + 3 * y * y
+  }
 }
 
 // The unit is arbitrary, so this is only good for comparing spaces.
