@@ -3,6 +3,7 @@
 // A *slot* is one side of one space, and its number is `space * sides + side`. Sides are counted
 // clockwise from the space's leftmost corner, which for a square is the upper one.
 import ./outline { Outline, Point, Polygon, turned_point }
+import ./symmetry { are_symmetries, check_turns }
 
 // Spaces are numbered in the order that the search fills them, which spirals out from the middle.
 pub type Board {
@@ -19,6 +20,7 @@ pub type Board {
   claim @sides == @outline.sides() and @across.size == @spaces.size * @sides
   claim tells_what_touches(@across, segments_in(@spaces, @sides))
   claim are_the_turns(@turns, @outline, segments_in(@spaces, @sides))
+  claim are_symmetries(@turns, @across, @sides)
 
 // A side of a space, from one corner to the next one clockwise.
 type Segment = (Point, Point)
@@ -83,12 +85,14 @@ pub fn Board.new(outline: Outline) -> Board {
   spaces = in_spiral_order(outline, outline.spaces())
   segments = segments_of(spaces, outline.sides())
   slots = slots_by_segment(segments)
+  across = across_of(segments, slots)
   turns = turns_of(outline, segments, slots)
+  if not check_turns(turns, across, outline.sides()) { panic("a turn changes the board") }
   Board {
     outline,
     sides: outline.sides(),
     spaces,
-    across: across_of(segments, slots),
+    across,
     turns,
     core_size: core_size_of(turns, outline.sides()),
   }
