@@ -63,7 +63,36 @@ pub fn Puzzle.is_solved_by(self, layout: [Placement]) -> Bool {
   true
 }
 
+// Rivals mostly differ in their last spaces, so those are compared first.
+pub fn Puzzle.are_alike(self, one: [Placement], other: [Placement]) -> Bool {
+  claim result == is_same_solution(self, one, other)
+
+  @looks_same(one, other) or @board.turns.any(turn => @looks_turned(one, other, turn))
+}
+
+fn Puzzle.looks_same(self, one: [Placement], other: [Placement]) -> Bool {
+  claim result == shows_the_same(self, one, other)
+
+  for slot in reverse 0..@board.slot_count() {
+    if @color_in(one, slot) != @color_in(other, slot) { return false }
+  }
+
+  true
+}
+
+fn Puzzle.looks_turned(self, one: [Placement], other: [Placement], turn: [Size]) -> Bool {
+  claim result == shows_it_turned(self, one, other, turn)
+
+  for slot, to in turn {
+    if @color_in(one, to) != @color_in(other, slot) { return false }
+  }
+
+  true
+}
+
 inline fn Puzzle.color_in(self, layout: [Placement], slot: Size) -> Color {
+  claim shown(self, layout, slot) == result
+
   // Dividing by a constant is several times faster.
   if @board.sides == 3 {
     placed = layout[slot / 3]
@@ -86,7 +115,29 @@ pub spec fn is_solution(puzzle: Puzzle, layout: [Placement]) -> Bool {
     }
 }
 
-spec fn shown(puzzle: Puzzle, layout: [Placement], slot: Int) -> Color? {
+// The spec's other rule. Swapping identical tiles leaves every slot's color as it was, and turning
+// the board moves all the colors together.
+pub spec fn is_same_solution(puzzle: Puzzle, one: [Placement], other: [Placement]) -> Bool {
+  shows_the_same(puzzle, one, other)
+    or any turn in puzzle.board.turns { shows_it_turned(puzzle, one, other, turn) }
+}
+
+pub spec fn shows_the_same(puzzle: Puzzle, one: [Placement], other: [Placement]) -> Bool {
+  every slot in 0..puzzle.board.across.size {
+    shown(puzzle, one, slot) == shown(puzzle, other, slot)
+  }
+}
+
+pub spec fn shows_it_turned(
+  puzzle: Puzzle,
+  one: [Placement],
+  other: [Placement],
+  turn: [Size],
+) -> Bool {
+  every slot, to in turn { shown(puzzle, one, to) == shown(puzzle, other, slot) }
+}
+
+pub spec fn shown(puzzle: Puzzle, layout: [Placement], slot: Int) -> Color? {
   sides = puzzle.board.sides
   placed = try layout.get(slot / sides)
   tile = try puzzle.tiles.get(placed.tile)

@@ -25,3 +25,13 @@ test "a solution has to use each tile once" {
   expect not pair.is_solved_by(layout_of([(0, 0), (1, 4)]))
   expect not pair.is_solved_by(layout_of([(0, 0)]))
 }
+
+test "layouts are alike if they turn the board or swap identical tiles, and not otherwise" {
+  row = puzzle_of("3x1", "ABAB ABAB CBDB")
+
+  // Space 0 is in the middle.
+  answer = layout_of([(2, 0), (0, 0), (1, 0)])
+  expect row.are_alike(answer, layout_of([(2, 0), (1, 2), (0, 0)]))
+  expect row.are_alike(answer, layout_of([(2, 2), (0, 0), (1, 0)]))
+  expect not row.are_alike(answer, layout_of([(0, 0), (2, 0), (1, 0)]))
+}

@@ -1,7 +1,7 @@
 // Searches a set of tiles for solutions, and says what may be concluded from that.
 import ./board { Board }
 import ./crew { Crew }
-import ./puzzle { Layout, Puzzle, is_solution }
+import ./puzzle { Layout, Puzzle, is_same_solution, is_solution }
 import ./walk { Course, Plan, Walk }
 
 // The search goes in rounds, in which each of several walks makes a slice of placements. Neither
@@ -37,6 +37,7 @@ pub fn Solver.new(board: Board, may_survey: Bool = true) -> Solver {
 // Looks for two solutions, making at most `limit` placements.
 pub fn solve(puzzle: Puzzle, limit: Size) -> Outcome {
   claim shows_only_solutions(puzzle, result.verdict)
+  claim shows_no_solution_twice(puzzle, result.verdict)
 
   var solver = Solver.new(puzzle.board)
   solver.solve(puzzle, limit)
@@ -45,10 +46,15 @@ pub fn solve(puzzle: Puzzle, limit: Size) -> Outcome {
 pub fn Solver.solve(edit self, puzzle: Puzzle, limit: Size) -> Outcome {
   require puzzle.board.outline == @course.board.outline
   claim shows_only_solutions(puzzle, result.verdict)
+  claim shows_no_solution_twice(puzzle, result.verdict)
 
   findings = @explore(puzzle, 2, limit)
   if not findings.solutions.all(layout => puzzle.is_solved_by(layout)) {
     panic("the search found a layout that isn't a solution")
+  }
+
+  if findings.solutions is [one, other, ..] and puzzle.are_alike(one, other) {
+    panic("the search counted a solution twice")
   }
 
   Outcome { verdict: judge(findings), placements: findings.placements }
@@ -60,6 +66,10 @@ pub spec fn shows_only_solutions(puzzle: Puzzle, verdict: Verdict) -> Bool {
     :unique(answer) | :undecided(some(answer)) => is_solution(puzzle, answer)
     :ambiguous(one, other) => is_solution(puzzle, one) and is_solution(puzzle, other)
   }
+}
+
+pub spec fn shows_no_solution_twice(puzzle: Puzzle, verdict: Verdict) -> Bool {
+  if verdict is :ambiguous(one, other) { not is_same_solution(puzzle, one, other) }
 }
 
 fn judge(findings: Findings) -> Verdict {

@@ -115,6 +115,14 @@ test "the measure doesn't depend on the tiles' order or which way up they are" (
   expect explore(puzzle, plenty, plenty).placements == explore(reordered, plenty, plenty).placements
 }
 
+test "no two of the solutions that it counts are alike" (small: Small, seed: u32) {
+  puzzle = symmetric_puzzle(small.board_name, small.fewest_colors + 2, seed)
+  solutions = explore(puzzle, 20, plenty).solutions
+  for i, one in solutions {
+    for j, other in solutions { expect puzzle.are_alike(one, other) == (i == j) }
+  }
+}
+
 type Slice = Int where 1 <= it <= 40
 
 fn pictures(puzzle: Puzzle, findings: Findings) -> List<List<u16>> {
