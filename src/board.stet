@@ -17,6 +17,7 @@ pub type Board {
   // The first few spaces, which every turn only moves among themselves, are the *core*.
   pub readonly core_size: Size,
 } where 3 <= sides <= 4
+  claim @spaces.size > 0
   claim @sides == @outline.sides() and @across.size == @spaces.size * @sides
   claim tells_what_touches(@across, segments_in(@spaces, @sides))
   claim are_the_turns(@turns, @outline, segments_in(@spaces, @sides))
@@ -112,6 +113,13 @@ pub fn Board.edge_count(self) -> Size { @edges().size }
 // Returns each side of a space that touches an earlier space, with the slot that it touches, in
 // the order of those slots.
 pub fn Board.contacts(self, space: Size) -> List<(Size, Size)> {
+  claim every (side, slot) in result {
+    side < @sides
+      and slot < space * @sides
+      and @across.get(space * @sides + side) is some(some(other))
+      and other == slot
+  }
+
   var contacts = List<(Size, Size)>()
   for side, touching in @across.chunk(space, @sides) {
     if touching is some(slot) and slot < space * @sides { contacts.push((side, slot)) }
@@ -211,6 +219,8 @@ fn core_size_of(turns: [List<Size>], sides: Int) -> Size {
 // neighbors, then the one that's closest to completing a ring around a corner, and then the one
 // that's nearest the middle.
 fn in_spiral_order(outline: Outline, spaces: [Polygon]) -> List<Polygon> {
+  claim result.size > 0
+
   slots = slots_by_segment(segments_of(spaces, outline.sides()))
   var spaces_around = Map<Point, Int>(), filled_around = Map<Point, Int>()
   for corners in spaces {
@@ -222,6 +232,8 @@ fn in_spiral_order(outline: Outline, spaces: [Polygon]) -> List<Polygon> {
   var order = List<Polygon>(), filled_neighbors = List.filled(spaces.size, 0)
   var frontier: List<Int> = [middle]
   loop {
+    invariant order.size + frontier.size > 0
+
     best = frontier.find_min_by(space => {
       ring = spaces[space]
         .filter(corner => spaces_around.get(corner) == outline.turns_in_a_circle())

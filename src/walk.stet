@@ -1,10 +1,12 @@
 // The backtracking loop. A walk fills the board's spaces in order, and can be paused and resumed.
 // Where it can, it has a survey make the placements ahead of it in bulk, and leaps past them.
 import ./board { Board }
-import ./pieces { Face, Pieces, edge_index }
-import ./puzzle { Layout, Puzzle }
+import ./pieces { Face, Pieces, describes, edge_index, is_in, sets_are_apart }
+import ./puzzle { Color, Layout, Placement, Puzzle }
 import ./schedule { Schedule }
 import ./survey { Atlas, Outlook, Surveyor }
+
+part proofs/paths, proofs/walk
 
 // Other sets are searched one step at a time. A smaller one's searches are too short to repay a
 // survey's tables, and a survey keeps a tile's number in a byte.
@@ -30,8 +32,12 @@ data Step { first: Contact, second: Contact, is_checkpoint: Bool }
 
 // What's the same for every search on one board.
 pub type Course { pub readonly board: Board, steps: List<Step>, schedule: Schedule? }
+  claim @steps.size == @board.spaces.size
+  claim every space, step in @steps { is_step_after(@board, space, step) }
 
 pub fn Course.new(board: Board, may_survey: Bool = true) -> Course {
+  claim identical(result.board, board)
+
   Course {
     board,
     steps: List.filled_by(board.size(), space => step_after(board, space)),
@@ -45,6 +51,7 @@ pub fn Course.new(board: Board, may_survey: Bool = true) -> Course {
 
 // All that a search reads and never changes.
 pub type Plan { course: read Course, pieces: Pieces, atlas: Atlas? }
+  claim @pieces.available_at_start.size == @pieces.words
 
 pub fn Plan.new(course: Course, puzzle: Puzzle) -> Plan {
   pieces = Pieces.new(puzzle)
@@ -60,6 +67,8 @@ pub fn Plan.new(course: Course, puzzle: Puzzle) -> Plan {
 pub fn Plan.has_surveys(self) -> Bool { @atlas is not none }
 
 fn step_after(board: Board, space: Size) -> Step {
+  claim is_step_after(board, space, result)
+
   next = space + 1
   if next == board.size() {
     unused = Contact { side: 0, other_space: 0, other_side: 0 }
@@ -93,22 +102,37 @@ pub type Walk {
   // What the latest call of `advance` made and found.
   pub readonly placements: Size = 0,
   pub readonly solution: Layout? = none,
+  // Whether its leaps left the walk every path that it had to find. Surveys aren't proved.
+  pub readonly leaps_were_safe: ProofOnly<Bool> = proof_only(true),
 }
+  claim @depth <= @stack.size and is_in_order(@stack[..@depth])
 
 // Pieces are tried from the lowest number up.
 pub fn Walk.new(plan: Plan) -> Walk {
+  claim every path: Path {
+    if is_wanted(plan, path) { result.has_ahead(plan, path) }
+  }
+
   words = plan.pieces.words
   spaces = plan.course.board.size()
   var stack = List.filled(spaces * words, Frame { candidates: 0, space: 0, word: 0 }), depth = 0
   var available = List.filled(spaces * words, u64(0))
   for word, candidates in reverse plan.pieces.available_at_start {
+    invariant depth <= stack.size and every frame in stack[..depth] { frame.space == 0 }
+    invariant every done in word..words {
+      available.get(done) == plan.pieces.available_at_start[done]
+        and offers(stack[..depth], 0, done, plan.pieces.available_at_start[done])
+    }
+
     available[word] = candidates
     stack[depth] = Frame { candidates, space: 0, word: u16(word) }
     depth += Int(candidates != 0)
   }
 
   placed = List.filled(spaces, u16(0))
-  Walk { stack, depth, available, placed, faces: List<Face>.filled(spaces, [0; 4]) }
+  faces = List<Face>.filled(spaces, [0; 4])
+  proof all_are_ahead_at_first(plan, Trail { frames: stack[..depth], available, placed, faces })
+  Walk { stack, depth, available, placed, faces }
 }
 
 pub fn Walk.is_finished(self) -> Bool { @depth == 0 }
@@ -116,9 +140,18 @@ pub fn Walk.is_finished(self) -> Bool { @depth == 0 }
 // Gives every other untried candidate to a new walk, so that between them the two make just the
 // placements that this one would have made.
 pub fn Walk.split(edit self) -> Walk {
+  claim is_shared_by(old self, self, result)
+
+  spec frames = @stack[..@depth]
   var other = Walk { ..self, depth: 0 }
   var kept = 0, is_given = false
   for level in 0..@depth {
+    invariant 0 <= kept <= level and other.depth <= level
+    invariant @stack.size == other.stack.size == (old @stack).size
+    invariant every later in level..frames.size { @stack[later] == frames[later] }
+    invariant are_dealt(frames[..level], @stack[..kept], other.stack[..other.depth])
+
+    spec (mine, theirs) = (@stack[..kept], other.stack[..other.depth])
     frame = @stack[level]
     var given: u64 = 0, left = frame.candidates
     while left != 0 {
@@ -132,16 +165,29 @@ pub fn Walk.split(edit self) -> Walk {
     other.depth += Int(given != 0)
     @stack[kept] = Frame { ..frame, candidates: frame.candidates ^ given }
     kept += Int(frame.candidates != given)
+    proof one_more_is_dealt(
+      frames,
+      level,
+      given,
+      mine,
+      theirs,
+      @stack[..kept],
+      other.stack[..other.depth],
+    )
   }
 
   @depth = kept
+  proof dealing_shares(old self, self, other)
   other
 }
 
 // Goes on until the walk is finished, has made `allowance` more placements, or finds a solution.
 // The surveyor is only made once it's needed.
 pub fn Walk.advance(edit self, plan: Plan, allowance: Size, edit surveyor: Surveyor?) {
+  claim has_lost_nothing(plan, old self, self)
+
   (@placements, @solution) = (0, none)
+  @leaps_were_safe = proof_only(true)
   atlas = plan.atlas else {
     @placements = @step(plan, allowance)
     return
@@ -150,10 +196,18 @@ pub fn Walk.advance(edit self, plan: Plan, allowance: Size, edit surveyor: Surve
   // A designer's tiles are in the order of its answer, so the first steps often solve them.
   var steps = if @made == 0 { plan.course.steps.size } else { 0 }
   loop {
+    invariant if @leaps_were_safe { keeps_paths(plan, (old self).trail(), @trail(), none) }
+
     @placements += @step(plan, min(steps, allowance - @placements))
     left = allowance - @placements
     if @is_finished() or @solution is not none or left == 0 { break }
-    steps = if left < steps_per_survey { left } else { @leap(plan, atlas, left, edit surveyor) }
+    if left < steps_per_survey {
+      steps = left
+    } else {
+      spec (before, were_safe) = (@trail(), @leaps_were_safe)
+      steps = @leap(plan, atlas, left, edit surveyor)
+      @leaps_were_safe = proof_only(were_safe and keeps_paths(plan, before, @trail(), none))
+    }
   }
 
   @made += @placements
@@ -241,6 +295,9 @@ fn Walk.follow(edit self, plan: Plan, atlas: Atlas, skips: [Size]) -> Int {
 
 // Does what `advance` does, one placement at a time, and returns how many it made.
 fn Walk.step(edit self, plan: Plan, allowance: Size) -> Size {
+  claim keeps_paths(plan, (old self).trail(), @trail(), @solution)
+  claim @leaps_were_safe == old @leaps_were_safe
+
   // Each of the usual sizes gets a copy of the loop, with its inner loop unrolled.
   match plan.pieces.words {
     1 => @step_with(plan, allowance, 1)
@@ -254,8 +311,18 @@ fn Walk.step(edit self, plan: Plan, allowance: Size) -> Size {
 // Each pass makes one placement. Whether it leads anywhere can't be predicted, so no branch asks:
 // frames are always written, and the stack's depth only moves past those that aren't empty.
 inline fn Walk.step_with(edit self, plan: Plan, allowance: Size, words: Size) -> Size {
+  proved require words == plan.pieces.words
+  claim keeps_paths(plan, (old self).trail(), @trail(), @solution)
+  claim @leaps_were_safe == old @leaps_were_safe
+
   var depth = @depth, left = allowance, is_solved = false
+  spec var trail = @trail()
   while depth > 0 and left > 0 {
+    invariant not is_solved and 0 <= depth <= @stack.size and is_in_order(trail.frames)
+    invariant trail
+      == Trail { frames: @stack[..depth], available: @available, placed: @placed, faces: @faces }
+    invariant keeps_paths(plan, (old self).trail(), trail, none)
+
     left -= 1
     Frame { candidates, space: at, word: piece_word } = @stack[depth - 1]
     space = Int(at)
@@ -265,24 +332,37 @@ inline fn Walk.step_with(edit self, plan: Plan, allowance: Size, words: Size) ->
     depth -= Int(others == 0)
     @placed[space] = u16(piece)
     @faces[space] = plan.pieces.faces[piece]
+    spec before = trail
+    spec trail = Trail {
+      frames: @stack[..depth],
+      available: @available,
+      placed: @placed,
+      faces: @faces,
+    }
+
+    proof placing_keeps_paths(plan, (old self).trail(), before, trail, space, piece)
 
     step = plan.course.steps[space]
     if step.is_checkpoint {
-      if not is_first_of_its_turns(plan.course.board, @faces[..space + 1]) { continue }
+      if not is_first_of_its_turns(plan.course.board, @faces[..space + 1]) {
+        proof turned_paths_are_not_wanted(plan, (old self).trail(), trail, space)
+        continue
+      }
+
       is_solved = space + 1 == plan.course.steps.size
-      if is_solved { break }
+      if is_solved {
+        proof a_full_board_is_its_path(plan, (old self).trail(), trail, space)
+        break
+      }
     }
 
     first = fitting(plan.pieces, @faces, step.first, words)
     second = fitting(plan.pieces, @faces, step.second, words)
     flips = plan.pieces.flips.chunk(plan.pieces.placements[piece].tile, words)
-    for word in reverse 0..words {
-      available = @available[space * words + word] ^ flips[word]
-      @available[(space + 1) * words + word] = available
-      next = available & first[word] & second[word]
-      @stack[depth] = Frame { candidates: next, space: at + 1, word: u16(word) }
-      depth += Int(next != 0)
-    }
+    depth = offer(edit @stack, depth, edit @available, at, words, flips, first, second)
+    spec placed = trail
+    spec trail = Trail { ..placed, frames: @stack[..depth], available: @available }
+    proof offering_keeps_paths(plan, (old self).trail(), placed, trail, space, flips, first, second)
   }
 
   @depth = depth
@@ -293,8 +373,50 @@ inline fn Walk.step_with(edit self, plan: Plan, allowance: Size, words: Size) ->
   allowance - left
 }
 
+// Pushes the candidates for the space that follows `at`, and returns the stack's new depth.
+inline fn offer(
+  edit stack: [Frame],
+  depth: Size,
+  edit available: [u64],
+  at: u16,
+  words: Size,
+  flips: [u64],
+  first: [u64],
+  second: [u64],
+) -> Size {
+  proved require depth <= stack.size
+  claim depth <= result <= stack.size
+  claim adds_frames(old stack[..depth], stack[..result], at + 1)
+  claim keeps_rows(old available, available, (at + 1) * words)
+  claim every word in 0..words {
+    is_offered(stack[..result], available, at, words, word, flips, first, second)
+  }
+
+  space = Int(at)
+  var top = depth
+  for word in reverse 0..words {
+    invariant depth <= top <= stack.size
+    invariant adds_frames(old stack[..depth], stack[..top], at + 1)
+    invariant keeps_rows(old available, available, (at + 1) * words)
+    invariant every done in word..words {
+      is_offered(stack[..top], available, at, words, done, flips, first, second)
+    }
+
+    unused = available[space * words + word] ^ flips[word]
+    available[(space + 1) * words + word] = unused
+    next = unused & first[word] & second[word]
+    stack[top] = Frame { candidates: next, space: at + 1, word: u16(word) }
+    top += Int(next != 0)
+  }
+
+  top
+}
+
 // Returns the pieces that would match an earlier neighbor.
 inline fn fitting(pieces: Pieces, faces: [Face], contact: Contact, words: Size) -> [u64] {
+  proved require words == pieces.words
+  claim is_set_for(result, pieces, faces, contact)
+
   color = faces[contact.other_space][contact.other_side]
   pieces.with_edge.chunk(edge_index(color, contact.side), words)
 }
@@ -302,11 +424,19 @@ inline fn fitting(pieces: Pieces, faces: [Face], contact: Contact, words: Size) 
 // Of the pictures that differ only by turning the board, the search keeps the one that sorts first.
 // The faces are those of the whole board, or of its core, which rules most of the others out early.
 fn is_first_of_its_turns(board: Board, faces: [Face]) -> Bool {
+  claim if not result { rules_out(board, faces) }
+
   for turn in board.turns {
     for slot in 0..faces.size * board.sides {
+      invariant is_alike_up_to(faces, board.sides, turn, slot)
+
       color = faces[slot / board.sides][slot % board.sides]
       turned = faces[turn[slot] / board.sides][turn[slot] % board.sides]
-      if turned < color { return false }
+      if turned < color {
+        proof a_lesser_turn_rules_out(board, faces, turn, slot)
+        return false
+      }
+
       if turned > color { break }
     }
   }
