@@ -109,10 +109,14 @@ pub spec fn is_solution(puzzle: Puzzle, layout: [Placement]) -> Bool {
     and every placed in layout {
       placed.tile < puzzle.tiles.size and placed.first_edge < puzzle.board.sides
     }
-    and every tile in 0..puzzle.tiles.size { layout.count(placed => placed.tile == tile) == 1 }
+    and every tile in 0..puzzle.tiles.size { times_used(layout, tile) == 1 }
     and every slot, touching in puzzle.board.across {
       if touching is some(other) { shown(puzzle, layout, slot) == shown(puzzle, layout, other) }
     }
+}
+
+pub spec fn times_used(layout: [Placement], tile: Int) -> Int {
+  layout.count(placed => placed.tile == tile)
 }
 
 // The spec's other rule. Swapping identical tiles leaves every slot's color as it was, and turning

@@ -1,12 +1,18 @@
 // The backtracking loop. A walk fills the board's spaces in order, and can be paused and resumed.
 // Where it can, it has a survey make the placements ahead of it in bulk, and leaps past them.
 import ./board { Board }
-import ./pieces { Face, Pieces, describes, edge_index, is_in, sets_are_apart }
-import ./puzzle { Color, Layout, Placement, Puzzle }
+import ./pieces {
+  Face, Pieces, are_identical, describes, edge_index, face_for, has_piece, is_in, spun, twin_before,
+}
+import ./puzzle {
+  Color, Layout, Placement, Puzzle, is_same_solution, is_solution, shown, shows_it_turned,
+  shows_the_same, times_used,
+}
 import ./schedule { Schedule }
 import ./survey { Atlas, Outlook, Surveyor }
+import ./symmetry { are_symmetries, is_one_after_another, is_symmetry, undoes }
 
-part proofs/paths, proofs/walk
+part proofs/paths, proofs/solutions, proofs/walk
 
 // Other sets are searched one step at a time. A smaller one's searches are too short to repay a
 // survey's tables, and a survey keeps a tile's number in a byte.
@@ -54,6 +60,8 @@ pub type Plan { course: read Course, pieces: Pieces, atlas: Atlas? }
   claim @pieces.available_at_start.size == @pieces.words
 
 pub fn Plan.new(course: Course, puzzle: Puzzle) -> Plan {
+  claim if identical(course.board, puzzle.board) { is_plan_for(result, puzzle) }
+
   pieces = Pieces.new(puzzle)
   atlas = if course.schedule is some(schedule) {
     Atlas.of(schedule, pieces, course.board.sides)

@@ -65,7 +65,7 @@ proof fn faces_repeat(puzzle: Puzzle, tile: Int, period: Int) {
   }
 }
 
-pub proof fn sets_are_apart(words: Int, set: Int, word: Int, other_set: Int, other_word: Int) {
+proof fn sets_are_apart(words: Int, set: Int, word: Int, other_set: Int, other_word: Int) {
   claim if 0 <= word < words and 0 <= other_word < words and set != other_set {
     set * words + word != other_set * words + other_word
   }
