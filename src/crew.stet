@@ -2,7 +2,7 @@
 import cores
 import parallel
 import ./survey { Surveyor }
-import ./walk { Plan, Walk }
+import ./walk { Plan, Walk, has_lost_nothing }
 
 // There's a surveyor for each core, since one's memory about fills a core's cache.
 pub type Crew { surveyors: List<Surveyor?> }
@@ -13,12 +13,37 @@ pub fn Crew.new(most: Size) -> Crew {
 
 // Advances each walk by an equal share of the allowance. The shares add up to exactly that.
 pub fn Crew.advance(edit self, edit walks: [Walk], plan: Plan, allowance: Size) {
+  claim have_lost_nothing(plan, old walks, walks)
+
   count = walks.size
   load = count.ceil_div(@surveyors.size)
   edit surveyors = @surveyors[..]
   parallel.each_index(count.ceil_div(load), member => {
-    for i, edit walk in walks.chunk_up_to(member, load) {
-      walk.advance(plan, (allowance + member * load + i) / count, edit surveyors[member])
+    invariant every i in 0..count {
+      if i < member * load {
+        has_lost_nothing(plan, (old walks)[i], walks[i])
+      } else {
+        identical(walks[i], (old walks)[i])
+      }
     }
+
+    edit share = walks.chunk_up_to(member, load)
+    advance_each(edit share, plan, allowance + member * load, count, edit surveyors[member])
   })
+}
+
+fn advance_each(
+  edit walks: [Walk],
+  plan: Plan,
+  allowance: Size,
+  count: Size,
+  edit surveyor: Surveyor?,
+) {
+  claim have_lost_nothing(plan, old walks, walks)
+
+  for i, edit walk in walks { walk.advance(plan, (allowance + i) / count, edit surveyor) }
+}
+
+pub spec fn have_lost_nothing(plan: Plan, before: [Walk], after: [Walk]) -> Bool {
+  after.size == before.size and every i, walk in after { has_lost_nothing(plan, before[i], walk) }
 }

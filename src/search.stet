@@ -1,8 +1,13 @@
 // Searches a set of tiles for solutions, and says what may be concluded from that.
 import ./board { Board }
-import ./crew { Crew }
+import ./crew { Crew, have_lost_nothing }
 import ./puzzle { Layout, Puzzle, is_same_solution, is_solution }
-import ./walk { Course, Plan, Walk }
+import ./walk {
+  Course, Path, Plan, Walk, each_solution_has_a_path, is_plan_for, is_shared_by, is_wanted,
+  layout_of, may_be_surveyed,
+}
+
+part proofs/search
 
 // The search goes in rounds, in which each of several walks makes a slice of placements. Neither
 // number depends on the machine, so a search gives the same result on any number of cores.
@@ -21,13 +26,23 @@ pub type Verdict =
   | ambiguous(Layout, Layout)
   | undecided(Layout?)  // The search was cut short, perhaps after finding one solution.
 
-pub data Outcome { verdict: Verdict, placements: Size }
+pub data Outcome {
+  verdict: Verdict,
+  placements: Size,
+  // Whether no leap passed over anything that the search had to find. That's only tested.
+  leaps_were_safe: ProofOnly<Bool> = proof_only(false),
+}
 
 // No two of the solutions are the same apart from turning the board or swapping identical tiles.
-data Findings { solutions: List<Layout>, placements: Size, is_complete: Bool }
+data Findings {
+  solutions: List<Layout>,
+  placements: Size,
+  is_complete: Bool,
+  leaps_were_safe: ProofOnly<Bool> = proof_only(false),
+}
 
 // Searches one set after another on the same board, without setting it all up again.
-pub type Solver { course: Course, crew: Crew }
+pub type Solver { pub readonly course: Course, crew: Crew }
 
 // Surveys only save time, so a solver that may not use them is a check on one that does.
 pub fn Solver.new(board: Board, may_survey: Bool = true) -> Solver {
@@ -38,6 +53,9 @@ pub fn Solver.new(board: Board, may_survey: Bool = true) -> Solver {
 pub fn solve(puzzle: Puzzle, limit: Size) -> Outcome {
   claim shows_only_solutions(puzzle, result.verdict)
   claim shows_no_solution_twice(puzzle, result.verdict)
+  claim if result.leaps_were_safe { misses_no_solution(puzzle, result.verdict) }
+  claim result.leaps_were_safe or may_be_surveyed(puzzle.board)
+  claim if result.verdict is :undecided(_) { result.placements == limit }
 
   var solver = Solver.new(puzzle.board)
   solver.solve(puzzle, limit)
@@ -47,6 +65,13 @@ pub fn Solver.solve(edit self, puzzle: Puzzle, limit: Size) -> Outcome {
   require puzzle.board.outline == @course.board.outline
   claim shows_only_solutions(puzzle, result.verdict)
   claim shows_no_solution_twice(puzzle, result.verdict)
+  claim if result.leaps_were_safe and identical(puzzle.board, @course.board) {
+    misses_no_solution(puzzle, result.verdict)
+  }
+
+  claim result.leaps_were_safe or @course.has_surveys()
+  claim if result.verdict is :undecided(_) { result.placements == limit }
+  claim identical(@course, old @course)
 
   findings = @explore(puzzle, 2, limit)
   if not findings.solutions.all(layout => puzzle.is_solved_by(layout)) {
@@ -57,7 +82,11 @@ pub fn Solver.solve(edit self, puzzle: Puzzle, limit: Size) -> Outcome {
     panic("the search counted a solution twice")
   }
 
-  Outcome { verdict: judge(findings), placements: findings.placements }
+  Outcome {
+    verdict: judge(findings),
+    placements: findings.placements,
+    leaps_were_safe: findings.leaps_were_safe,
+  }
 }
 
 pub spec fn shows_only_solutions(puzzle: Puzzle, verdict: Verdict) -> Bool {
@@ -70,6 +99,24 @@ pub spec fn shows_only_solutions(puzzle: Puzzle, verdict: Verdict) -> Bool {
 
 pub spec fn shows_no_solution_twice(puzzle: Puzzle, verdict: Verdict) -> Bool {
   if verdict is :ambiguous(one, other) { not is_same_solution(puzzle, one, other) }
+}
+
+pub spec fn misses_no_solution(puzzle: Puzzle, verdict: Verdict) -> Bool {
+  match verdict {
+    :impossible => has_no_others(puzzle, [])
+    :unique(answer) => has_no_others(puzzle, [answer])
+    :ambiguous(_, _) | :undecided(_) => true
+  }
+}
+
+// Every way to fit the tiles is one of these, apart from a turn or a swap of identical tiles.
+pub spec fn has_no_others(puzzle: Puzzle, solutions: [Layout]) -> Bool {
+  opaque
+  every layout: Layout {
+    if is_solution(puzzle, layout) {
+      any found in solutions { is_same_solution(puzzle, layout, found) }
+    }
+  }
 }
 
 fn judge(findings: Findings) -> Verdict {
@@ -93,10 +140,24 @@ fn Solver.explore(
   limit: Size,
   slice: Size = placements_per_slice,
 ) -> Findings {
+  claim if result.is_complete
+      and result.leaps_were_safe
+      and identical(puzzle.board, @course.board) {
+    has_no_others(puzzle, result.solutions)
+  }
+
+  claim result.leaps_were_safe or @course.has_surveys()
+  claim result.is_complete or result.solutions.size >= wanted or result.placements == limit
+  claim identical(@course, old @course)
+
   plan = Plan.new(@course, puzzle)
   var walks: List<Walk> = [Walk.new(plan)], solutions = List<Layout>(), placements = 0
   var quiet_rounds = 0
+  spec var is_safe = true
   loop {
+    invariant if is_safe { accounts_for_all(plan, walks, solutions) } else { plan.has_surveys() }
+
+    spec (before, found_before) = (walks, solutions)
     round = walks.size * slice
     rounds = min(quiet_rounds / quiet_rounds_for_each, (limit - placements) / round)
     if rounds > 1 and plan.has_surveys() {
@@ -107,23 +168,52 @@ fn Solver.explore(
 
     is_quiet = walks.size == max_walks and not walks.any(walk => has_stopped(walk))
     quiet_rounds = if is_quiet { quiet_rounds + 1 } else { 0 }
-    for walk in walks {
+    for i, walk in walks {
+      invariant collects(walks[..i], found_before, solutions)
+
       placements += walk.placements
       if walk.solution is some(layout) { solutions.push(layout) }
     }
 
-    walks.retain(walk => not walk.is_finished())
+    proof a_round_keeps_account(plan, before, walks, found_before, solutions)
+    spec is_safe = is_safe and walks.all(walk => walk.leaps_were_safe)
+    drop_finished(edit walks)
     if walks.is_empty() or solutions.size >= wanted or placements == limit {
-      return Findings { solutions, placements, is_complete: walks.is_empty() }
+      proof if is_safe and walks.is_empty() and is_plan_for(plan, puzzle) {
+        the_paths_are_all_the_solutions(plan, puzzle, solutions)
+      }
+
+      return Findings {
+        solutions,
+        placements,
+        is_complete: walks.is_empty(),
+        leaps_were_safe: proof_only(is_safe),
+      }
     }
 
-    // A walk that stopped early at a solution is left whole, since a rival is often close by.
-    for i in 0..walks.size {
-      if walks.size == max_walks { break }
-      if walks[i].solution is not none { continue }
-      half = walks[i].split()
-      if not half.is_finished() { walks.push(half) }
-    }
+    split_some(edit walks)
+  }
+}
+
+fn drop_finished(edit walks: List<Walk>) {
+  claim leaves_all_ahead(old walks, walks)
+
+  walks.retain(walk => not walk.is_finished())
+}
+
+// A walk that stopped early at a solution is left whole, since a rival is often close by.
+fn split_some(edit walks: List<Walk>) {
+  claim leaves_all_ahead(old walks, walks)
+
+  for i in 0..walks.size {
+    invariant leaves_all_ahead(old walks, walks)
+
+    if walks.size == max_walks { break }
+    if walks[i].solution is not none { continue }
+    spec before = walks
+    half = walks[i].split()
+    proof a_split_leaves_all_ahead(before, i, walks[i], half)
+    if not half.is_finished() { walks.push(half) }
   }
 }
 
@@ -131,6 +221,8 @@ fn has_stopped(walk: Walk) -> Bool { walk.is_finished() or walk.solution is not 
 
 // Runs some rounds as one, but none after the first in which a walk stops.
 fn advance_quietly(edit crew: Crew, edit walks: List<Walk>, plan: Plan, slice: Size, rounds: Size) {
+  claim have_lost_nothing(plan, old walks, walks)
+
   before = copy walks
   crew.advance(edit walks, plan, rounds * slice * walks.size)
   stopped =

@@ -176,6 +176,12 @@ fn plain_explore(puzzle: Puzzle, wanted: Size, limit: Size, slice: Size) -> Find
   }
 }
 
+fn expect_same_as_plain(puzzle: Puzzle, limit: Size, slice: Size) {
+  (fast, plain) = (explore(puzzle, 2, limit, slice), plain_explore(puzzle, 2, limit, slice))
+  expect fast.solutions == plain.solutions
+  expect (fast.placements, fast.is_complete) == (plain.placements, plain.is_complete)
+}
+
 table Usual | board_name: Str | colors: Int {
   squares   | "4x4"           | 6
   oblong    | "5x3"           | 7
@@ -192,12 +198,12 @@ test "it finds the same solutions as the plain search, after just as many placem
 ) {
   puzzle = random_puzzle(usual.board_name, usual.colors + extra_colors, seed)
   limit = 70_000 - Int(shortfall)
-  expect explore(puzzle, 2, limit, slice) == plain_explore(puzzle, 2, limit, slice)
+  expect_same_as_plain(puzzle, limit, slice)
 }
 
 test "it does so with slices that are long enough to survey" {
   set_time_limit(120s)
   (board_name, colors) = each(("5x5", 9), ("6x4", 9), ("hexagon-2", 11), ("8x8", 18))
   (puzzle, slice) = (random_puzzle(board_name, colors, 1), each(1000, placements_per_slice))
-  expect explore(puzzle, 2, 1_000_000, slice) == plain_explore(puzzle, 2, 1_000_000, slice)
+  expect_same_as_plain(puzzle, 1_000_000, slice)
 }

@@ -43,16 +43,19 @@ pub type Course { pub readonly board: Board, steps: List<Step>, schedule: Schedu
 
 pub fn Course.new(board: Board, may_survey: Bool = true) -> Course {
   claim identical(result.board, board)
+  claim if result.has_surveys() { may_survey and may_be_surveyed(board) }
 
   Course {
     board,
     steps: List.filled_by(board.size(), space => step_after(board, space)),
-    schedule: if may_survey and min_surveyed_tiles <= board.size() <= max_surveyed_tiles {
-      Schedule.new(board)
-    } else {
-      none
-    },
+    schedule: if may_survey and may_be_surveyed(board) { Schedule.new(board) } else { none },
   }
+}
+
+pub fn Course.has_surveys(self) -> Bool { @schedule is not none }
+
+pub fn may_be_surveyed(board: Board) -> Bool {
+  min_surveyed_tiles <= board.size() <= max_surveyed_tiles
 }
 
 // All that a search reads and never changes.
@@ -61,6 +64,7 @@ pub type Plan { course: read Course, pieces: Pieces, atlas: Atlas? }
 
 pub fn Plan.new(course: Course, puzzle: Puzzle) -> Plan {
   claim if identical(course.board, puzzle.board) { is_plan_for(result, puzzle) }
+  claim if result.has_surveys() { course.has_surveys() }
 
   pieces = Pieces.new(puzzle)
   atlas = if course.schedule is some(schedule) {

@@ -136,6 +136,7 @@ spec fn keeps_paths(plan: Plan, before: Trail, after: Trail, solution: Layout?) 
 
 // Only a leap could lose a path, and only a plan that has surveys leaps.
 pub spec fn has_lost_nothing(plan: Plan, before: Walk, after: Walk) -> Bool {
+  opaque
   if after.leaps_were_safe {
     keeps_paths(plan, before.trail(), after.trail(), after.solution)
   } else {
@@ -144,6 +145,7 @@ pub spec fn has_lost_nothing(plan: Plan, before: Walk, after: Walk) -> Bool {
 }
 
 pub spec fn is_shared_by(whole: Walk, one: Walk, other: Walk) -> Bool {
+  opaque
   every pieces: Pieces {
     every path: Path {
       if is_ahead(pieces, whole.trail(), path) {
