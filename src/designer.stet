@@ -2,8 +2,9 @@
 import random { Rng }
 import ./board { Board }
 import ./coloring { Coloring }
-import ./puzzle { Layout, Puzzle, is_solution, upright }
-import ./search { Solver }
+import ./puzzle { Layout, Puzzle, Tile, is_solution, is_upright, upright }
+import ./search { Solver, has_no_others }
+import ./walk { may_be_surveyed }
 
 // Setting a search up is charged as this many placements for each tile, so that the effort limits
 // the time even on a board whose searches are tiny.
@@ -15,6 +16,8 @@ pub data Design {
   // How many placements a complete search of this set takes.
   measure: Size,
   work: Work,
+  // Whether no leap of that search passed over anything that it had to find.
+  leaps_were_safe: ProofOnly<Bool>,
 }
 
 // What it took to make a design.
@@ -24,12 +27,22 @@ pub data Work { placements: Size = 0, recolorings: Size = 0 }
 data Candidate { coloring: Coloring, measure: Size }
 
 type Designer { board: Board, solver: Solver, rng: Rng, effort_left: Int, work: Work = Work {} }
+  claim identical(@board, @solver.course.board)
+  claim if @solver.course.has_surveys() { may_be_surveyed(@board) }
 
 // Returns none if the effort, which is in placements, runs out before any set is shown to be
 // unique. Without a number of colors, it tries fewer and fewer.
 pub fn design(board: Board, colors: Size?, effort: Size, seed: u64) -> Design? {
   require if colors is some(count) { 2 <= count <= board.edge_count() }
   claim if result is some(made) { is_solution(made.puzzle, made.answer) }
+  claim if result is some(made) and made.leaps_were_safe {
+    has_no_others(made.puzzle, [made.answer])
+  }
+
+  claim if result is some(made) { made.leaps_were_safe or may_be_surveyed(board) }
+  claim if result is some(made) {
+    identical(made.puzzle.board, board) and is_boxed(made.puzzle.tiles)
+  }
 
   var designer = Designer {
     board,
@@ -51,13 +64,26 @@ pub fn design(board: Board, colors: Size?, effort: Size, seed: u64) -> Design? {
   outcome = designer.solver.solve(puzzle, best.measure)
   :unique(answer) = outcome.verdict else panic("sorting the tiles changed the search")
   designer.record(outcome.placements)
-  Design { puzzle, answer, measure: outcome.placements, work: designer.work }
+  Design {
+    puzzle,
+    answer,
+    measure: outcome.placements,
+    work: designer.work,
+    leaps_were_safe: outcome.leaps_were_safe,
+  }
 }
 
 // Turns the tiles upright and sorts them. The result depends only on which tiles there are, so it
 // can't hint at where they go.
 fn boxed(puzzle: Puzzle) -> Puzzle {
+  claim identical(result.board, puzzle.board) and is_boxed(result.tiles)
+
   Puzzle { ..puzzle, tiles: puzzle.tiles.map(tile => upright(tile)).sorted() }
+}
+
+// There's only one way to box any set of tiles like this.
+pub spec fn is_boxed(tiles: [Tile]) -> Bool {
+  tiles.is_sorted() and every tile in tiles { is_upright(tile) }
 }
 
 // Fewer colors make for more dead ends, but also more rivals. This starts with a color for each

@@ -29,7 +29,35 @@ pub fn turned(tile: [Color], first_edge: Size) -> Tile { tile[first_edge..] + ti
 
 // Returns the tile turned so that its colors sort first, which is the same for identical tiles.
 pub fn upright(tile: [Color]) -> Tile {
-  List.filled_by(tile.size, edge => turned(tile, edge)).min() else panic("a tile has edges")
+  claim is_upright(result) and any edge in 0..tile.size { result == from_edge(tile, edge) }
+
+  least = List.filled_by(tile.size, edge => turned(tile, edge)).min() else panic("a tile has edges")
+  proof the_least_turn_is_upright(tile, least)
+  least
+}
+
+pub spec fn is_upright(tile: [Color]) -> Bool {
+  opaque
+  every edge in 0..tile.size { not (from_edge(tile, edge) < tile) }
+}
+
+spec fn from_edge(tile: [Color], edge: Int) -> [Color] {
+  if 0 <= edge < tile.size { tile[edge..] + tile[..edge] } else { tile }
+}
+
+proof fn the_least_turn_is_upright(tile: [Color], least: [Color]) {
+  require any edge in 0..tile.size { least == from_edge(tile, edge) }
+  require every edge in 0..tile.size { not (from_edge(tile, edge) < least) }
+  claim is_upright(least)
+
+  prove every edge in 0..tile.size {
+    every more in 0..tile.size {
+      from_edge(from_edge(tile, edge), more) == from_edge(
+        tile,
+        if edge + more < tile.size { edge + more } else { edge + more - tile.size },
+      )
+    }
+  }
 }
 
 // Returns the colors that a placed tile shows, clockwise from its space's first side.

@@ -63,11 +63,10 @@ pub fn solve(puzzle: Puzzle, limit: Size) -> Outcome {
 
 pub fn Solver.solve(edit self, puzzle: Puzzle, limit: Size) -> Outcome {
   require puzzle.board.outline == @course.board.outline
+  proved require identical(puzzle.board, @course.board)
   claim shows_only_solutions(puzzle, result.verdict)
   claim shows_no_solution_twice(puzzle, result.verdict)
-  claim if result.leaps_were_safe and identical(puzzle.board, @course.board) {
-    misses_no_solution(puzzle, result.verdict)
-  }
+  claim if result.leaps_were_safe { misses_no_solution(puzzle, result.verdict) }
 
   claim result.leaps_were_safe or @course.has_surveys()
   claim if result.verdict is :undecided(_) { result.placements == limit }
@@ -140,11 +139,8 @@ fn Solver.explore(
   limit: Size,
   slice: Size = placements_per_slice,
 ) -> Findings {
-  claim if result.is_complete
-      and result.leaps_were_safe
-      and identical(puzzle.board, @course.board) {
-    has_no_others(puzzle, result.solutions)
-  }
+  proved require identical(puzzle.board, @course.board)
+  claim if result.is_complete and result.leaps_were_safe { has_no_others(puzzle, result.solutions) }
 
   claim result.leaps_were_safe or @course.has_surveys()
   claim result.is_complete or result.solutions.size >= wanted or result.placements == limit
@@ -179,7 +175,7 @@ fn Solver.explore(
     spec is_safe = is_safe and walks.all(walk => walk.leaps_were_safe)
     drop_finished(edit walks)
     if walks.is_empty() or solutions.size >= wanted or placements == limit {
-      proof if is_safe and walks.is_empty() and is_plan_for(plan, puzzle) {
+      proof if is_safe and walks.is_empty() {
         the_paths_are_all_the_solutions(plan, puzzle, solutions)
       }
 
