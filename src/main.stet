@@ -47,6 +47,27 @@ type Millions = Int where 1 <= it <= countless / million
 // The ways that a run can fail. Each one holds the message for the user.
 type Failure = gave_up(Text) | bad_input(Text) | write_failed(Text)
 
+// A set is only written out as it was designed.
+claim before notation.write(puzzle) {
+  any designer.design(_, _, _, _) returned some(made) { identical(made.puzzle, puzzle) }
+}
+
+// A report gives the verdict and the measure of a search of those very tiles.
+claim before report.text(puzzle, outcome) {
+  any search.Solver.solve(_, searched, _) returned found {
+    identical(searched, puzzle)
+      and found.verdict == outcome.verdict
+      and found.placements == outcome.placements
+  }
+}
+
+// A printout is only made of tiles that a search called unique, with the answer that it found.
+claim before printout.document(puzzle, answer, measure, _) {
+  any search.Solver.solve(_, searched, _) returned found {
+    identical(searched, puzzle) and found.verdict == :unique(answer) and found.placements == measure
+  }
+}
+
 fn run_design(board_name: Str, options: DesignOptions) -> u8 {
   board = Board.new(Outline.parse(board_name) catch e { fail Failure.bad_input("{e}") })
   if options.colors is some(count) and count > board.edge_count() {
