@@ -23,7 +23,8 @@
 - Tiles are printed on one side, so they can be turned but not flipped. A mirror image of the answer
   that the tiles can make is another solution.
 - Turning a tile that looks the same afterward, such as A B A B, isn't another solution.
-- A design uses its colors about equally often, since a rare one would show where to begin.
+- A design uses its colors about equally often, since a rare one would show where to begin. They
+  start out equal, and a recolored edge takes the rarest, but a color may end below half its share.
 - A design may have identical tiles, or a tile of one color.
 - The effort is counted in placements and not in time, and setting up each search is charged to it.
   The last search of the finished set is extra.

@@ -55,3 +55,33 @@ test "cutting again in place gives the same tiles" (sample: Sample, seed: u32) {
   coloring.recut(edit puzzle)
   expect puzzle.tiles == coloring.cut(board).tiles
 }
+
+test "colors are used equally often at first, and stirring keeps that" (sample: Sample, seed: u32) {
+  board = board_of(sample.board_name)
+  var rng = random.new(seed), coloring = Coloring.random(board, sample.colors, edit rng)
+  fewest = board.edge_count() / sample.colors
+  for _ in 0..5 {
+    for color in 0..sample.colors {
+      expect fewest <= board.edges().count(slot => coloring.picture[slot] == color) <= fewest + 1
+    }
+
+    coloring.stir(board, edit rng)
+  }
+}
+
+test "a rival doesn't show the answer" {
+  coloring = Coloring { color_count: 7, picture: [1, 0, 2, 3, 4, 5, 1, 0] }
+  puzzle = coloring.cut(board_of("2x1"))
+  :ambiguous(one, other) = search.solve(puzzle, 100).verdict else panic("it has two")
+  expect coloring.is_shown_by(puzzle, one) != coloring.is_shown_by(puzzle, other)
+}
+
+test "an edge is recolored with the rarest of the other colors" (sample: Sample, seed: u32) {
+  board = board_of(sample.board_name)
+  var rng = random.new(seed), coloring = Coloring.random(board, sample.colors, edit rng)
+  uses = List.filled_by(sample.colors, color => coloring.picture.count(each => each == color))
+  old_color = u16(rng.below(sample.colors))
+  chosen = coloring.rarest_color_except(old_color, edit rng)
+  expect chosen != old_color
+  expect every color, count in uses { color == old_color or uses[chosen] <= count }
+}

@@ -9,5 +9,7 @@ for board in 5x5 6x6 triangle-5 hexagon-2; do
   sed -n 's/^# \{0,1\}//p' set | diff - report
 
   # The number of cores makes no difference.
-  STET_CORES=1 "$PROGRAM" design "$board" --effort 50 | diff - set
+  for cores in 1 2 3; do
+    STET_CORES=$cores "$PROGRAM" design "$board" --effort 50 | diff - set
+  done
 done
