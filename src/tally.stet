@@ -4,7 +4,9 @@
 // one's children are in the next layer. Some positions are *dead*: they hold no layout, and have no
 // children. Barren children are only counted, and have no positions.
 import masks
-import ./rows { Row, abreast, width, zeros }
+import ./rows { Row, abreast, are_totals_of, total_before, width, zeros }
+
+part proofs/tally
 
 // 64 positions of a layer.
 pub data Block {
@@ -85,12 +87,35 @@ inline fn Layer.cut(self, position: Size) -> Cut {
   }
 }
 
-inline fn count_through(bits: u64, lane: Size) -> Int { (bits <<% (width - 1 - lane)).count_ones() }
+inline fn count_through(bits: u64, lane: Size) -> Int {
+  proved require lane < width
+  claim result == bits_before(bits, lane + 1) by { counting_by_shifts(bits, lane) }
+
+  (bits <<% (width - 1 - lane)).count_ones()
+}
+
+spec fn bits_before(bits: u64, end: Int) -> Int {
+  if end <= 0 { 0 } else { bits_before(bits, end - 1) + Int(has_bit(bits, end - 1)) }
+}
 
 // Returns a lane's running total in full, by counting the times that the row has wrapped around.
 inline fn total_through(ends: Row, lane: Size) -> Int {
+  proved require lane < width
+  claim every counts: Row {
+    if are_totals_of(ends, counts) { result == total_before(counts, lane + 1) }
+  }
+
   starts = rows.shifted(ends, 1)
-  256 * count_through(masks.bitmask_x64(k => ends[k] < starts[k]), lane) + Int(ends[lane])
+  falls = masks.bitmask_x64(k => ends[k] < starts[k])
+  prove every counts: Row {
+    if are_totals_of(ends, counts) {
+      256 * bits_before(falls, lane + 1) + ends[lane] == total_before(counts, lane + 1)
+    }
+  } by {
+    each_wrap_is_a_fall(counts, ends, falls, lane)
+  }
+
+  256 * count_through(falls, lane) + Int(ends[lane])
 }
 
 // The way to a later point of a search. On each space in turn, a walk passes over some candidates
