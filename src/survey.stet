@@ -19,6 +19,7 @@ pub data Atlas { schedule: read Schedule, lookups: Lookups, screens: Screens? }
 // Returns none if the set's colors don't fit the tables.
 pub fn Atlas.of(schedule: Schedule, pieces: Pieces, sides: Size) -> Atlas? {
   from schedule
+  proved require 3 <= sides <= 4
 
   lookups = try Lookups.of(pieces, sides)
   screens = Screens.of(schedule.corners, pieces, lookups, sides)
