@@ -17,7 +17,7 @@ fn searched(puzzle: Puzzle, limit: Size, may_survey: Bool) -> Outcome {
   solver.solve(puzzle, limit)
 }
 
-// A design's own last search has surveys, so it would lose the same rivals as the earlier ones.
+// If a design's own last search is long, it has surveys, and would lose the same rivals again.
 fn check_design(outline: Outline) {
   made = designer.design(Board.new(outline), none, 300_000_000, 1) else panic("it has no design")
   outcome = searched(made.puzzle, made.measure, may_survey: false)

@@ -10,6 +10,10 @@ import ./walk { may_be_surveyed }
 // the time even on a board whose searches are tiny.
 const setup_cost_per_tile = 2000
 
+// A single step takes as long as up to ten of a survey's placements, so a last search that's within
+// this fraction of the effort can go without surveys and hardly add to the time.
+const effort_per_single_step = 100
+
 pub data Design {
   puzzle: Puzzle,
   answer: Layout,
@@ -39,7 +43,11 @@ pub fn design(board: Board, colors: Size?, effort: Size, seed: u64) -> Design? {
     has_no_others(made.puzzle, [made.answer])
   }
 
-  claim if result is some(made) { made.leaps_were_safe or may_be_surveyed(board) }
+  claim if result is some(made) {
+    made.leaps_were_safe
+      or may_be_surveyed(board) and made.measure > effort / effort_per_single_step
+  }
+
   claim if result is some(made) {
     identical(made.puzzle.board, board) and is_boxed(made.puzzle.tiles)
   }
@@ -59,10 +67,16 @@ pub fn design(board: Board, colors: Size?, effort: Size, seed: u64) -> Design? {
 
   best = designer.harden(first)
 
-  // The verdict that counts is on the very tiles that go in the box.
+  // The verdict that counts is on the very tiles that go in the box. Where there's time, it's
+  // reached by steps alone, so that a rival which surveys lost wouldn't be lost again.
   puzzle = boxed(best.coloring.cut(board))
+  if best.measure <= effort / effort_per_single_step {
+    designer.solver = Solver.new(board, may_survey: false)
+  }
+
   outcome = designer.solver.solve(puzzle, best.measure)
-  :unique(answer) = outcome.verdict else panic("sorting the tiles changed the search")
+  :unique(answer) = outcome.verdict else panic("the last search has another verdict")
+  if outcome.placements != best.measure { panic("the last search has another measure") }
   designer.record(outcome.placements)
   Design {
     puzzle,
