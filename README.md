@@ -67,20 +67,51 @@ minute. With the defaults, these take under 20 MB:
 | 16x16 | 256 | 53 | 44,609,737 | 0.6 s |
 
 ## What's proved, checked and tested
-**Proved:** The check of a layout accepts it exactly when each tile is used once and all touching
-edges match. Working out which edges touch is only tested. The verdict is "unique" exactly when the
-search reports that it's complete and found one solution. That its report is right is only tested.
+**Proved:**
+- A set that's called unique has no solution but its answer, apart from turning the board or swapping
+  identical tiles, and one that's called impossible has none. That covers the tables of pieces, each
+  step, splitting the search among the cores, running several rounds at once, and keeping just one
+  turn of the board. **It assumes that no survey leaps past a solution.**
+- Nothing is assumed of surveys for a set of under 13 or over 256 tiles, or for a design whose
+  measure is at most a hundredth of its effort, since its last search goes without them. With the
+  defaults, that's a measure of up to 10 million.
+- A search is only undecided once it has made all the placements that it was allowed.
+- Which edges touch, and which turns a board has, follow from where its spaces' corners are.
+- The check of a layout accepts it exactly when each tile is used once and all touching edges match.
+  The check of two layouts calls them alike exactly when they show the same colors, turned or not.
+- A design's tiles are sorted, and each is turned so that its colors sort first, which doesn't depend
+  on the answer.
+- The report and the printout are given the very tiles that were searched, with that search's answer
+  and measure, and the list of tiles is given the design's.
+- Some parts of a survey: its running totals, dealing candidates to lanes, finding a set bit, and that
+  its lookups have each piece in the walk's order. Its screens keep any candidate, of those that fit
+  in a word, that leaves the next space two colors which some piece has.
 
-**Checked on every run:** Every solution that's shown has passed that check, and a design is searched
-once more, in full, as the very tiles that are printed.
+The proofs are about runs that finish, and don't say that one will, or that it won't panic. They stop
+at the rest of a survey (src/survey.stet, batch.stet, schedule.stet, forecast.stet and the route in
+tally.stet), and at how a walk follows its route. The lemmas are in src/proofs/.
+
+**Checked on every run,** with a panic if the check fails:
+- Every solution that's shown passes the check of a layout.
+- The two that are shown for an ambiguous set aren't alike, so a turn or a swap never makes a set
+  ambiguous.
+- A board's turns keep its spaces whole and touching edges together, each can be undone, and any two
+  make a third or none. The proof of uniqueness rests on that check.
+- A design is searched once more, in full, as the very tiles that are printed. That search has to
+  find it unique, with the same measure.
 
 **Only tested:**
-- The search misses no solution, and counts none twice for a turn of the board or a swap of identical
-  tiles. Its counts, and the designs' uniqueness, are compared with a plain solver that shares no
-  code with it (src/model.tests).
 - Surveys change no result. A search that leaps is compared with one that makes every placement
-  singly (src/walk.tests and src/search.tests), and test/designs.sh pins ten whole designs.
-- The text and the drawing show the set and its answer faithfully. The drawing is read back and
-  measured.
-- The tiles' order and rotation in the box don't depend on where the answer has them.
+  singly (src/walk.tests and src/search.tests), on each side of the limits on tiles and colors, and
+  on answers that a turn leaves as they were. test/designs.sh pins ten whole designs.
+- The search itself finds each solution just once, and counts its placements rightly. Its solutions,
+  and the designs' uniqueness, are also counted by a plain solver that shares no code with it
+  (src/model.tests).
+- A board's spaces are laid out in its shape.
+- A set is read faithfully, and the text and the drawing show it and its answer faithfully. Both are
+  read back, and the drawing is measured.
+- The designer finds a set, and starts with its colors in equal shares.
 - The result is the same on any number of cores.
+
+Two longer checks are run by hand, as their first lines say. slow/surveys.stet compares surveys with
+single steps on every board of up to 256 tiles, and slow/boards.stet sets up every board.

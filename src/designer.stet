@@ -44,8 +44,7 @@ pub fn design(board: Board, colors: Size?, effort: Size, seed: u64) -> Design? {
   }
 
   claim if result is some(made) {
-    made.leaps_were_safe
-      or may_be_surveyed(board) and made.measure > effort / effort_per_single_step
+    made.leaps_were_safe or 13 <= made.puzzle.tiles.size <= 256 and made.measure > effort / 100
   }
 
   claim if result is some(made) {

@@ -4,7 +4,7 @@ import ./crew { Crew, have_lost_nothing }
 import ./puzzle { Layout, Puzzle, is_same_solution, is_solution }
 import ./walk {
   Course, Path, Plan, Walk, each_solution_has_a_path, is_plan_for, is_shared_by, is_wanted,
-  layout_of, may_be_surveyed,
+  layout_of,
 }
 
 part proofs/search
@@ -54,7 +54,7 @@ pub fn solve(puzzle: Puzzle, limit: Size) -> Outcome {
   claim shows_only_solutions(puzzle, result.verdict)
   claim shows_no_solution_twice(puzzle, result.verdict)
   claim if result.leaps_were_safe { misses_no_solution(puzzle, result.verdict) }
-  claim result.leaps_were_safe or may_be_surveyed(puzzle.board)
+  claim result.leaps_were_safe or 13 <= puzzle.tiles.size <= 256
   claim if result.verdict is :undecided(_) { result.placements == limit }
 
   var solver = Solver.new(puzzle.board)
