@@ -68,10 +68,10 @@ minute. With the defaults, these take under 20 MB:
 
 ## What's proved, checked and tested
 **Proved:**
-- A set that's called unique has no solution but its answer, apart from turning the board or swapping
-  identical tiles, and one that's called impossible has none. That covers the tables of pieces, each
-  step, splitting the search among the cores, running several rounds at once, and keeping just one
-  turn of the board. **It assumes that no survey leaps past a solution.**
+- A set that's called unique has no solution but its answer, apart from turning the board or
+  swapping identical tiles, and one that's called impossible has none. That covers the tables of
+  pieces, each step, splitting the search among the cores, running several rounds at once, and
+  keeping just one turn of the board. **It assumes that no survey leaps past a solution.**
 - Nothing is assumed of surveys for a set of under 13 or over 256 tiles, or for a design whose
   measure is at most a hundredth of its effort, since its last search goes without them. With the
   defaults, that's a measure of up to 10 million.
@@ -79,15 +79,15 @@ minute. With the defaults, these take under 20 MB:
 - Which edges touch, and which turns a board has, follow from where its spaces' corners are.
 - The check of a layout accepts it exactly when each tile is used once and all touching edges match.
   The check of two layouts calls them alike exactly when they show the same colors, turned or not.
-- A design's tiles are sorted, and each is turned so that its colors sort first, which doesn't depend
-  on the answer.
+- A design's tiles are sorted, and each is turned so that its colors sort first, which doesn't
+  depend on the answer.
 - The report and the printout are given the very tiles that were searched, with that search's answer
   and measure, and the list of tiles is given the design's.
-- Some parts of a survey: its running totals, dealing candidates to lanes, finding a set bit, and that
-  its lookups have each piece in the walk's order. Its screens keep any candidate, of those that fit
-  in a word, that leaves the next space two colors which some piece has.
+- Some parts of a survey: its running totals, dealing candidates to lanes, finding a set bit, and
+  that its lookups have each piece in the walk's order. Its screens keep any candidate, of those
+  that fit in a word, that leaves the next space two colors which some piece has.
 
-The proofs are about runs that finish, and don't say that one will, or that it won't panic. They stop
+The proofs are about runs that finish. They don't say that one will, or rule out a panic. They stop
 at the rest of a survey (src/survey.stet, batch.stet, schedule.stet, forecast.stet and the route in
 tally.stet), and at how a walk follows its route. The lemmas are in src/proofs/.
 

@@ -157,8 +157,6 @@ fn slots_by_segment(segments: [Segment]) -> Map<Segment, Size> {
 
   var slots = Map<Segment, Size>()
   for slot, segment in segments {
-    invariant finds_each(slots, segments[..slot])
-
     if slots.has(segment) { panic("two spaces overlap") }
     slots[segment] = slot
   }
@@ -189,20 +187,10 @@ fn turns_of(outline: Outline, segments: [Segment], slots: Map<Segment, Size>) ->
       any done in 1..times { turns_by(turn, done, outline, segments) }
     }
 
-    invariant every done in 1..times {
-      if stays_on_board(done, outline, segments) {
-        any turn in turns { turns_by(turn, done, outline, segments) }
-      }
-    }
-
     turned = turned.map(((from, to)) => (outline.turn(from), outline.turn(to)))
-    prove every slot, segment in segments { lands_on(segment, turned[slot], times, outline) }
     if turned.all(segment => slots.has(segment)) {
       landed = turned.map(segment => slots.get(segment) else panic("it's on the board"))
-      prove turns_by(landed, times, outline, segments)
       turns.push(landed)
-    } else {
-      prove not stays_on_board(times, outline, segments)
     }
   }
 
@@ -232,8 +220,6 @@ fn in_spiral_order(outline: Outline, spaces: [Polygon]) -> List<Polygon> {
   var order = List<Polygon>(), filled_neighbors = List.filled(spaces.size, 0)
   var frontier: List<Int> = [middle]
   loop {
-    invariant order.size + frontier.size > 0
-
     best = frontier.find_min_by(space => {
       ring = spaces[space]
         .filter(corner => spaces_around.get(corner) == outline.turns_in_a_circle())

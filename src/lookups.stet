@@ -84,13 +84,6 @@ inline fn lookups_with(pieces: Pieces, sides: Size) -> Lookups? {
   var first_bytes = [u8(255); max_word_bits]
   var last_bytes = [u8(0); max_word_bits]
   for piece, face in pieces.faces {
-    invariant words.size == 12 * word_pages
-    invariant every side in 0..sides {
-      every color in 0..width {
-        numbered[side][color] == rank(pieces.faces, piece, side, color)
-      }
-    }
-
     invariant every done in 0..piece {
       every side in 0..sides { has_side(words, bits, pieces, sides, done, side) }
     }

@@ -55,12 +55,6 @@ inline fn pieces_with(puzzle: Puzzle, sides: Size) -> Pieces {
     invariant starts_with_first_twins(available_at_start, words, placements, twins[..at])
     invariant flips_tile_and_twin(flips, words, placements, twins[..at])
 
-    prove twin_before(twins[..at], pair.later) is none
-    prove every tile: Size {
-      twin_before(twins[..at + 1], tile)
-        == if tile == pair.later { pair.earlier } else { twin_before(twins[..at], tile) }
-    }
-
     (from, to) = (first_pieces[pair.later], first_pieces[pair.later + 1])
     flip_all(edit flips, words, pair.earlier, from, to)
     flip_all(edit available_at_start, words, 0, from, to)
@@ -92,9 +86,7 @@ inline fn listing_of(puzzle: Puzzle, sides: Size) -> Listing {
   var kinds = List.filled(tile_count, u64(0)), highest_color: Color = 0
   var first_pieces = List<Size>.filled(tile_count + 1, 0)
   for tile in 0..tile_count {
-    invariant lists_tiles(placements, faces, puzzle, tile)
     invariant finds_tiles(first_pieces, placements, tile) and first_pieces[tile] == faces.size
-    invariant every done in 0..tile { is_kind_of(puzzle, done, kinds[done]) }
 
     kinds[tile] = list_tile(edit placements, edit faces, edit highest_color, puzzle, tile, sides)
     first_pieces[tile + 1] = faces.size
@@ -181,7 +173,6 @@ inline fn index_of_edges(
 
     for side in 0..sides {
       invariant indexes_edges(with_edge, words, faces[..piece], sides)
-      invariant every done in 0..side { is_in(with_edge, words, 4 * Int(face[done]) + done, piece) }
 
       add(edit with_edge, words, edge_index(face[side], u8(side)), piece)
     }
@@ -203,7 +194,6 @@ inline fn add_pieces(
   claim flips_tile_and_twin(flips, words, placements, [])
 
   for piece, placed in placements {
-    invariant every done in 0..piece { is_in(available, words, 0, done) }
     invariant every other, its in placements {
       every tile: Size {
         is_in(flips, words, tile, other) == (other < piece and its.tile == tile)
@@ -235,7 +225,6 @@ simd fn twins_among(kinds: [u64]) -> List<Twins> {
 inline fn empty_sets(count: Size, words: Size) -> List<u64> {
   claim result.size == count * words and are_empty(result, words)
 
-  proof zero_has_no_bits()
   List.filled(count * words, u64(0))
 }
 
@@ -248,17 +237,7 @@ inline fn add(edit sets: [u64], words: Size, set: Size, piece: Size) {
     }
   }
 
-  spec before = sets
   sets[set * words + piece / 64] |= u64(1) << (piece % 64)
-  prove every other_set: Size {
-    every other: Size {
-      is_in(sets, words, other_set, other)
-        == (is_in(before, words, other_set, other) or other_set == set and other == piece)
-    }
-  } by {
-    sets_are_apart(words, set, piece / 64, other_set, other / 64)
-    set_bit_if(before[set * words + piece / 64], piece % 64, true)
-  }
 }
 
 // Flips the bits of a range of pieces in one set.
@@ -267,8 +246,6 @@ inline fn flip_all(edit sets: [u64], words: Size, set: Size, from: Size, to: Siz
   claim is_flipped(sets, old sets, words, set, from, to)
 
   for piece in from..to {
-    invariant is_flipped(sets, old sets, words, set, from, piece)
-
     spec before = sets
     sets[set * words + piece / 64] ^= u64(1) << (piece % 64)
     proof one_bit_flips(sets, before, words, set, piece)

@@ -80,7 +80,13 @@ pub fn Puzzle.is_solved_by(self, layout: [Placement]) -> Bool {
   }
 
   var uses = List.filled(@tiles.size, 0)
-  for placed in layout { uses[placed.tile] += 1 }
+  for space, placed in layout {
+    // This is what makes the counts mean that each tile is used once.
+    invariant every tile, count in uses { count == times_used(layout[..space], tile) }
+
+    uses[placed.tile] += 1
+  }
+
   if uses.any(count => count != 1) { return false }
 
   for slot, touching in @board.across {

@@ -36,10 +36,6 @@ pub simd fn Screens.of(
   pages = (colors * colors).ceil_div(page_size)
   var words = List.filled(corners.size * pages, [[u8(0); page_size]; max_word_bytes])
   for number, corner in corners {
-    invariant every done in 0..number {
-      spares_the_fertile(words, done * pages, corners[done], pieces, lookups)
-    }
-
     kept = kept_for(corner, pieces, lookups, sides, is_later_twin)
     spec before = words
     edit screen = words.chunk(number, pages)
@@ -87,10 +83,6 @@ inline fn kept_for(
       }
     }
 
-    prove every k in 0..width {
-      if is_fertile(corner, pieces, piece, k) { is_kept[k] == 255 }
-    }
-
     keep(edit kept, face[corner.side], lookups.bits[piece][corner.side], is_kept)
   }
 
@@ -120,17 +112,9 @@ inline fn lay_out(edit screen: [Words], kept: [Kept], colors: Size, word_bytes: 
   claim has_laid_out(screen, kept, word_bytes, colors)
 
   for color, by_byte in kept {
-    invariant has_laid_out(screen, kept, word_bytes, color)
-
     spec before = screen
     for byte in 0..word_bytes {
-      invariant is_the_same_up_to(before, screen, color * colors)
-      invariant every done in 0..byte {
-        has_row(screen, color * colors, done, by_byte.get(done) else zeros, colors)
-      }
-
       for other in 0..colors {
-        invariant is_the_same_up_to(before, screen, color * colors)
         invariant every done in 0..byte {
           has_row(screen, color * colors, done, by_byte.get(done) else zeros, colors)
         }

@@ -202,8 +202,6 @@ fn split_some(edit walks: List<Walk>) {
   claim leaves_all_ahead(old walks, walks)
 
   for i in 0..walks.size {
-    invariant leaves_all_ahead(old walks, walks)
-
     if walks.size == max_walks { break }
     if walks[i].solution is not none { continue }
     spec before = walks

@@ -131,10 +131,6 @@ pub fn Walk.new(plan: Plan) -> Walk {
   var available = List.filled(spaces * words, u64(0))
   for word, candidates in reverse plan.pieces.available_at_start {
     invariant depth <= stack.size and every frame in stack[..depth] { frame.space == 0 }
-    invariant every done in word..words {
-      available.get(done) == plan.pieces.available_at_start[done]
-        and offers(stack[..depth], 0, done, plan.pieces.available_at_start[done])
-    }
 
     available[word] = candidates
     stack[depth] = Frame { candidates, space: 0, word: u16(word) }
@@ -158,12 +154,9 @@ pub fn Walk.split(edit self) -> Walk {
   var other = Walk { ..self, depth: 0 }
   var kept = 0, is_given = false
   for level in 0..@depth {
-    invariant 0 <= kept <= level and other.depth <= level
-    invariant @stack.size == other.stack.size == (old @stack).size
     invariant every later in level..frames.size { @stack[later] == frames[later] }
     invariant are_dealt(frames[..level], @stack[..kept], other.stack[..other.depth])
 
-    spec (mine, theirs) = (@stack[..kept], other.stack[..other.depth])
     frame = @stack[level]
     var given: u64 = 0, left = frame.candidates
     while left != 0 {
@@ -177,19 +170,9 @@ pub fn Walk.split(edit self) -> Walk {
     other.depth += Int(given != 0)
     @stack[kept] = Frame { ..frame, candidates: frame.candidates ^ given }
     kept += Int(frame.candidates != given)
-    proof one_more_is_dealt(
-      frames,
-      level,
-      given,
-      mine,
-      theirs,
-      @stack[..kept],
-      other.stack[..other.depth],
-    )
   }
 
   @depth = kept
-  proof dealing_shares(old self, self, other)
   other
 }
 
@@ -330,7 +313,8 @@ inline fn Walk.step_with(edit self, plan: Plan, allowance: Size, words: Size) ->
   var depth = @depth, left = allowance, is_solved = false
   spec var trail = @trail()
   while depth > 0 and left > 0 {
-    invariant not is_solved and 0 <= depth <= @stack.size and is_in_order(trail.frames)
+    // The top frame is for the latest space, so its placement disturbs no other frame's paths.
+    invariant is_in_order(trail.frames)
     invariant trail
       == Trail { frames: @stack[..depth], available: @available, placed: @placed, faces: @faces }
     invariant keeps_paths(plan, (old self).trail(), trail, none)
@@ -407,13 +391,6 @@ inline fn offer(
   space = Int(at)
   var top = depth
   for word in reverse 0..words {
-    invariant depth <= top <= stack.size
-    invariant adds_frames(old stack[..depth], stack[..top], at + 1)
-    invariant keeps_rows(old available, available, (at + 1) * words)
-    invariant every done in word..words {
-      is_offered(stack[..top], available, at, words, done, flips, first, second)
-    }
-
     unused = available[space * words + word] ^ flips[word]
     available[(space + 1) * words + word] = unused
     next = unused & first[word] & second[word]
@@ -440,6 +417,7 @@ fn is_first_of_its_turns(board: Board, faces: [Face]) -> Bool {
 
   for turn in board.turns {
     for slot in 0..faces.size * board.sides {
+      // The first slot that differs decides, whatever is placed later.
       invariant is_alike_up_to(faces, board.sides, turn, slot)
 
       color = faces[slot / board.sides][slot % board.sides]

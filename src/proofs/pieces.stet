@@ -49,8 +49,6 @@ proof fn one_kind_is_identical(puzzle: Puzzle, one: Int, other: Int, kind: u64) 
     every b: Face {
       if number_of(a) == number_of(b) { a == b }
     }
-  } by {
-    numbers_differ(a, b)
   }
 }
 
@@ -65,12 +63,6 @@ proof fn faces_repeat(puzzle: Puzzle, tile: Int, period: Int) {
   }
 }
 
-proof fn sets_are_apart(words: Int, set: Int, word: Int, other_set: Int, other_word: Int) {
-  claim if 0 <= word < words and 0 <= other_word < words and set != other_set {
-    set * words + word != other_set * words + other_word
-  }
-}
-
 proof fn one_bit_flips(sets: [u64], before: [u64], words: Size, set: Size, piece: Size) {
   at = set * words + piece / 64
 
@@ -78,17 +70,4 @@ proof fn one_bit_flips(sets: [u64], before: [u64], words: Size, set: Size, piece
   require sets == before.with_item_at(at, before[at] ^ (u64(1) << (piece % 64)))
 
   claim is_flipped(sets, before, words, set, piece, piece + 1)
-
-  prove every bit in 0..64 {
-    has_bit(sets[at], bit) == (has_bit(before[at], bit) != (bit == piece % 64))
-  }
-
-  prove every other_set: Size {
-    every other: Size {
-      is_in(sets, words, other_set, other)
-        == (is_in(before, words, other_set, other) != (other_set == set and other == piece))
-    }
-  } by {
-    sets_are_apart(words, set, piece / 64, other_set, other / 64)
-  }
 }

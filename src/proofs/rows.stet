@@ -19,28 +19,6 @@ proof fn spans_double(counts: Rows, sums: Rows, next: Rows, span: u8) {
   }
 
   claim if sums_spans(sums, counts, span) { sums_spans(next, counts, 2 * span) }
-
-  if sums_spans(sums, counts, span) {
-    prove every r in 0..abreast {
-      every k in 0..width {
-        next[r][k]
-          == (total_before(counts[r], k + 1) - total_before(counts[r], k + 1 - 2 * span)).floor_mod(
-            256
-          )
-      }
-    } by {
-      if k >= span {
-        remainders_add(
-          total_before(counts[r], k + 1) - total_before(counts[r], k + 1 - span),
-          total_before(counts[r], k + 1 - span) - total_before(counts[r], k + 1 - 2 * span),
-        )
-      }
-    }
-  }
-}
-
-proof fn remainders_add(a: Int, b: Int) {
-  claim (a.floor_mod(256) + b.floor_mod(256)).floor_mod(256) == (a + b).floor_mod(256)
 }
 
 spec fn halved(ends: Row, item: Int, first: u8, step: u8) -> u8 {
@@ -50,8 +28,4 @@ spec fn halved(ends: Row, item: Int, first: u8, step: u8) -> u8 {
 proof fn halving_keeps_the_owner(ends: Row, item: Int, first: u8, step: u8) {
   require step is 1 | 2 | 4 | 8 | 16 | 32, has_owner_among(ends, item, first, 2 * step)
   claim has_owner_among(ends, item, halved(ends, item, first, step), step)
-
-  prove first < 64 and first % (2 * step) == 0
-  prove (first | (step -% 1)) & 63 == first + step - 1 by bits
-  prove has_owner_among(ends, item, halved(ends, item, first, step), step) by { cases step }
 }

@@ -58,8 +58,6 @@ proof fn earlier_colors_stay(
   require has_laid_out(before, kept, word_bytes, count),
     is_the_same_up_to(before, after, count * kept.size)
   claim has_laid_out(after, kept, word_bytes, count)
-
-  prove every color in 0..count { color * kept.size + kept.size <= count * kept.size }
 }
 
 proof fn one_more_screen(
@@ -92,7 +90,6 @@ proof fn one_more_screen(
     spares_the_fertile(after, done * pages, corners[done], pieces, lookups)
   } by {
     if done < number {
-      prove done * pages + pages <= number * pages
       a_screen_stays(before, after, done * pages, pages, corners[done], pieces, lookups)
     } else {
       a_screen_is_laid_out(after, number * pages, pages, corners[number], kept, pieces, lookups)
@@ -119,13 +116,6 @@ proof fn a_screen_stays(
   require spares_the_fertile(before, first, corner, pieces, lookups)
 
   claim spares_the_fertile(after, first, corner, pieces, lookups)
-
-  prove every piece in 0..pieces.faces.size {
-    color = color_of(corner, pieces, piece)
-    if color < colors {
-      0 <= color * colors and color * colors + colors <= pages * page_size
-    }
-  }
 }
 
 proof fn a_screen_is_laid_out(
@@ -141,20 +131,4 @@ proof fn a_screen_is_laid_out(
   require keeps_the_fertile(kept, corner, pieces, lookups, pieces.faces.size)
   require has_laid_out(words[first..first + pages], kept, lookups.word_bytes, kept.size)
   claim spares_the_fertile(words, first, corner, pieces, lookups)
-
-  prove every color in 0..kept.size {
-    every other in 0..min(kept.size, width) {
-      every bit: u8 {
-        at = color * kept.size + other
-        if has_kept(kept, color, other, bit) and bit / 8 < lookups.word_bytes {
-          is_set(words, first + at / page_size, at % page_size, bit)
-        }
-      }
-    }
-  } by {
-    if bit / 8 < min(lookups.word_bytes, max_word_bytes) {
-      prove byte_at(words[first..first + pages], color * kept.size + other, bit / 8)
-        == kept[color][bit / 8][other]
-    }
-  }
 }

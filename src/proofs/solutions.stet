@@ -21,11 +21,6 @@ pub proof fn each_solution_has_a_path(plan: Plan, puzzle: Puzzle, layout: [Place
   the_first_turn_sorts_first(board, picture)
   if first == picture {
     twins_can_be_put_in_order(plan, puzzle, picture, order, 0)
-    prove every path: Path {
-      if is_path_of(plan, puzzle, picture, path) {
-        shows_the_same(puzzle, layout, layout_of(plan, path))
-      }
-    }
   } else if board.turns.first_where(turn => first == turned_picture(picture, turn)) is some(turn) {
     a_turned_tiling_is_one(puzzle, picture, order, turn)
     twins_can_be_put_in_order(plan, puzzle, first, turned_order(order, turn, board.sides), 0)
@@ -86,9 +81,7 @@ proof fn a_solution_is_a_tiling(
   claim every slot, color in picture { shown(puzzle, layout, slot) == color }
 
   sides = puzzle.board.sides
-  prove every slot, color in picture { shown(puzzle, layout, slot) == color } by {
-    cases sides == 3
-  }
+  prove every slot, color in picture { shown(puzzle, layout, slot) == color }
 
   prove every space, tile in order {
     every other in 0..space { order[other] != tile }
@@ -96,7 +89,6 @@ proof fn a_solution_is_a_tiling(
     no_tile_is_on_two_spaces(puzzle, layout, other, space)
   }
 
-  prove uses_each_once(order, puzzle.tiles.size)
   prove every space, placed in layout {
     face_for(puzzle, placed.tile, placed.first_edge) == face_in(picture, sides, space)
   } by {
@@ -110,9 +102,6 @@ proof fn no_tile_is_on_two_spaces(puzzle: Puzzle, layout: [Placement], one: Int,
 
   tile = layout[other].tile
   prove times_used(layout, tile) == 1
-  count_join(layout[..other], layout[other..], placed => placed.tile == tile)
-  prove layout[other..].count(placed => placed.tile == tile) > 0
-  prove layout[..other].count(placed => placed.tile == tile) == 0
 }
 
 proof fn a_space_shows_its_tile(puzzle: Puzzle, layout: [Placement], picture: [Color], space: Int) {
@@ -123,22 +112,6 @@ proof fn a_space_shows_its_tile(puzzle: Puzzle, layout: [Placement], picture: [C
 
   claim face_for(puzzle, layout[space].tile, layout[space].first_edge)
     == face_in(picture, sides, space)
-
-  prove every side in 0..sides {
-    picture.get(space * sides + side)
-      == face_for(puzzle, layout[space].tile, layout[space].first_edge)[side]
-  } by {
-    prove space * sides + side < picture.size
-      and (space * sides + side) / sides == space
-      and (space * sides + side) % sides == side
-    prove shown(puzzle, layout, space * sides + side) == picture[space * sides + side]
-    cases sides == 3, side
-  }
-
-  prove face_for(puzzle, layout[space].tile, layout[space].first_edge)
-      == face_in(picture, sides, space) by {
-    cases sides == 3
-  }
 }
 
 // Returns the first in sorted order of the picture and what the turns make of it.
@@ -150,10 +123,6 @@ spec fn first_turned(picture: [Color], turns: [List<Size>]) -> [Color] {
   if is_before(turned_picture(picture, last), best) { turned_picture(picture, last) } else { best }
 }
 
-proof fn being_before_is_transitive(a: [Color], b: [Color], c: [Color]) {
-  claim if is_before(a, b) and is_before(b, c) { is_before(a, c) }
-}
-
 proof fn nothing_is_before_the_first(picture: [Color], turns: [List<Size>]) {
   claim not is_before(picture, first_turned(picture, turns))
   claim every turn in turns {
@@ -163,14 +132,6 @@ proof fn nothing_is_before_the_first(picture: [Color], turns: [List<Size>]) {
   if turns.last() is some(last) {
     others = turns[..turns.size - 1]
     nothing_is_before_the_first(picture, others)
-    turned = turned_picture(picture, last)
-    best = first_turned(picture, others)
-    being_before_is_transitive(picture, turned, best)
-    prove every turn in others {
-      not is_before(turned_picture(picture, turn), first_turned(picture, turns))
-    } by {
-      being_before_is_transitive(turned_picture(picture, turn), turned, best)
-    }
   }
 }
 
@@ -253,8 +214,8 @@ proof fn a_space_turns_back(board: Board, turn: [Size], back: [Size], space: Int
   require is_symmetry(turn, board.across, sides), is_symmetry(back, board.across, sides)
   require undoes(back, turn), 0 <= space < board.spaces.size
 
-  claim 0 <= turned_space(turn, sides, space) < board.spaces.size by { cases sides == 3 }
-  claim turned_space(back, sides, turned_space(turn, sides, space)) == space by { cases sides == 3 }
+  claim 0 <= turned_space(turn, sides, space) < board.spaces.size
+  claim turned_space(back, sides, turned_space(turn, sides, space)) == space
 }
 
 proof fn a_spun_face_can_be_shown(puzzle: Puzzle, tile: Int, edge: Int, more: Int) {
@@ -295,9 +256,7 @@ proof fn a_tile_turns_with_its_space(
     cases sides == 3
   }
 
-  prove face_in(turned_picture(picture, turn), sides, space) == spun(face, more, sides) by {
-    cases sides == 3, more
-  }
+  prove face_in(turned_picture(picture, turn), sides, space) == spun(face, more, sides)
 
   prove every edge in 0..sides {
     can_show(puzzle, tile, spun(face_for(puzzle, tile, edge), more, sides))
@@ -370,10 +329,12 @@ proof fn twins_can_be_put_in_order(
       and later > space {
     tile = order[space]
     swapped = order.with_item_at(space, twin).with_item_at(later, tile)
-    prove twin < tile and are_identical(puzzle, twin, tile)
+
+    // Each can show what the other did, so the picture stays, and this space gets an earlier tile.
     identical_tiles_show_the_same(puzzle, tile, twin, face_in(picture, puzzle.board.sides, space))
+
+    // And the other way around.
     identical_tiles_show_the_same(puzzle, twin, tile, face_in(picture, puzzle.board.sides, later))
-    prove uses_each_once(swapped, order.size)
     twins_can_be_put_in_order(plan, puzzle, picture, swapped, space)
   } else {
     prove if twin_before(plan.pieces.twins, order[space]) is some(twin) {
@@ -414,11 +375,7 @@ proof fn an_ordered_tiling_has_a_path(plan: Plan, puzzle: Puzzle, picture: [Colo
   (pieces, sides) = (plan.pieces, puzzle.board.sides)
   path = range_list(0, order.size)
     .map(space => piece_for(pieces, order.get(space) else 0, face_in(picture, sides, space)))
-  prove every space, tile in order {
-    has_piece(pieces.placements, pieces.faces, tile, face_in(picture, sides, space))
-  }
 
-  prove follows(pieces, sides, picture, order, path)
   a_path_shows_its_picture(plan, puzzle, picture, order, path)
   prove every space in 0..path.size { is_candidate(plan, path, space) } by {
     a_piece_is_a_candidate(plan, puzzle, picture, order, path, space)
@@ -444,8 +401,6 @@ proof fn a_path_shows_its_picture(
 
   prove every slot, color in picture {
     slot / sides < path.size and face_on(plan.pieces, path, slot / sides)[slot % sides] == color
-  } by {
-    cases sides == 3, slot % sides
   }
 
   prove every slot, color in picture { shown(puzzle, layout_of(plan, path), slot) == color } by {
@@ -453,7 +408,6 @@ proof fn a_path_shows_its_picture(
     prove placed.tile < puzzle.tiles.size
       and face_on(plan.pieces, path, slot / sides)
         == face_for(puzzle, placed.tile, placed.first_edge)
-    cases sides == 3, slot % sides
   }
 }
 
@@ -475,7 +429,6 @@ proof fn a_piece_is_a_candidate(
 
   a_piece_waits_only_for_its_twin(pieces, puzzle, order, path, path[space], space)
   if plan.course.steps.get(space - 1) is some(step) {
-    prove is_step_after(board, space - 1, step)
     a_piece_meets_its_neighbor(plan, puzzle, picture, order, path, space, step.first)
     a_piece_meets_its_neighbor(plan, puzzle, picture, order, path, space, step.second)
   }
@@ -496,11 +449,6 @@ proof fn a_piece_meets_its_neighbor(
   require follows(pieces, sides, picture, order, path), is_contact_of(puzzle.board, space, contact)
 
   claim meets(pieces, path, path[space], contact)
-
-  prove face_in(picture, sides, space)[contact.side]
-      == face_in(picture, sides, contact.other_space)[contact.other_side] by {
-    cases contact.side, contact.other_side
-  }
 }
 
 // While its own tile isn't placed, a piece is available unless its twin has yet to be placed.
@@ -531,8 +479,5 @@ proof fn a_piece_waits_only_for_its_twin(
     prove has_bit(available_after(pieces, path, count, piece / 64), piece % 64)
       == (has_bit(available_after(pieces, path, count - 1, piece / 64), piece % 64)
         != is_in(pieces.flips, pieces.words, order[count - 1], piece))
-  } else {
-    prove has_bit(available_after(pieces, path, 0, piece / 64), piece % 64)
-      == is_in(pieces.available_at_start, pieces.words, 0, piece)
   }
 }

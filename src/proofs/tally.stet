@@ -7,8 +7,6 @@ proof fn counting_by_shifts(bits: u64, lane: Int) {
   if lane > 0 {
     counting_by_shifts(bits, lane - 1)
     one_more_bit_is_counted(bits, lane)
-  } else {
-    prove (bits <<% 63).count_ones() == Int(has_bit(bits, 0)) by bits
   }
 }
 
@@ -18,7 +16,6 @@ proof fn one_more_bit_is_counted(bits: u64, lane: Int) {
     == (bits <<% (64 - lane)).count_ones() + Int(has_bit(bits, lane))
 
   word = bits <<% (63 - lane)
-  prove bits <<% (64 - lane) == word <<% 1 and has_bit(bits, lane) == (word >> 63 == 1) by bits
   the_top_bit_is_counted(word)
 }
 

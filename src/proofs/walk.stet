@@ -23,11 +23,7 @@ proof fn all_are_ahead_at_first(plan: Plan, trail: Trail) {
   claim every path: Path {
     if is_wanted(plan, path) { is_ahead(plan.pieces, trail, path) }
   } by {
-    zero_has_no_bits()
     prove is_candidate(plan, path, 0)
-    prove has_placed(plan.pieces, trail.placed, trail.faces, path, 0)
-    prove has_available(plan.pieces, trail.available, path, 0)
-    prove offers(trail.frames, 0, path[0] / 64, plan.pieces.available_at_start[path[0] / 64])
   }
 }
 
@@ -53,42 +49,6 @@ spec fn holds(frames: [Frame], like: Frame, bit: Int) -> Bool {
 
 spec fn pushed(frames: [Frame], like: Frame, candidates: u64) -> [Frame] {
   if candidates == 0 { frames } else { frames + [Frame { ..like, candidates }] }
-}
-
-proof fn one_more_is_dealt(
-  frames: [Frame],
-  level: Size,
-  given: u64,
-  one: [Frame],
-  other: [Frame],
-  next_one: [Frame],
-  next_other: [Frame],
-) {
-  require level < frames.size, is_in_order(frames), are_dealt(frames[..level], one, other)
-  require next_one == pushed(one, frames[level], frames[level].candidates ^ given)
-  require next_other == pushed(other, frames[level], given)
-  claim are_dealt(frames[..level + 1], next_one, next_other)
-
-  frame = frames[level]
-  zero_has_no_bits()
-  prove every bit in 0..64 {
-    if has_bit(frame.candidates, bit) {
-      has_bit(given, bit) or has_bit(frame.candidates ^ given, bit)
-    }
-  }
-
-  prove every bit in 0..64 {
-    if has_bit(frame.candidates, bit) {
-      holds(next_one, frame, bit) or holds(next_other, frame, bit)
-    }
-  }
-}
-
-proof fn dealing_shares(whole: Walk, one: Walk, other: Walk) {
-  require are_dealt(whole.trail().frames, one.trail().frames, other.trail().frames)
-  require one.trail() == Trail { ..whole.trail(), frames: one.trail().frames }
-  require other.trail() == Trail { ..whole.trail(), frames: other.trail().frames }
-  claim is_shared_by(whole, one, other)
 }
 
 // The walk has just placed the path's piece on a space, and has offered nothing for the next.
@@ -177,7 +137,6 @@ proof fn placing_keeps_a_path(
       prove has_placed(pieces, after.placed, after.faces, path, space + 1)
     } else {
       only_the_lowest_bit_is_cleared(top.candidates, path[space] % 64)
-      prove leads_to(after.frames[after.frames.size - 1], path)
     }
   }
 }
@@ -213,37 +172,12 @@ proof fn a_lesser_turn_rules_out(board: Board, faces: [Face], turn: [Size], slot
     and color_at(faces, board.sides, turn[slot]) is some(turned)
     and turned < color
   claim rules_out(board, faces)
-
-  prove every picture: List<Color> {
-    if begins_with(picture, faces, board.sides) {
-      is_before(turned_picture(picture, turn), picture)
-    }
-  } by {
-    prove picture.get(slot) is some(color) and turned_picture(picture, turn)[slot] < color
-    prove every earlier in 0..slot { turned_picture(picture, turn)[earlier] == picture[earlier] }
-  }
 }
 
 proof fn turned_paths_are_not_wanted(plan: Plan, start: Trail, trail: Trail, space: Size) {
   require keeps_or_is_on_paths(plan, start, trail, space)
   require space < trail.faces.size, rules_out(plan.course.board, trail.faces[..space + 1])
   claim keeps_paths(plan, start, trail, none)
-
-  prove every path: Path {
-    if is_wanted(plan, path) {
-      not has_placed(plan.pieces, trail.placed, trail.faces, path, space + 1)
-    }
-  } by {
-    if has_placed(plan.pieces, trail.placed, trail.faces, path, space + 1) {
-      prove begins_with(
-        picture_of(plan, path),
-        trail.faces[..space + 1],
-        plan.course.board.sides,
-      ) by {
-        cases plan.course.board.sides == 3
-      }
-    }
-  }
 }
 
 proof fn a_full_board_is_its_path(plan: Plan, start: Trail, trail: Trail, space: Size) {
@@ -336,14 +270,6 @@ proof fn offering_keeps_paths(
 
   prove every path: Path {
     if is_ahead(plan.pieces, before, path) { is_ahead(plan.pieces, after, path) }
-  } by {
-    prove every earlier in 0..=space {
-      if has_available(plan.pieces, before.available, path, earlier) {
-        has_available(plan.pieces, after.available, path, earlier)
-      }
-    } by {
-      rows_stay(plan.pieces, before.available, after.available, path, earlier, space)
-    }
   }
 
   prove every path: Path {
@@ -365,8 +291,6 @@ proof fn rows_stay(
 ) {
   require space <= last, keeps_rows(before, after, (last + 1) * pieces.words)
   claim if has_available(pieces, before, path, space) { has_available(pieces, after, path, space) }
-
-  prove (space + 1) * pieces.words <= (last + 1) * pieces.words
 }
 
 proof fn the_next_piece_is_offered(
@@ -392,7 +316,6 @@ proof fn the_next_piece_is_offered(
   unused = available_after(pieces, path, space + 1, word)
   prove is_step_after(plan.course.board, space, plan.course.steps[space])
   prove has_bit(first[word], bit) and has_bit(second[word], bit)
-  zero_has_no_bits()
   prove has_bit(unused & first[word] & second[word], bit)
   prove offers(after.frames, space + 1, word, unused & first[word] & second[word])
 }
