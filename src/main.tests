@@ -130,6 +130,14 @@ test "printing doesn't overwrite the set that was read" with scenarios {
   })
 }
 
+test "nor does it when the set came by standard input" with scenarios {
+  with_tool(() => {
+    expect run_command("solve --print ring", input: ring)
+      == refusal(2, "--print would overwrite the set")
+    expect read_file("ring") == ring
+  })
+}
+
 test "a design isn't lost if its printout can't be saved" with scenarios {
   with_tool(() => {
     result = run_command("design 2x2 --effort 1 --print missing/a.html")
