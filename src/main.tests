@@ -1,5 +1,5 @@
 // These tests run the real main on a simulated machine.
-import server/scenarios { CommandResult, read_file, run_command, start_command }
+import server/scenarios { CommandResult, read_file, run_command, start_command, write_file }
 import ./helpers
 
 const ring = "board 2x2\nA B E F\nB C G H\nC D I J\nD A K L\n"
@@ -135,6 +135,34 @@ test "nor does it when the set came by standard input" with scenarios {
     expect run_command("solve --print ring", input: ring)
       == refusal(2, "--print would overwrite the set")
     expect read_file("ring") == ring
+  })
+}
+
+test "no command overwrites any set, even one that's being edited" with scenarios {
+  set = each(
+    ring,
+    "board triangle-1\nA B C",
+    "# Mine\r\n\r\n board 1x1 # small\r\nA B C D\r\n",
+    "board 2x2\nA B c\n",
+    "board 2X2\nA B C D\n",
+    ring + ring,
+  )
+  command = each("solve", "solve ring", "design 2x2 --effort 1")
+  with_tool(() => {
+    write_file("mine", set)
+    expect run_command("{command} --print mine", input: ring)
+      == refusal(2, "--print would overwrite the set")
+    expect read_file("mine") == set
+  })
+}
+
+test "a printout replaces a file that isn't a set" with scenarios {
+  with_tool(() => {
+    expect run_command("solve ring --print new.html").exit_code == 0
+    printout = read_file("new.html") else panic("it was saved")
+    write_file("old.html", each("", "# board 2x2\n", "boards 2x2\n", printout + "<p>"))
+    expect run_command("solve ring --print old.html").exit_code == 0
+    expect read_file("old.html") == printout
   })
 }
 
