@@ -33,6 +33,7 @@
 - The seed is 1 unless it's given.
 - In a set's text, a color is one to three capital letters, and `#` begins a comment. Tiles are
   numbered by their order, whatever the comments say.
-- `--print` replaces its file, but refuses to replace the file that `solve` was told to read.
+- `--print` replaces its file, unless that holds a set, even one with mistakes in it. That's any text
+  that begins with a `board` line, apart from comments. It also leaves a file that it can't read.
 - The first 26 colors' inks are chosen to look different. Later ones may look alike, so every edge
   also shows its letters.

@@ -83,6 +83,8 @@ minute. With the defaults, these take under 20 MB:
   depend on the answer.
 - The report and the printout are given the very tiles that were searched, with that search's answer
   and measure, and the list of tiles is given the design's.
+- No file is changed except by a save that follows a check that it doesn't hold a set. That the
+  check knows a set when it sees one is only tested.
 - Some parts of a survey: its running totals, dealing candidates to lanes, finding a set bit, and
   that its lookups have each piece in the walk's order. Its screens keep any candidate, of those
   that fit in a word, that leaves the next space two colors which some piece has.

@@ -68,11 +68,17 @@ claim before printout.document(puzzle, answer, measure, _) {
   }
 }
 
+// Nothing is saved over a set, and there's no other way to change a file.
+claim before io.save(path, _) { last check_is_not_a_set(path) returned _ }
+claim never uses files except [files.read, io.save]
+
 fn run_design(board_name: Str, options: DesignOptions) -> u8 {
   board = Board.new(Outline.parse(board_name) catch e { fail Failure.bad_input("{e}") })
   if options.colors is some(count) and count > board.edge_count() {
     fail Failure.bad_input("--colors must be at most {board.edge_count()} on this board")
   }
+
+  if options.print is some(out) { check_is_not_a_set(out.path()) }
 
   start = Clock.monotonic()
   made = designer.design(board, options.colors, options.effort * million, options.seed) else {
@@ -103,10 +109,7 @@ fn work_text(work: Work, elapsed: Duration) -> Text {
 fn run_solve(file: cli.File?, options: SolveOptions) -> u8 {
   input = io.reader_or_stdin(file?.path()).read_all() catch e { fail Failure.bad_input("{e}") }
   puzzle = notation.parse(input.utf8_lossy()) catch e { fail Failure.bad_input("{e}") }
-  if file is some(set) and options.print is some(out) {
-    is_same = io.is_same_file(set.path(), out.path()) catch e { fail Failure.bad_input("{e}") }
-    if is_same { fail Failure.bad_input("--print would overwrite the set") }
-  }
+  if options.print is some(out) { check_is_not_a_set(out.path()) }
 
   outcome = search.solve(puzzle, options.effort.map(effort => effort * million) else countless)
   print(report.text(puzzle, outcome))
@@ -120,7 +123,24 @@ fn run_solve(file: cli.File?, options: SolveOptions) -> u8 {
 
 fn save_printout(path: Path, puzzle: Puzzle, answer: [Placement], measure: Size, size: TileSize) {
   document = printout.document(puzzle, answer, measure, size)
+
+  // This was checked before the search too, but the output may have been redirected to this file.
+  check_is_not_a_set(path)
   io.save(path, document.text()) catch e { fail Failure.write_failed("{e}") }
+}
+
+// This goes by what's in the file, since a set that comes by standard input has no name.
+fn check_is_not_a_set(path: Path) {
+  contents = {
+    if io.stat(path)?.kind is not some(:file) { return }
+    io.read(path)
+  } catch e {
+    fail Failure.write_failed("{e}")
+  }
+
+  if notation.begins_like_a_set(contents.utf8_lossy()) {
+    fail Failure.bad_input("--print would overwrite the set")
+  }
 }
 
 fn print(text: Str) {
