@@ -116,6 +116,15 @@ test "design and solve print the same document" with scenarios {
   })
 }
 
+test "a set that's written out as its answer isn't printed that way" with scenarios {
+  with_tool(() => {
+    in_order = "board 2x2\nF A B E\nK L D A\nB C G H\nD I J C\n"
+    expect run_command("solve --print a.html", input: in_order).exit_code == 0
+    expect run_command("solve ring --print b.html").exit_code == 0
+    expect read_file("a.html") == read_file("b.html")
+  })
+}
+
 test "a set that isn't unique isn't printed" with scenarios {
   with_tool(() => {
     expect run_command("solve --print a.html", input: "board 2x1\nA B C D\nA B E F").exit_code == 1
