@@ -68,6 +68,9 @@ claim before printout.document(puzzle, answer, measure, _) {
   }
 }
 
+// Printed tiles are boxed, so their numbers and which way up they are say nothing of the answer.
+claim before printout.document(puzzle, _, _, _) { designer.is_boxed(puzzle.tiles) }
+
 // Nothing is saved over a set, and there's no other way to change a file.
 claim before io.save(path, _) { last check_is_not_a_set(path) returned _ }
 claim never uses files except [files.read, io.save]
