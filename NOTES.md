@@ -31,8 +31,10 @@
 - Without `--colors`, the design is the one with the longest search, which may not have the fewest
   colors that worked. If the effort runs out before any set is shown to be unique, none is printed.
 - The seed is 1 unless it's given.
-- In a set's text, a color is one to three capital letters, and `#` begins a comment. Tiles are
-  numbered by their order, whatever the comments say.
+- In a set's text, a color is one to three capital letters, and `#` begins a comment. The report
+  numbers tiles by their order, whatever the comments say.
+- `solve --print` sorts and turns the tiles as a design does. If that changes them, it searches them
+  again, beyond the effort, and says that the printout has numbers of its own.
 - `--print` replaces its file, unless that holds a set, even one with mistakes in it. That's any text
   that begins with a `board` line, apart from comments. It also leaves a file that it can't read.
 - The first 26 colors' inks are chosen to look different. Later ones may look alike, so every edge

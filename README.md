@@ -79,8 +79,8 @@ minute. With the defaults, these take under 20 MB:
 - Which edges touch, and which turns a board has, follow from where its spaces' corners are.
 - The check of a layout accepts it exactly when each tile is used once and all touching edges match.
   The check of two layouts calls them alike exactly when they show the same colors, turned or not.
-- A design's tiles are sorted, and each is turned so that its colors sort first, which doesn't
-  depend on the answer.
+- The tiles of a design, and of every printout, are sorted, and each is turned so that its colors
+  sort first, which doesn't depend on the answer.
 - The report and the printout are given the very tiles that were searched, with that search's answer
   and measure, and the list of tiles is given the design's.
 - No file is changed except by a save that follows a check that it doesn't hold a set. That the
@@ -110,6 +110,7 @@ tally.stet), and at how a walk follows its route. The lemmas are in src/proofs/.
   and the designs' uniqueness, are also counted by a plain solver that shares no code with it
   (src/model.tests).
 - A board's spaces are laid out in its shape.
+- Sorting and turning the tiles for a printout leaves them the same tiles.
 - A set is read faithfully, and the text and the drawing show it and its answer faithfully. Both are
   read back, and the drawing is measured.
 - The designer finds a set, and starts with its colors in equal shares.

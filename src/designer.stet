@@ -2,7 +2,7 @@
 import random { Rng }
 import ./board { Board }
 import ./coloring { Coloring }
-import ./puzzle { Layout, Puzzle, Tile, is_solution, is_upright, upright }
+import ./puzzle { Layout, Puzzle, is_boxed, is_solution }
 import ./search { Solver, has_no_others }
 import ./walk { may_be_surveyed }
 
@@ -68,7 +68,7 @@ pub fn design(board: Board, colors: Size?, effort: Size, seed: u64) -> Design? {
 
   // The verdict that counts is on the very tiles that go in the box. Where there's time, it's
   // reached by steps alone, so that a rival which surveys lost wouldn't be lost again.
-  puzzle = boxed(best.coloring.cut(board))
+  puzzle = best.coloring.cut(board).boxed()
   if best.measure <= effort / effort_per_single_step {
     designer.solver = Solver.new(board, may_survey: false)
   }
@@ -84,19 +84,6 @@ pub fn design(board: Board, colors: Size?, effort: Size, seed: u64) -> Design? {
     work: designer.work,
     leaps_were_safe: outcome.leaps_were_safe,
   }
-}
-
-// Turns the tiles upright and sorts them. The result depends only on which tiles there are, so it
-// can't hint at where they go.
-fn boxed(puzzle: Puzzle) -> Puzzle {
-  claim identical(result.board, puzzle.board) and is_boxed(result.tiles)
-
-  Puzzle { ..puzzle, tiles: puzzle.tiles.map(tile => upright(tile)).sorted() }
-}
-
-// There's only one way to box any set of tiles like this.
-pub spec fn is_boxed(tiles: [Tile]) -> Bool {
-  tiles.is_sorted() and every tile in tiles { is_upright(tile) }
 }
 
 // Fewer colors make for more dead ends, but also more rivals. This starts with a color for each

@@ -1,6 +1,6 @@
 import ./helpers { board_of, random_puzzle }
 import ./model
-import ./puzzle { turned }
+import ./puzzle { turned, upright }
 
 table Sample   | board_name: Str {
   one_square   | "1x1"
@@ -54,7 +54,7 @@ test "the box is the same wherever the answer had each tile, and whichever way u
   puzzle = random_puzzle(each("3x3", "hexagon-1"), 4, seed)
   var rng = random.new(seed), moved = puzzle.tiles.map(tile => turned(tile, rng.below(tile.size)))
   rng.shuffle(edit moved)
-  expect boxed(Puzzle { ..puzzle, tiles: moved }).tiles == boxed(puzzle).tiles
+  expect Puzzle { ..puzzle, tiles: moved }.boxed().tiles == puzzle.boxed().tiles
 }
 
 test "a design's tiles are boxed" (sample: Sample, seed: u64) {

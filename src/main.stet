@@ -8,7 +8,7 @@ import ./designer { Work }
 import ./notation
 import ./outline { Outline }
 import ./printout { TileSize }
-import ./puzzle { Placement, Puzzle }
+import ./puzzle { Placement, Puzzle, is_boxed }
 import ./report { counted }
 import ./search { Outcome }
 
@@ -69,7 +69,7 @@ claim before printout.document(puzzle, answer, measure, _) {
 }
 
 // Printed tiles are boxed, so their numbers and which way up they are say nothing of the answer.
-claim before printout.document(puzzle, _, _, _) { designer.is_boxed(puzzle.tiles) }
+claim before printout.document(puzzle, _, _, _) { is_boxed(puzzle.tiles) }
 
 // Nothing is saved over a set, and there's no other way to change a file.
 claim before io.save(path, _) { last check_is_not_a_set(path) returned _ }
@@ -117,8 +117,17 @@ fn run_solve(file: cli.File?, options: SolveOptions) -> u8 {
   outcome = search.solve(puzzle, options.effort.map(effort => effort * million) else countless)
   print(report.text(puzzle, outcome))
   :unique(answer) = outcome.verdict else return 1
-  if options.print is some(out) {
+  out = options.print else return 0
+
+  box = puzzle.boxed()
+  if box.tiles == puzzle.tiles {
     save_printout(out.path(), puzzle, answer, outcome.placements, options.tile_size)
+  } else {
+    // As in a design, the verdict that counts is on the very tiles that are printed.
+    again = search.solve(box, outcome.placements)
+    :unique(its_answer) = again.verdict else panic("the boxed tiles have another verdict")
+    save_printout(out.path(), box, its_answer, again.placements, options.tile_size)
+    io.print_error("The printed tiles are sorted and renumbered, so go by the printed answer.")
   }
 
   0

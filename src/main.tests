@@ -125,6 +125,18 @@ test "a set that's written out as its answer isn't printed that way" with scenar
   })
 }
 
+test "a design's printout is the same however its tiles are listed" with scenarios {
+  with_tool(() => {
+    made = run_command("design {each("4x4", "triangle-3", "hexagon-1")} --effort 1 --print a.html")
+    input = notation.write(helpers.shuffled(notation.parse(made.stdout), u32(each(1..=3))))
+    solved = run_command("solve --print b.html", input: input)
+    expect solved.stdout == run_command("solve", input: input).stdout
+    expect solved.stderr
+      == "The printed tiles are sorted and renumbered, so go by the printed answer.\n"
+    expect read_file("a.html") is some(html) and read_file("b.html") == html
+  })
+}
+
 test "a set that isn't unique isn't printed" with scenarios {
   with_tool(() => {
     expect run_command("solve --print a.html", input: "board 2x1\nA B C D\nA B E F").exit_code == 1

@@ -36,7 +36,7 @@ pub fn document(puzzle: Puzzle, answer: [Placement], measure: Size, tile_size: T
     """
 }
 
-// The sheets are made without the answer, so they can't give it away.
+// The sheets keep the tiles' order, so those have to be boxed or they could give the answer away.
 fn sheets(puzzle: Puzzle, tile_size: TileSize) -> List<Html> {
   edge = F64(tile_size)
   spots = if puzzle.board.sides == 4 { square_spots(edge) } else { triangle_spots(edge) }

@@ -60,6 +60,19 @@ proof fn the_least_turn_is_upright(tile: [Color], least: [Color]) {
   }
 }
 
+// Turns the tiles upright and sorts them. The result depends only on which tiles there are, so it
+// can't hint at where they go.
+pub fn Puzzle.boxed(self) -> Puzzle {
+  claim identical(result.board, @board) and is_boxed(result.tiles)
+
+  Puzzle { ..self, tiles: @tiles.map(tile => upright(tile)).sorted() }
+}
+
+// There's only one way to box any set of tiles like this.
+pub spec fn is_boxed(tiles: [Tile]) -> Bool {
+  tiles.is_sorted() and every tile in tiles { is_upright(tile) }
+}
+
 // Returns the colors that a placed tile shows, clockwise from its space's first side.
 pub fn Puzzle.face(self, placement: Placement) -> Tile {
   turned(@tiles[placement.tile], placement.first_edge)
