@@ -9,6 +9,16 @@
 - **Which boards?** Rectangles of square tiles, and triangles and hexagons of triangular tiles.
 - **How large?** The spec gives no limit, but the search's tables grow with the square of the number
   of tiles, so a board of more than 4,096 is refused.
+- **Should a design's last search always go without surveys?** A long one, such as the default 6x6,
+  uses them, and it's only tested that they lose no solution. Going without would prove every design
+  unique, and about double its time. It's `effort_per_single_step` in src/designer.stet.
+- **Should a color have a least share?** There's none, so a rare color can show where to begin.
+  `design triangle-3` has a color on a single edge of one tile, which has to be on the rim, and
+  `design 3x3 --colors 2` has six tiles that are all A. A floor would change or refuse such designs.
+- **Should a large answer take several pages?** It's shrunk to fit one, where the tiles' numbers are
+  1.4 mm high or less on 16x16, and under 1 mm on 30x1. The report has the answer at any size.
+- **Should a large set have patterns as well as inks?** Some of the 53 inks of the default 16x16
+  look alike, such as R and AZ, and only their letters tell them apart.
 
 ## Rules that must always hold
 1. In the answer, every touching pair of edges matches, and each tile is used once.

@@ -31,7 +31,7 @@ such as one that you've edited, and says whether it's unique, ambiguous, impossi
 | `--print FILE` | Save a unique set's tiles and answer as HTML |
 | `--tile-size MM` | The length of a printed edge, 40 by default |
 | `--effort N` | Try about N million placements. `design` takes 1,000 by default, and `solve` goes on until it's done |
-| `--colors N` | Design with exactly N colors, and not the fewest that work |
+| `--colors N` | Design with exactly N colors, and not the number that makes the longest search |
 | `--seed N` | Design another set |
 
 It exits with 0 for a unique set, 1 if it has none to show, 2 for bad input, and 3 if it couldn't

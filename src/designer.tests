@@ -40,7 +40,7 @@ test "only the last check of a design goes beyond the effort" (effort: u16) {
 }
 
 test "it gives up rather than offer a set that isn't shown to be unique" {
-  expect design(board_of("3x3"), 2, 1_000_000, 1) is none  // There are always rivals.
+  expect design(board_of("3x3"), 2, 1_000_000, 1) is none  // Rivals keep coming.
   expect design(board_of("8x8"), 12, 100_000, 1) is none   // No search can finish.
 }
 

@@ -18,7 +18,7 @@ type Command =
   | solve(file: cli.File?, SolveOptions)  // say whether a set is unique, and show its answer
 
 data DesignOptions {
-  colors: ColorCount?,  // use exactly N colors, and not the fewest that work
+  colors: ColorCount?,  // use exactly N colors, and not the number with the longest search
   effort: Millions = 1000,  // try about N million placements
   seed: u64 = 1,  // another seed gives another set
   print: cli.File?,  // save the tiles and the answer as an HTML file to print
