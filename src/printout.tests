@@ -11,6 +11,7 @@ data Drawn {
   y: F64,
   edge: F64,
   label: Text,
+  smallest_type: F64,
   wedges: List<Wedge>,
   corners: List<(F64, F64)>,
 }
@@ -26,6 +27,12 @@ fn numbers(text: Str) -> List<F64> {
 
 fn last_text(svg: Str) -> Text {
   svg.cut_text("</text>").0.cut_last('>').1 else panic("no text")
+}
+
+fn smallest_font_size(svg: Str) -> F64 {
+  sizes =
+    svg.split_text("<text").list()[1..].map(text => numbers(between(text, "font-size=\"", "\""))[0])
+  sizes.min_by(size => size) else panic("no text")
 }
 
 fn read_tile(line: Str) -> Drawn {
@@ -52,6 +59,7 @@ fn read_tile(line: Str) -> Drawn {
     y: center[1],
     edge: distance(corners[0], corners[1]),
     label,
+    smallest_type: scale * smallest_font_size(line),
     wedges,
     corners,
   }
@@ -114,4 +122,10 @@ test "the drawn answer is made of the set's tiles, and its touching edges match"
   }
 
   expect touching == board.slot_count() - board.edge_count()
+}
+
+test "the answer for a long board ends in type that can be read" {
+  made = designer.design(board_of("30x1"), none, 200_000, 1) else panic("there's effort enough")
+  pages = document(made.puzzle, made.answer, made.measure, 40).text().split_text("<svg ").list()
+  expect read_page(pages[pages.size - 1])[0].smallest_type >= 2.0
 }
