@@ -1,4 +1,5 @@
 // These tests read the drawing back from the SVG, and measure it as a person would.
+import random
 import ./designer
 import ./helpers { board_of, random_puzzle }
 import ./notation
@@ -128,4 +129,84 @@ test "the answer for a long board ends in type that can be read" {
   made = designer.design(board_of("30x1"), none, 200_000, 1) else panic("there's effort enough")
   pages = document(made.puzzle, made.answer, made.measure, 40).text().split_text("<svg ").list()
   expect read_page(pages[pages.size - 1])[0].smallest_type >= 2.0
+}
+
+// Returns the pages that follow the sheets of tiles.
+fn answer_pages(puzzle: Puzzle, answer: [Placement], tile_size: TileSize = 40) -> List<Text> {
+  pages = document(puzzle, answer, 1, tile_size).text().split_text("<svg ").list()
+  pages[1 + sheets(puzzle, tile_size).size..].map(svg => copy svg)
+}
+
+// Any layout can be drawn, so this one isn't searched for.
+fn jumble(board_name: Str) -> (Puzzle, List<Placement>) {
+  puzzle = random_puzzle(board_name, 1000, 1)
+  var rng = random.new(1)
+  var layout = List.filled_by(puzzle.tiles.size, tile => Placement {
+    tile,
+    first_edge: rng.below(puzzle.board.sides),
+  })
+
+  rng.shuffle(edit layout)
+  (puzzle, layout)
+}
+
+// Returns how far a point is to the right of the tile's center, and below it, in edges.
+fn Drawn.offset_of(self, point: (F64, F64)) -> (F64, F64) {
+  ((point.0 - @x) / @edge, (point.1 - @y) / @edge)
+}
+
+// A part shows some of the overview's tiles, all moved and enlarged together.
+fn expect_enlargement(tiles: [Drawn], originals: [Drawn]) {
+  for i, tile in tiles {
+    expect tile.is_on_the_page()
+    for side, wedge in originals[i].wedges {
+      expect tile.wedges[side].letters == wedge.letters and tile.wedges[side].fill == wedge.fill
+      corner = tiles[0].offset_of(tile.corners[side])
+      expect distance(corner, originals[0].offset_of(originals[i].corners[side])) < 0.03
+    }
+  }
+}
+
+fn expect_readable_answer(board_name: Str, tile_size: TileSize) {
+  (puzzle, answer) = jumble(board_name)
+  pages = answer_pages(puzzle, answer, tile_size)
+  overview = read_page(pages[0])
+  expect last_text(pages[0]) == "The answer"
+  expect overview.map(tile => (tile.label, tile.letters()))
+    == answer.map(placed => ("{placed.tile + 1}.", notation.tile_text(puzzle.face(placed))))
+
+  if overview.all(tile => tile.smallest_type >= 2.0) {
+    expect pages.size == 1
+    return
+  }
+
+  var unseen = Map.of(overview, tile => (tile.label, tile))
+  for i, svg in pages[1..] {
+    expect last_text(svg) == "The answer, part {i + 1} of {pages.size - 1}"
+    tiles = read_page(svg)
+    expect not tiles.is_empty()
+    expect smallest_font_size(svg) >= 2.0 and tiles.all(tile => tile.smallest_type >= 2.0)
+    originals = tiles.map(tile => unseen.swap_remove(tile.label) else panic("it's drawn twice"))
+    expect_enlargement(tiles, originals)
+  }
+
+  expect unseen.size == 0
+}
+
+type Side = Int where 1 <= it <= 18
+
+test "every tile of an answer can be read, in its place and turn" (
+  width: Side,
+  height: Side,
+  tile_size: TileSize,
+) {
+  board_name = each("{width}x{height}", "triangle-{width}", "hexagon-{width.ceil_div(3)}")
+  expect_readable_answer(board_name, tile_size)
+}
+
+test "that's so where numbers get longer, and where one page is only just enough" {
+  squares = ["11x9", "12x1", "7x14", "1x15", "10x10", "37x27", "40x25", "1000x1", "1x1000"]
+  triangles = ["triangle-8", "triangle-9", "triangle-10", "triangle-32", "hexagon-13"]
+  for board_name in squares { expect_readable_answer(board_name, 40) }
+  for board_name in triangles { expect_readable_answer(board_name, 40) }
 }
