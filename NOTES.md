@@ -37,6 +37,10 @@ There are none.
   printout has numbers of its own.
 - `solve --print` first gives the report that plain `solve` would, within the effort. Only if that
   says unique does it make its last search, which is beyond the effort.
+- The answer's first page shows the whole board, and parts follow only if it has type under 2 mm.
+  Each part has a page, and each space is on just one part, whatever `--tile-size` is. The board is
+  cut evenly into bands of rows, and each band from left to right.
+- All the parts have one scale: the shortest edge, in whole millimeters, that gives type of 2 mm.
 - `--print` replaces its file, unless that holds a set, even one with mistakes in it. That's any text
   that begins with a `board` line, apart from comments. It also leaves a file that it can't read.
 - The first 26 colors' inks are chosen to look different. Later ones may look alike, and the

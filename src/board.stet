@@ -128,9 +128,14 @@ pub fn Board.contacts(self, space: Size) -> List<(Size, Size)> {
   contacts.sorted_by(((_, slot)) => slot)
 }
 
+// Returns the y of each space's top, which is the same all along a row.
+pub fn Board.tops(self) -> List<Int> {
+  @spaces.map(space => space.map(corner => corner.y).min() else panic("it has corners"))
+}
+
 // Returns the spaces of each row, from the top down and from left to right.
 pub fn Board.rows(self) -> List<List<Int>> {
-  top = @spaces.map(space => space.map(corner => corner.y).min() else panic("it has corners"))
+  top = @tops()
   List
     .filled_by(@size(), space => space)
     .sorted_by(space => (top[space], @spaces[space][0].x))

@@ -20,11 +20,29 @@ const palette: List<Int> = [
   0xb2f5d6, 0x7f7f12, 0xd9ad7c, 0x52677a, 0x8fb8ff, 0x14451f, 0xff7f6b, 0xa0708f,
 ]
 
+// What's written on a tile. The sizes are in hundredths of its edge.
+data Lettering { letter_size: Int, badge_radius: Int, label: Text, label_size: Int }
+
+fn lettering(number: Int, sides: Int) -> Lettering {
+  (letter_size, badge_radius) = if sides == 4 { (16, 12) } else { (12, 9) }
+
+  // The period tells a 6 from a 9.
+  label = "{number}."
+  label_size = 3 * badge_radius / max(label.size, 3)
+  Lettering { letter_size, badge_radius, label, label_size }
+}
+
+// Returns the size of the smallest type on a set's tiles, in hundredths of an edge.
+pub fn smallest_type(tile_count: Int, sides: Int) -> Int {
+  last = lettering(tile_count, sides)
+  min(last.letter_size, last.label_size)
+}
+
 // The tile is drawn around its center with edges of 100 units, and then scaled.
 pub fn tile(number: Int, colors: [Color], spot: Spot) -> Html {
   is_square = colors.size == 4
   to_edge = if is_square { 50.0 } else { 100.0 * triangle_height / 3.0 }
-  (letter_size, badge_radius) = if is_square { (16, 12) } else { (12, 9) }
+  Lettering { letter_size, badge_radius, label, label_size } = lettering(number, colors.size)
   corners = "0,0 -50,{(-to_edge).to_fixed(2)} 50,{(-to_edge).to_fixed(2)}"
   baseline = (F64(letter_size) + 2.0 - to_edge).to_fixed(2)
 
@@ -38,9 +56,6 @@ pub fn tile(number: Int, colors: [Color], spot: Spot) -> Html {
       """)
   }
 
-  // The period tells a 6 from a 9.
-  label = "{number}."
-  label_size = 3 * badge_radius / max(label.size, 3)
   place =
     "translate({spot.x.to_fixed(3)} {spot.y.to_fixed(3)}) scale({(spot.edge / 100.0).to_fixed(6)})"
   """

@@ -1,8 +1,10 @@
-// The document to print: sheets of tiles at their true size, and then the answer on its own page.
+// The document to print: sheets of tiles at their true size, and then the answer on its own pages.
 // Lengths are in millimeters.
 import markup
 import ./board { Board }
 import ./drawing { Spot, pointing_up, triangle_height }
+import ./outline { Point }
+import ./parts
 import ./puzzle { Placement, Puzzle }
 import ./report
 import ./search { Outcome }
@@ -12,6 +14,9 @@ const page_width = 190.0
 const page_height = 250.0
 const heading_height = 14.0
 const gap = 3.0
+
+// Nothing that's needed from the answer is in smaller type than this.
+const least_type_size = 2
 
 // The length of a tile's edge. The largest just fits across the page.
 pub type TileSize = Int where 1 <= it <= 180
@@ -26,7 +31,7 @@ const style: Html = """
   """
 
 pub fn document(puzzle: Puzzle, answer: [Placement], measure: Size, tile_size: TileSize) -> Html {
-  pages = sheets(puzzle, tile_size) + [answer_page(puzzle, answer, measure)]
+  pages = sheets(puzzle, tile_size) + answer_pages(puzzle, answer, measure)
   """
     <!doctype html>
     <meta charset="utf-8">
@@ -87,37 +92,93 @@ fn triangle_spots(edge: F64) -> List<Spot> {
   spots
 }
 
-fn answer_page(puzzle: Puzzle, answer: [Placement], measure: Size) -> Html {
-  spots = board_spots(puzzle.board)
-  tiles = List.filled_by(answer.size, space => {
-    drawing.tile(answer[space].tile + 1, puzzle.face(answer[space]), spots[space])
-  })
-
+// The whole board is scaled to fill a page. If that's too small to read, parts follow it.
+fn answer_pages(puzzle: Puzzle, answer: [Placement], measure: Size) -> List<Html> {
+  board = puzzle.board
+  (width, height) = size_in_edges(board)
+  edge = min((page_width - 2.0) / width, (page_height - heading_height - 1.0) / height)
+  spaces = List.filled_by(board.size(), space => space)
+  tiles = laid_tiles(puzzle, answer, spaces, edge, heading_height)
   outcome = Outcome { verdict: :unique(answer), placements: measure }
-  page("The answer", report.conclusion(outcome), tiles)
+  whole = page("The answer", report.conclusion(outcome), tiles)
+
+  type_size = drawing.smallest_type(board.size(), board.sides)
+  if edge * F64(type_size) >= F64(100 * least_type_size) { return [whole] }
+  [whole] + part_pages(puzzle, answer, (100 * least_type_size).ceil_div(type_size))
 }
 
-// Returns the centers of the board's spaces, scaled to fill the page.
-fn board_spots(board: Board) -> List<Spot> {
-  // These are the grid's units, in edges.
-  (unit_x, unit_y) = if board.sides == 4 { (0.5, 0.5) } else { (1.0 / 6.0, triangle_height / 3.0) }
-  var top = 0, bottom = 0, right = 0
-  for corner in board.spaces.flatten() {
-    (top, bottom, right) = (min(top, corner.y), max(bottom, corner.y), max(right, corner.x))
+fn part_pages(puzzle: Puzzle, answer: [Placement], edge: Int) -> List<Html> {
+  (rows, columns) = room_on_a_part(puzzle.board.sides, F64(edge))
+  cut = parts.cut(puzzle.board, rows, columns)
+  List.filled_by(cut.size, i => {
+    tiles = laid_tiles(puzzle, answer, cut[i], F64(edge), heading_height)
+    page("The answer, part {i + 1} of {cut.size}", report.contents(puzzle), tiles)
+  })
+}
+
+// Returns how many rows and columns of touching tiles fit below a part's heading.
+fn room_on_a_part(sides: Int, edge: F64) -> (Int, Int) {
+  (across, down) = ((page_width - 2.0) / edge, (page_height - heading_height - 1.0) / edge)
+  (rows, columns) = if sides == 4 {
+    (down, across)
+  } else {
+    (down / triangle_height, 2.0 * across - 1.0)
   }
 
-  edge = min(
-    (page_width - 2.0) / (2.0 * F64(right) * unit_x),
-    (page_height - heading_height - 1.0) / (F64(bottom - top) * unit_y),
-  )
+  (rounded_down(rows), rounded_down(columns))
+}
 
-  board.spaces.map(corners => Spot {
-    x: page_width / 2.0 + edge * unit_x * F64(corners.sum(corner => corner.x)) / F64(board.sides),
-    y: heading_height
-      + edge * unit_y * F64(corners.sum(corner => corner.y - top)) / F64(board.sides),
-    edge,
-    angle: if corners[0].y == corners[1].y { 0 } else { pointing_up },
+fn rounded_down(count: F64) -> Int { count.floor().to_int() else panic("a page is finite") }
+
+// Draws the answer's tiles on some spaces, centered across the page and reaching down from `top`.
+fn laid_tiles(
+  puzzle: Puzzle,
+  answer: [Placement],
+  spaces: [Int],
+  edge: F64,
+  top: F64,
+) -> List<Html> {
+  board = puzzle.board
+  (unit_x, unit_y) = grid_units(board)
+  bounds = bounds_of(spaces.flat_map(space => board.spaces[space]))
+  middle = F64(bounds.left + bounds.right) / 2.0
+  sides = F64(board.sides)
+  spaces.map(space => {
+    corners = board.spaces[space]
+    x = F64(corners.sum(corner => corner.x)) - sides * middle
+    y = F64(corners.sum(corner => corner.y - bounds.top))
+    spot = Spot {
+      x: page_width / 2.0 + edge * unit_x * x / sides,
+      y: top + edge * unit_y * y / sides,
+      edge,
+      angle: if corners[0].y == corners[1].y { 0 } else { pointing_up },
+    }
+
+    drawing.tile(answer[space].tile + 1, puzzle.face(answer[space]), spot)
   })
+}
+
+// Returns how wide and how high a unit of the board's grid is, in edges.
+fn grid_units(board: Board) -> (F64, F64) {
+  if board.sides == 4 { (0.5, 0.5) } else { (1.0 / 6.0, triangle_height / 3.0) }
+}
+
+fn size_in_edges(board: Board) -> (F64, F64) {
+  (unit_x, unit_y) = grid_units(board)
+  bounds = bounds_of(board.spaces.flatten())
+  (F64(bounds.right - bounds.left) * unit_x, F64(bounds.bottom - bounds.top) * unit_y)
+}
+
+data Bounds { left: Int, right: Int, top: Int, bottom: Int }
+
+fn bounds_of(points: [Point]) -> Bounds {
+  var left = points[0].x, right = left, top = points[0].y, bottom = top
+  for point in points {
+    (left, right) = (min(left, point.x), max(right, point.x))
+    (top, bottom) = (min(top, point.y), max(bottom, point.y))
+  }
+
+  Bounds { left, right, top, bottom }
 }
 
 fn page(title: Str, note: Str, tiles: [Html]) -> Html {

@@ -132,7 +132,7 @@ test "the answer for a long board ends in type that can be read" {
 }
 
 // Returns the pages that follow the sheets of tiles.
-fn answer_pages(puzzle: Puzzle, answer: [Placement], tile_size: TileSize = 40) -> List<Text> {
+fn printed_answer(puzzle: Puzzle, answer: [Placement], tile_size: TileSize = 40) -> List<Text> {
   pages = document(puzzle, answer, 1, tile_size).text().split_text("<svg ").list()
   pages[1 + sheets(puzzle, tile_size).size..].map(svg => copy svg)
 }
@@ -169,7 +169,7 @@ fn expect_enlargement(tiles: [Drawn], originals: [Drawn]) {
 
 fn expect_readable_answer(board_name: Str, tile_size: TileSize) {
   (puzzle, answer) = jumble(board_name)
-  pages = answer_pages(puzzle, answer, tile_size)
+  pages = printed_answer(puzzle, answer, tile_size)
   overview = read_page(pages[0])
   expect last_text(pages[0]) == "The answer"
   expect overview.map(tile => (tile.label, tile.letters()))
@@ -209,4 +209,11 @@ test "that's so where numbers get longer, and where one page is only just enough
   triangles = ["triangle-8", "triangle-9", "triangle-10", "triangle-32", "hexagon-13"]
   for board_name in squares { expect_readable_answer(board_name, 40) }
   for board_name in triangles { expect_readable_answer(board_name, 40) }
+}
+
+test "an answer takes few parts, and none if one page can be read" {
+  (board_name, count) =
+    each(("8x8", 0), ("hexagon-4", 0), ("30x1", 3), ("16x16", 4), ("hexagon-5", 4))
+  (puzzle, answer) = jumble(board_name)
+  expect printed_answer(puzzle, answer).size == 1 + count
 }

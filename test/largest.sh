@@ -7,5 +7,5 @@ set -eu
 grep -q '^4,096 tiles ' report
 grep -q '^Unique: ' report
 
-# Each tile is drawn once on a sheet, and once in the answer.
-[ "$(grep -c '<circle' set.html)" = 8192 ]
+# Each tile is drawn once on a sheet, once in the answer's overview and once in its parts.
+[ "$(grep -c '<circle' set.html)" = 12288 ]
