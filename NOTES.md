@@ -41,6 +41,8 @@ There are none.
   Each part has a page, and each space is on just one part, whatever `--tile-size` is. The board is
   cut evenly into bands of rows, and each band from left to right.
 - All the parts have one scale: the shortest edge, in whole millimeters, that gives type of 2 mm.
+- A part's page counts rows from the top, and spaces from the left end of their own row. Its map is
+  at least 3 mm each way, so a thin board's isn't to scale.
 - `--print` replaces its file, unless that holds a set, even one with mistakes in it. That's any text
   that begins with a `board` line, apart from comments. It also leaves a file that it can't read.
 - The first 26 colors' inks are chosen to look different. Later ones may look alike, and the

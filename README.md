@@ -7,8 +7,10 @@ way hard to find. It gives you tiles to print, the answer, and a measure of the 
     tmp/edgematch design 3x3 --print box.html > box.txt
     tmp/edgematch solve box.txt
 
-Print box.html from a browser at 100%, on A4 or US Letter. Its last page is the answer. box.txt has
-each tile's colors, clockwise, and then the report:
+Print box.html from a browser at 100%, on A4 or US Letter. After the sheets of tiles comes a page
+with the whole answer. If any of its type is under 2 mm, more pages draw the answer in parts that are
+large enough to read, and each shows where it belongs, in words and on a map. box.txt has each tile's
+colors, clockwise, and then the report:
 
     board 3x3
     A A A E  # 1
@@ -83,6 +85,8 @@ minute. With the defaults, these take under 20 MB:
   sort first, which doesn't depend on the answer.
 - The report and the printout are given the very tiles that were searched, with that search's answer
   and measure, and the list of tiles is given the design's.
+- Cutting a board into parts for the answer puts each space in exactly one. Drawing them is only
+  tested.
 - No file is changed except by a save that follows a check that it doesn't hold a set. That the
   check knows a set when it sees one is only tested.
 - Some parts of a survey: its running totals, dealing candidates to lanes, finding a set bit, and
@@ -113,6 +117,8 @@ tally.stet), and at how a walk follows its route. The lemmas are in src/proofs/.
 - Sorting and turning the tiles for a printout leaves them the same tiles.
 - A set is read faithfully, and the text and the drawing show it and its answer faithfully. Both are
   read back, and the drawing is measured.
+- An answer has parts just when its first page has type under 2 mm. They show each tile once, whole,
+  in its place and turn, in type of at least 2 mm, and their words and maps say where they belong.
 - The designer finds a set, and starts with its colors in equal shares.
 - The result is the same on any number of cores.
 

@@ -114,6 +114,24 @@ pub fn Outline.squared_distance_from_middle(self, space: [Point]) -> Int {
   if @has_square_tiles() { x * x + y * y } else { x * x + 3 * y * y }
 }
 
+// Returns the corners of the whole board, clockwise.
+pub fn Outline.corners(self) -> List<Point> {
+  corners: List<(Int, Int)> = match self {
+    :rectangle(columns, rows) => [
+      (-columns, -rows),
+      (columns, -rows),
+      (columns, rows),
+      (-columns, rows),
+    ]
+    :triangle(side) => [(-3 * side, side), (0, -2 * side), (3 * side, side)]
+    :hexagon(side) => {
+      [(-6, 0), (-3, -3), (3, -3), (6, 0), (3, 3), (-3, 3)].map(((x, y)) => (x * side, y * side))
+    }
+  }
+
+  corners.map(((x, y)) => Point { x, y })
+}
+
 pub fn Outline.spaces(self) -> List<Polygon> {
   match self {
     :rectangle(columns, rows) => List.filled_by(columns * rows, space => {

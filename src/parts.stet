@@ -1,5 +1,6 @@
 // Cuts a board into parts, for an answer that's too large to read on one page.
 import ./board { Board }
+import ./outline { Outline }
 
 // Returns the spaces of each part, with the parts in reading order. A column is the spaces whose
 // centers line up, so a column of triangles reaches halfway into the next.
@@ -42,3 +43,25 @@ fn strips(spaces: [Int], positions: [Int], most_lines: Size) -> List<List<Int>> 
 }
 
 spec fn joined(parts: [List<Int>]) -> [Int] { parts.flat_map(spaces => spaces) }
+
+// Says where a part is, given the board's rows.
+pub fn place_text(spaces: [Int], rows: [List<Int>], outline: Outline) -> Text {
+  inside = Set.of(spaces)
+  (top, bottom) = span_of(rows.map(row => row.any(space => inside.has(space))))
+  (left, right) = span_of(rows[top].map(space => inside.has(space)))
+  down = "{span_text("Row", top, bottom)} from the top"
+  if outline.has_square_tiles() {
+    "{down}, and {span_text("column", left, right)} from the left."
+  } else {
+    "{down}. In row {top + 1}, {span_text("space", left, right)} from the left."
+  }
+}
+
+fn span_of(are_inside: [Bool]) -> (Int, Int) {
+  first = are_inside.find(true) else panic("a part has a space")
+  (first, first + are_inside.count(is_inside => is_inside) - 1)
+}
+
+fn span_text(noun: Str, first: Int, last: Int) -> Text {
+  if first == last { "{noun} {first + 1}" } else { "{noun}s {first + 1} to {last + 1}" }
+}

@@ -18,6 +18,12 @@ const gap = 3.0
 // Nothing that's needed from the answer is in smaller type than this.
 const least_type_size = 2
 
+// A part of the answer has a map of the board beside its heading, and its tiles below that.
+const map_width = 50.0
+const map_height = 22.0
+const least_map_length = 3.0
+const part_top = 1.0 + map_height + gap
+
 // The length of a tile's edge. The largest just fits across the page.
 pub type TileSize = Int where 1 <= it <= 180
 
@@ -108,17 +114,45 @@ fn answer_pages(puzzle: Puzzle, answer: [Placement], measure: Size) -> List<Html
 }
 
 fn part_pages(puzzle: Puzzle, answer: [Placement], edge: Int) -> List<Html> {
-  (rows, columns) = room_on_a_part(puzzle.board.sides, F64(edge))
-  cut = parts.cut(puzzle.board, rows, columns)
+  board = puzzle.board
+  (most_rows, most_columns) = room_on_a_part(board.sides, F64(edge))
+  cut = parts.cut(board, most_rows, most_columns)
+  rows = board.rows()
   List.filled_by(cut.size, i => {
-    tiles = laid_tiles(puzzle, answer, cut[i], F64(edge), heading_height)
-    page("The answer, part {i + 1} of {cut.size}", report.contents(puzzle), tiles)
+    tiles = laid_tiles(puzzle, answer, cut[i], F64(edge), part_top)
+    place = parts.place_text(cut[i], rows, board.outline)
+    page("The answer, part {i + 1} of {cut.size}", place, [map_of(board, cut[i])] + tiles)
   })
+}
+
+// Draws the board's outline with some spaces filled in. A thin board is widened so that they show.
+fn map_of(board: Board, spaces: [Int]) -> Html {
+  (width, height) = size_in_edges(board)
+  edge = min(map_width / width, map_height / height)
+  size = (max(edge * width, least_map_length), max(edge * height, least_map_length))
+  bounds = bounds_of(board.outline.corners())
+  rim = map_path(board.outline.corners(), bounds, size)
+  filled = spaces.map(space => map_path(board.spaces[space], bounds, size)).join("")
+  """
+    <g stroke="#111" stroke-width="0.2" stroke-linejoin="round"><path d="{rim}" fill="none"/><path d="{filled}" fill="#888"/></g>
+
+    """
+}
+
+// The map is in the page's top right corner, with the board's bounds stretched to the given size.
+fn map_path(corners: [Point], bounds: Bounds, size: (F64, F64)) -> Text {
+  points = corners.map(corner => {
+    x = page_width - 1.0 - size.0 * F64(bounds.right - corner.x) / F64(bounds.right - bounds.left)
+    y = 1.0 + size.1 * F64(corner.y - bounds.top) / F64(bounds.bottom - bounds.top)
+    "{x.to_fixed(3)},{y.to_fixed(3)}"
+  })
+
+  "M{points.join(" ")}Z"
 }
 
 // Returns how many rows and columns of touching tiles fit below a part's heading.
 fn room_on_a_part(sides: Int, edge: F64) -> (Int, Int) {
-  (across, down) = ((page_width - 2.0) / edge, (page_height - heading_height - 1.0) / edge)
+  (across, down) = ((page_width - 2.0) / edge, (page_height - part_top - 1.0) / edge)
   (rows, columns) = if sides == 4 {
     (down, across)
   } else {
@@ -165,7 +199,7 @@ fn grid_units(board: Board) -> (F64, F64) {
 
 fn size_in_edges(board: Board) -> (F64, F64) {
   (unit_x, unit_y) = grid_units(board)
-  bounds = bounds_of(board.spaces.flatten())
+  bounds = bounds_of(board.outline.corners())
   (F64(bounds.right - bounds.left) * unit_x, F64(bounds.bottom - bounds.top) * unit_y)
 }
 

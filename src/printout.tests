@@ -155,6 +155,11 @@ fn Drawn.offset_of(self, point: (F64, F64)) -> (F64, F64) {
   ((point.0 - @x) / @edge, (point.1 - @y) / @edge)
 }
 
+fn Drawn.touches(self, other: Drawn) -> Bool {
+  halfway = ((@x + other.x) / 2.0, (@y + other.y) / 2.0)
+  @wedges.any(wedge => distance((wedge.x, wedge.y), halfway) < 0.05)
+}
+
 // A part shows some of the overview's tiles, all moved and enlarged together.
 fn expect_enlargement(tiles: [Drawn], originals: [Drawn]) {
   for i, tile in tiles {
@@ -184,7 +189,7 @@ fn expect_readable_answer(board_name: Str, tile_size: TileSize) {
   for i, svg in pages[1..] {
     expect last_text(svg) == "The answer, part {i + 1} of {pages.size - 1}"
     tiles = read_page(svg)
-    expect not tiles.is_empty()
+    expect not tiles.is_empty() and tiles.all(tile => tiles.any(other => tile.touches(other)))
     expect smallest_font_size(svg) >= 2.0 and tiles.all(tile => tile.smallest_type >= 2.0)
     originals = tiles.map(tile => unseen.swap_remove(tile.label) else panic("it's drawn twice"))
     expect_enlargement(tiles, originals)
@@ -195,13 +200,16 @@ fn expect_readable_answer(board_name: Str, tile_size: TileSize) {
 
 type Side = Int where 1 <= it <= 18
 
+fn each_shape(width: Side, height: Side) -> Text {
+  each("{width}x{height}", "triangle-{width}", "hexagon-{width.ceil_div(3)}")
+}
+
 test "every tile of an answer can be read, in its place and turn" (
   width: Side,
   height: Side,
   tile_size: TileSize,
 ) {
-  board_name = each("{width}x{height}", "triangle-{width}", "hexagon-{width.ceil_div(3)}")
-  expect_readable_answer(board_name, tile_size)
+  expect_readable_answer(each_shape(width, height), tile_size)
 }
 
 test "that's so where numbers get longer, and where one page is only just enough" {
@@ -216,4 +224,70 @@ test "an answer takes few parts, and none if one page can be read" {
     each(("8x8", 0), ("hexagon-4", 0), ("30x1", 3), ("16x16", 4), ("hexagon-5", 4))
   (puzzle, answer) = jumble(board_name)
   expect printed_answer(puzzle, answer).size == 1 + count
+}
+
+fn place_on(svg: Str) -> Text { last_text(svg.lines()[2]) }
+
+test "a part says where it belongs" {
+  (board_name, part, place) = each(
+    ("30x1", 2, "Row 1 from the top, and columns 11 to 20 from the left."),
+    ("1x15", 2, "Rows 9 to 15 from the top, and column 1 from the left."),
+    ("16x16", 2, "Rows 1 to 8 from the top, and columns 9 to 16 from the left."),
+    ("16x16", 3, "Rows 9 to 16 from the top, and columns 1 to 8 from the left."),
+    ("hexagon-5", 2, "Rows 1 to 5 from the top. In row 1, spaces 7 to 11 from the left."),
+    ("hexagon-5", 4, "Rows 6 to 10 from the top. In row 6, spaces 11 to 19 from the left."),
+    ("triangle-9", 2, "Rows 2 to 9 from the top. In row 2, space 3 from the left."),
+  )
+  (puzzle, answer) = jumble(board_name)
+  expect place_on(printed_answer(puzzle, answer)[part]) == place
+}
+
+// Returns each point as its fractions of the way across and down the smallest box around `whole`.
+fn fractions(points: [(F64, F64)], whole: [(F64, F64)]) -> List<(F64, F64)> {
+  xs = whole.map(point => point.0).sorted_by(x => x)
+  ys = whole.map(point => point.1).sorted_by(y => y)
+  (width, height) = (xs[xs.size - 1] - xs[0], ys[ys.size - 1] - ys[0])
+  points.map(((x, y)) => ((x - xs[0]) / width, (y - ys[0]) / height))
+}
+
+fn read_paths(svg: Str) -> List<List<(F64, F64)>> {
+  svg.split_text("<path ").list()[1..].map(path => {
+    steps = between(path, "d=\"", "\"").replace("M", " ").replace("Z", " ")
+    numbers(steps).chunks(2).map(pair => (pair[0], pair[1]))
+  })
+}
+
+fn area(corners: [(F64, F64)]) -> F64 {
+  var twice = 0.0
+  for i, (x, y) in corners {
+    next = corners[(i + 1) % corners.size]
+    twice += x * next.1 - y * next.0
+  }
+
+  twice / 2.0
+}
+
+test "a part's map has the board's shape, and marks its tiles' places" (width: Side, height: Side) {
+  (puzzle, answer) = jumble(each_shape(width, height))
+  pages = printed_answer(puzzle, answer)
+  overview = read_page(pages[0])
+  whole = overview.flat_map(tile => tile.corners)
+  board_area = F64(overview.size) * area(fractions(overview[0].corners, whole))
+  corners = Map.of(overview, tile => (tile.label, tile.corners))
+  for svg in pages[1..] {
+    [rim, marked] = read_paths(svg) else panic("there's no map")
+    expect (area(fractions(rim, rim)) - board_area).abs() < 0.001
+
+    tiles = read_page(svg)
+    places = fractions(
+      tiles.flat_map(tile => corners.get(tile.label) else panic("it's in the overview")),
+      whole,
+    )
+    expect marked.size == places.size
+    for i, point in fractions(marked, rim) { expect distance(point, places[i]) < 0.001 }
+
+    // It's clear of the heading and the tiles.
+    expect rim.all(((x, y)) => 135.0 < x < 190.0 and 0.0 < y < 24.0)
+    expect tiles.all(tile => tile.corners.all(((_, y)) => y > 24.0))
+  }
 }
