@@ -8,9 +8,9 @@ import ./designer { Work }
 import ./notation
 import ./outline { Outline }
 import ./printout { TileSize }
-import ./puzzle { Placement, Puzzle, is_boxed }
+import ./puzzle { Layout, Placement, Puzzle, is_boxed }
 import ./report { counted }
-import ./search { Outcome }
+import ./search { Outcome, is_only_solution }
 
 // Designs sets of edge-matching tiles that fit together in just one way.
 type Command =
@@ -67,6 +67,14 @@ claim before printout.document(puzzle, answer, measure, _) {
     identical(searched, puzzle) and found.verdict == :unique(answer) and found.placements == measure
   }
 }
+
+// Every set that's designed or printed has just one solution. Surveys aren't proved to keep every
+// solution, so these claims fail if either last search can use them.
+claim before notation.write(puzzle) {
+  any answer: Layout { is_only_solution(puzzle, answer) }
+}
+
+claim before printout.document(puzzle, answer, _, _) { is_only_solution(puzzle, answer) }
 
 // Printed tiles are boxed, so their numbers and which way up they are say nothing of the answer.
 claim before printout.document(puzzle, _, _, _) { is_boxed(puzzle.tiles) }

@@ -108,6 +108,10 @@ pub spec fn misses_no_solution(puzzle: Puzzle, verdict: Verdict) -> Bool {
   }
 }
 
+pub spec fn is_only_solution(puzzle: Puzzle, answer: Layout) -> Bool {
+  is_solution(puzzle, answer) and has_no_others(puzzle, [answer])
+}
+
 // Every way to fit the tiles is one of these, apart from a turn or a swap of identical tiles.
 pub spec fn has_no_others(puzzle: Puzzle, solutions: [Layout]) -> Bool {
   opaque
