@@ -17,7 +17,7 @@ fn searched(puzzle: Puzzle, limit: Size, may_survey: Bool) -> Outcome {
   solver.solve(puzzle, limit)
 }
 
-// If a design's own last search is long, it has surveys, and would lose the same rivals again.
+// A design is found and measured with surveys, and steps have to bear that out.
 fn check_design(outline: Outline) {
   made = designer.design(Board.new(outline), none, 300_000_000, 1) else panic("it has no design")
   outcome = searched(made.puzzle, made.measure, may_survey: false)

@@ -2,17 +2,12 @@
 import random { Rng }
 import ./board { Board }
 import ./coloring { Coloring }
-import ./puzzle { Layout, Puzzle, is_boxed, is_solution }
-import ./search { Solver, has_no_others }
-import ./walk { may_be_surveyed }
+import ./puzzle { Layout, Puzzle, is_boxed }
+import ./search { Solver, is_only_solution }
 
 // Setting a search up is charged as this many placements for each tile, so that the effort limits
 // the time even on a board whose searches are tiny.
 const setup_cost_per_tile = 2000
-
-// A single step takes as long as up to ten of a survey's placements, so a last search that's within
-// this fraction of the effort can go without surveys and hardly add to the time.
-const effort_per_single_step = 100
 
 pub data Design {
   puzzle: Puzzle,
@@ -20,8 +15,6 @@ pub data Design {
   // How many placements a complete search of this set takes.
   measure: Size,
   work: Work,
-  // Whether no leap of that search passed over anything that it had to find.
-  leaps_were_safe: ProofOnly<Bool>,
 }
 
 // What it took to make a design.
@@ -32,21 +25,12 @@ data Candidate { coloring: Coloring, measure: Size }
 
 type Designer { board: Board, solver: Solver, rng: Rng, effort_left: Int, work: Work = Work {} }
   claim identical(@board, @solver.course.board)
-  claim if @solver.course.has_surveys() { may_be_surveyed(@board) }
 
 // Returns none if the effort, which is in placements, runs out before any set is shown to be
 // unique. Without a number of colors, it tries fewer and fewer.
 pub fn design(board: Board, colors: Size?, effort: Size, seed: u64) -> Design? {
   require if colors is some(count) { 2 <= count <= board.edge_count() }
-  claim if result is some(made) { is_solution(made.puzzle, made.answer) }
-  claim if result is some(made) and made.leaps_were_safe {
-    has_no_others(made.puzzle, [made.answer])
-  }
-
-  claim if result is some(made) {
-    made.leaps_were_safe or 13 <= made.puzzle.tiles.size <= 256 and made.measure > effort / 100
-  }
-
+  claim if result is some(made) { is_only_solution(made.puzzle, made.answer) }
   claim if result is some(made) {
     identical(made.puzzle.board, board) and is_boxed(made.puzzle.tiles)
   }
@@ -66,24 +50,11 @@ pub fn design(board: Board, colors: Size?, effort: Size, seed: u64) -> Design? {
 
   best = designer.harden(first)
 
-  // The verdict that counts is on the very tiles that go in the box. Where there's time, it's
-  // reached by steps alone, so that a rival which surveys lost wouldn't be lost again.
+  // The verdict that counts is on the very tiles that go in the box.
   puzzle = best.coloring.cut(board).boxed()
-  if best.measure <= effort / effort_per_single_step {
-    designer.solver = Solver.new(board, may_survey: false)
-  }
-
-  outcome = designer.solver.solve(puzzle, best.measure)
-  :unique(answer) = outcome.verdict else panic("the last search has another verdict")
-  if outcome.placements != best.measure { panic("the last search has another measure") }
-  designer.record(outcome.placements)
-  Design {
-    puzzle,
-    answer,
-    measure: outcome.placements,
-    work: designer.work,
-    leaps_were_safe: outcome.leaps_were_safe,
-  }
+  answer = search.confirm(puzzle, best.measure)
+  designer.record(best.measure)
+  Design { puzzle, answer, measure: best.measure, work: designer.work }
 }
 
 // Fewer colors make for more dead ends, but also more rivals. This starts with a color for each

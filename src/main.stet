@@ -124,17 +124,14 @@ fn run_solve(file: cli.File?, options: SolveOptions) -> u8 {
 
   outcome = search.solve(puzzle, options.effort.map(effort => effort * million) else countless)
   print(report.text(puzzle, outcome))
-  :unique(answer) = outcome.verdict else return 1
+  if outcome.verdict is not :unique(_) { return 1 }
   out = options.print else return 0
 
+  // As in a design, the verdict that counts is on the very tiles that are printed.
   box = puzzle.boxed()
-  if box.tiles == puzzle.tiles {
-    save_printout(out.path(), puzzle, answer, outcome.placements, options.tile_size)
-  } else {
-    // As in a design, the verdict that counts is on the very tiles that are printed.
-    again = search.solve(box, outcome.placements)
-    :unique(its_answer) = again.verdict else panic("the boxed tiles have another verdict")
-    save_printout(out.path(), box, its_answer, again.placements, options.tile_size)
+  answer = search.confirm(box, outcome.placements)
+  save_printout(out.path(), box, answer, outcome.placements, options.tile_size)
+  if box.tiles != puzzle.tiles {
     io.print_error("The printed tiles are sorted and renumbered, so go by the printed answer.")
   }
 

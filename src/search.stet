@@ -61,6 +61,18 @@ pub fn solve(puzzle: Puzzle, limit: Size) -> Outcome {
   solver.solve(puzzle, limit)
 }
 
+// The last search of a set that's been called unique. It goes without surveys, so that a rival
+// which they lost wouldn't be lost again.
+pub fn confirm(puzzle: Puzzle, measure: Size) -> Layout {
+  claim is_only_solution(puzzle, result)
+
+  var solver = Solver.new(puzzle.board, may_survey: false)
+  outcome = solver.solve(puzzle, measure)
+  :unique(answer) = outcome.verdict else panic("the last search has another verdict")
+  if outcome.placements != measure { panic("the last search has another measure") }
+  answer
+}
+
 pub fn Solver.solve(edit self, puzzle: Puzzle, limit: Size) -> Outcome {
   require puzzle.board.outline == @course.board.outline
   proved require identical(puzzle.board, @course.board)

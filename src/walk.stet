@@ -54,7 +54,7 @@ pub fn Course.new(board: Board, may_survey: Bool = true) -> Course {
 
 pub fn Course.has_surveys(self) -> Bool { @schedule is not none }
 
-pub fn may_be_surveyed(board: Board) -> Bool {
+fn may_be_surveyed(board: Board) -> Bool {
   min_surveyed_tiles <= board.size() <= max_surveyed_tiles
 }
 
