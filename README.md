@@ -8,9 +8,9 @@ way hard to find. It gives you tiles to print, the answer, and a measure of the 
     tmp/edgematch solve box.txt
 
 Print box.html from a browser at 100%, on A4 or US Letter. After the sheets of tiles comes a page
-with the whole answer. If any of its type is under 2 mm, more pages draw the answer in parts that are
-large enough to read, and each shows where it belongs, in words and on a map. box.txt has each tile's
-colors, clockwise, and then the report:
+with the whole answer. If any of its type is under 2 mm, more pages draw the answer in parts that
+are large enough to read, and each shows where it belongs, in words and on a map. box.txt has each
+tile's colors, clockwise, and then the report:
 
     board 3x3
     A A A E  # 1
@@ -45,13 +45,17 @@ color and side, so a space's candidates are the intersection of two of those and
 The *measure* is the number of placements in a complete search.
 
 Nearly every placement leads to a dead end, so the backtracking loop (src/walk.stet) has a *survey*
-(src/survey.stet) make the ones ahead of it in bulk. That takes the same intersections for 64 layouts
-at once, in vector registers, and counts the placements in the loop's own order. The loop then leaps
-past them, so it finds just what it would have found alone, with the same measure.
+(src/survey.stet) make the ones ahead of it in bulk. That takes the same intersections for 64
+layouts at once, in vector registers, and counts the placements in the loop's own order. The loop
+then leaps past them, so it finds just what it would have found alone, with the same measure.
 
 The designer colors a board at random and cuts it up. While the search finds a rival solution, it
-recolors an edge that the rival depends on. It does that with fewer and fewer colors, and spends what
-effort is left on small changes that lengthen the search.
+recolors an edge that the rival depends on. It does that with fewer and fewer colors, and spends
+what effort is left on small changes that lengthen the search.
+
+Before a design is shown, or `solve --print` saves anything, the very tiles that go in the box get a
+*last search*. It's complete, uses no surveys, and is beyond the effort. It can take about ten times
+as long as plain `solve`.
 
 On four cores with AVX-512, a long search makes 2 to 4 billion placements a second, and with only
 AVX2 it takes about four times as long. Surveys serve sets of 13 to 256 tiles that keep to the first
@@ -63,20 +67,21 @@ minute. With the defaults, these take under 20 MB:
 |-|-:|-:|-:|-:|
 | 4x4 | 16 | 7 | 82,531 | 0.5 s |
 | 5x5 | 25 | 9 | 4,897,094 | 0.7 s |
-| 6x6 | 36 | 11 | 109,639,341 | 0.5 s |
+| 6x6 | 36 | 11 | 109,639,341 | 1.0 s |
 | hexagon-2 | 24 | 11 | 1,037,443 | 0.7 s |
-| hexagon-3 | 54 | 25 | 167,658,145 | 0.3 s |
-| 16x16 | 256 | 53 | 44,609,737 | 0.6 s |
+| hexagon-3 | 54 | 25 | 167,658,145 | 0.9 s |
+| 16x16 | 256 | 53 | 44,609,737 | 1.0 s |
 
 ## What's proved, checked and tested
 **Proved:**
-- A set that's called unique has no solution but its answer, apart from turning the board or
-  swapping identical tiles, and one that's called impossible has none. That covers the tables of
-  pieces, each step, splitting the search among the cores, running several rounds at once, and
-  keeping just one turn of the board. **It assumes that no survey leaps past a solution.**
-- Nothing is assumed of surveys for a set of under 13 or over 256 tiles, or for a design whose
-  measure is at most a hundredth of its effort, since its last search goes without them. With the
-  defaults, that's a measure of up to 10 million.
+- Every set that's designed or printed has no solution but its answer, apart from turning the board
+  or swapping identical tiles. That covers the tables of pieces, each step, splitting the search
+  among the cores, and keeping just one turn of the board. Nothing is assumed of surveys, and an
+  edit that let them into a last search would fail the proof.
+- The same holds for a set that plain `solve` calls unique, and one that it calls impossible has no
+  solution. That also covers running several rounds at once. **Only there is it assumed that no
+  survey leaps past a solution,** and only for 13 to 256 tiles. `solve --print` shows that same
+  report before it makes its last search.
 - A search is only undecided once it has made all the placements that it was allowed.
 - Which edges touch, and which turns a board has, follow from where its spaces' corners are.
 - The check of a layout accepts it exactly when each tile is used once and all touching edges match.
@@ -103,13 +108,14 @@ tally.stet), and at how a walk follows its route. The lemmas are in src/proofs/.
   ambiguous.
 - A board's turns keep its spaces whole and touching edges together, each can be undone, and any two
   make a third or none. The proof of uniqueness rests on that check.
-- A design is searched once more, in full, as the very tiles that are printed. That search has to
-  find it unique, with the same measure.
+- The last search of a design, or of `solve --print`, agrees with the one before it: the set is
+  unique, with the same measure. Otherwise no design is shown, and nothing is saved.
 
 **Only tested:**
-- Surveys change no result. A search that leaps is compared with one that makes every placement
-  singly (src/walk.tests and src/search.tests), on each side of the limits on tiles and colors, and
-  on answers that a turn leaves as they were. test/designs.sh pins ten whole designs.
+- Surveys change no result of plain `solve`, nor which set is designed. A search that leaps is
+  compared with one that makes every placement singly (src/walk.tests and src/search.tests), on each
+  side of the limits on tiles and colors, and on answers that a turn leaves as they were.
+  test/designs.sh pins ten whole designs.
 - The search itself finds each solution just once, and counts its placements rightly. Its solutions,
   and the designs' uniqueness, are also counted by a plain solver that shares no code with it
   (src/model.tests).
