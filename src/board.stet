@@ -188,6 +188,7 @@ fn turns_of(outline: Outline, segments: [Segment], slots: Map<Segment, Size>) ->
       lands_on(segment, turned[slot], times - 1, outline)
     }
 
+    // Each turn that's kept is one of those that were tried.
     invariant every turn in turns {
       any done in 1..times { turns_by(turn, done, outline, segments) }
     }

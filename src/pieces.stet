@@ -169,11 +169,7 @@ inline fn index_of_edges(
 
   var with_edge = empty_sets(edge_index(highest_color, 3) + 1, words)
   for piece, face in faces {
-    invariant indexes_edges(with_edge, words, faces[..piece], sides)
-
     for side in 0..sides {
-      invariant indexes_edges(with_edge, words, faces[..piece], sides)
-
       add(edit with_edge, words, edge_index(face[side], u8(side)), piece)
     }
   }

@@ -119,8 +119,6 @@ inline fn lay_out(edit screen: [Words], kept: [Kept], colors: Size, word_bytes: 
           has_row(screen, color * colors, done, by_byte.get(done) else zeros, colors)
         }
 
-        invariant has_row(screen, color * colors, byte, by_byte.get(byte) else zeros, other)
-
         at = color * colors + other
         screen[at / page_size][byte][at % page_size] = by_byte[byte][other]
       }

@@ -154,6 +154,7 @@ pub fn Walk.split(edit self) -> Walk {
   var other = Walk { ..self, depth: 0 }
   var kept = 0, is_given = false
   for level in 0..@depth {
+    // The stack is rewritten in place, but never ahead of the frame that's being dealt.
     invariant every later in level..frames.size { @stack[later] == frames[later] }
     invariant are_dealt(frames[..level], @stack[..kept], other.stack[..other.depth])
 

@@ -45,6 +45,7 @@ proof fn one_kind_is_identical(puzzle: Puzzle, one: Int, other: Int, kind: u64) 
   require is_kind_of(puzzle, one, kind), is_kind_of(puzzle, other, kind)
   claim are_identical(puzzle, one, other)
 
+  // A kind is the number of a face, and no other face has that number.
   prove every a: Face {
     every b: Face {
       if number_of(a) == number_of(b) { a == b }
