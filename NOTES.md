@@ -14,6 +14,9 @@ There are none.
 7. Every set that's designed or printed has just one solution, with nothing assumed of surveys.
 8. The printed answer shows every tile in its place and turn, in type of at least 2 mm, on any
    board.
+9. A card's clues can be finished in just one way, and that's the answer as it's shown.
+10. Each card has every clue of the card before it.
+11. No page of a card shows anything of the answer but that card's clues.
 
 ## Other rules
 - A board is a rectangle of square tiles, or a triangle or a hexagon of triangular ones. One of more
@@ -47,3 +50,18 @@ There are none.
   that begins with a `board` line, apart from comments. It also leaves a file that it can't read.
 - The first 26 colors' inks are chosen to look different. Later ones may look alike, and the
   letters on every edge are enough to tell them apart, so there are no patterns.
+- `hints` refuses a set of more than 256 tiles, a bad list or a number out of range before any
+  search, even if the set isn't unique. A list has only digits and single commas between them.
+- A card's *tries* are how often a careful player lays a tile. They take the empty space with the
+  fewest fits, the first in reading order on a tie, lay each fit in turn, go on and take it back.
+  Fits that look the same count once, and they don't stop at a finished board.
+- The clues start as the whole answer. One may go if it isn't kept and, without it, the tries are
+  within the limit and the player finishes just one board. Here a turned answer that looks different
+  is a second board. The one that goes leaves the fewest tries, then shares an edge with the most
+  clues, and then is first in reading order. That's repeated until none may go.
+- Cards come largest limit first, and limits that give the same clues make one card. A card may have
+  no clues, or every tile. `--effort` limits the search, and not the choice of clues.
+- `hints --print` follows all the rules of `solve --print`. `--keep` and the cards' text have the
+  report's numbers, and a printed clue has the number that the printed answer has on its space.
+- A card has parts only if its own page has type under 2 mm, so one with no clues has none. They're
+  cut and scaled as the answer's are, and a part with no clue on it is printed too.
