@@ -128,6 +128,11 @@ pub fn Board.contacts(self, space: Size) -> List<(Size, Size)> {
   contacts.sorted_by(((_, slot)) => slot)
 }
 
+// Returns the spaces that share an edge with this one.
+pub fn Board.neighbors(self, space: Size) -> List<Int> {
+  @across.chunk(space, @sides).filter_map(touching => touching.map(slot => slot / @sides))
+}
+
 // Returns the y of each space's top, which is the same all along a row.
 pub fn Board.tops(self) -> List<Int> {
   @spaces.map(space => space.map(corner => corner.y).min() else panic("it has corners"))
@@ -142,6 +147,8 @@ pub fn Board.rows(self) -> List<List<Int>> {
     .chunks_by(space => top[space])
     .map(row => copy row)
 }
+
+pub fn Board.reading_order(self) -> List<Int> { @rows().flatten() }
 
 fn segments_of(spaces: [Polygon], sides: Int) -> List<Segment> {
   require 3 <= sides <= 4, every corners in spaces { corners.size == sides }

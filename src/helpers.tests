@@ -1,7 +1,7 @@
 import random
 import ./board { Board }
 import ./outline { Outline }
-import ./puzzle { Puzzle, Tile, turned }
+import ./puzzle { Layout, Placement, Puzzle, Tile, turned }
 
 // Reads a tile such as "ABBC".
 pub fn tile_of(letters: Str) -> Tile { letters.bytes.map(letter => u16(letter - 'A')) }
@@ -71,4 +71,9 @@ pub fn shuffled(puzzle: Puzzle, seed: u32) -> Puzzle {
   var rng = random.new(seed), tiles = puzzle.tiles.map(tile => turned(tile, rng.below(tile.size)))
   rng.shuffle(edit tiles)
   Puzzle { ..puzzle, tiles }
+}
+
+// Returns the layout that a board was cut up from.
+pub fn uncut(puzzle: Puzzle) -> Layout {
+  List.filled_by(puzzle.tiles.size, tile => Placement { tile, first_edge: 0 })
 }

@@ -21,6 +21,9 @@ pub fn Placement.edge_on(self, side: Size, sides: Size) -> Int {
 // What lies on each of a board's spaces.
 pub type Layout = List<Placement>
 
+// The tiles that a player is shown in place, with none on each other space.
+pub type Clues = List<Placement?>
+
 // The color in each of a board's slots. Layouts that only swap identical tiles have one picture.
 pub type Picture = List<Color>
 
