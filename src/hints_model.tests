@@ -1,6 +1,6 @@
 // A slow, plain version of the rules for hints, written from the owner's words. It only takes the
 // board's geometry from the program.
-import ./puzzle { Placement, Puzzle }
+import ./puzzle { Clues, Placement, Puzzle }
 
 type Colors = List<u16>
 
@@ -66,4 +66,40 @@ pub fn tries(puzzle: Puzzle, clues: [Placement?], limit: Int) -> Int? {
   empty = puzzle.board.rows().flatten().filter(space => clues[space] is none)
   go_on(puzzle, empty, limit, edit laid, edit is_used, edit count)
   if count.tries <= limit and count.boards == 1 { count.tries } else { none }
+}
+
+fn card_for(puzzle: Puzzle, answer: [Placement], limit: Int, kept: [Int]) -> (Clues, Int) {
+  sides = puzzle.board.sides
+  var clues: Clues = answer.map(placed => some(placed)), count = 0
+  loop {
+    var may_go = List<(Int, Int, Int, Int)>()
+    for position, space in puzzle.board.rows().flatten() {
+      if clues[space] is none or kept.has(answer[space].tile) { continue }
+      without: Clues = List.filled_by(clues.size, at => if at == space { none } else { clues[at] })
+      left = tries(puzzle, without, limit) else continue
+      beside = puzzle.board.across[space * sides..(space + 1) * sides].count(touching => {
+        touching is some(slot) and clues[slot / sides] is not none
+      })
+
+      may_go.push((left, -beside, position, space))
+    }
+
+    (fewest, _, _, chosen) = may_go.min() else return (clues, count)
+    (clues[chosen], count) = (none, fewest)
+  }
+}
+
+// Returns each card's clues and tries. Every limit starts again from the whole answer.
+pub fn cards(
+  puzzle: Puzzle,
+  answer: [Placement],
+  limits: [Int],
+  kept: [Int],
+) -> List<(Clues, Int)> {
+  var cards = List<(Clues, Int)>()
+  for limit in limits.sorted().reversed() {
+    cards.push_unique(card_for(puzzle, answer, limit, kept))
+  }
+
+  cards
 }
