@@ -1,10 +1,12 @@
 // edgematch design BOARD
 // edgematch solve [FILE]
+// edgematch hints [FILE]
 import cli
 import io
 import system
 import ./board { Board }
 import ./designer { Work }
+import ./hints
 import ./notation
 import ./outline { Outline }
 import ./printout { TileSize }
@@ -16,6 +18,7 @@ import ./search { Outcome, is_only_solution }
 type Command =
   | design(board: Text, DesignOptions)  // make a set for a board like 5x4, triangle-4 or hexagon-2
   | solve(file: cli.File?, SolveOptions)  // say whether a set is unique, and show its answer
+  | hints(file: cli.File?, HintsOptions)  // make cards that show a few of a set's tiles in place
 
 data DesignOptions {
   colors: ColorCount?,  // use exactly N colors, and not the number with the longest search
@@ -31,9 +34,16 @@ data SolveOptions {
   tile_size: TileSize = default_tile_size,  // the length of a printed tile's edge
 }
 
+data HintsOptions {
+  tries: Text = "3000,300,30",  // the most tries that each card may take
+  keep: Text?,                  // the tiles that are clues on every card, as in 4,17
+  effort: Millions?,            // give up after N million placements
+}
+
 Command is cli.Cli
 DesignOptions is cli.Cli { tile_size as "--tile-size MM" }
 SolveOptions is cli.Cli { tile_size as "--tile-size MM" }
+HintsOptions is cli.Cli { tries as "--tries LIST", keep as "--keep LIST" }
 
 type ColorCount = Int where 2 <= it
 
@@ -117,12 +127,20 @@ fn work_text(work: Work, elapsed: Duration) -> Text {
   "Tried {placements} and recolored {recolorings} in {elapsed.float_seconds().to_fixed(1)} s."
 }
 
-fn run_solve(file: cli.File?, options: SolveOptions) -> u8 {
+fn read_set(file: cli.File?) -> Puzzle {
   input = io.reader_or_stdin(file?.path()).read_all() catch e { fail Failure.bad_input("{e}") }
-  puzzle = notation.parse(input.utf8_lossy()) catch e { fail Failure.bad_input("{e}") }
+  notation.parse(input.utf8_lossy()) catch e { fail Failure.bad_input("{e}") }
+}
+
+fn placement_limit(effort: Millions?) -> Size {
+  effort.map(millions => millions * million) else countless
+}
+
+fn run_solve(file: cli.File?, options: SolveOptions) -> u8 {
+  puzzle = read_set(file)
   if options.print is some(out) { check_is_not_a_set(out.path()) }
 
-  outcome = search.solve(puzzle, options.effort.map(effort => effort * million) else countless)
+  outcome = search.solve(puzzle, placement_limit(options.effort))
   print(report.text(puzzle, outcome))
   if outcome.verdict is not :unique(_) { return 1 }
   out = options.print else return 0
@@ -136,6 +154,37 @@ fn run_solve(file: cli.File?, options: SolveOptions) -> u8 {
   }
 
   0
+}
+
+fn run_hints(file: cli.File?, options: HintsOptions) -> u8 {
+  limits = parse_list("--tries", options.tries, hints.max_tries)
+  puzzle = read_set(file)
+  if puzzle.tiles.size > hints.max_tiles {
+    fail Failure.bad_input("a set can have at most {hints.max_tiles} tiles for hints")
+  }
+
+  numbers: List<Int> = if options.keep is some(list) {
+    parse_list("--keep", list, puzzle.tiles.size)
+  } else {
+    []
+  }
+
+  outcome = search.solve(puzzle, placement_limit(options.effort))
+  :unique(answer) = outcome.verdict else {
+    print(report.text(puzzle, outcome))
+    return 1
+  }
+
+  cards = hints.cards(puzzle, answer, limits, kept: numbers.map(number => number - 1))
+  print(report.cards_text(puzzle, outcome, cards))
+  0
+}
+
+fn parse_list(option: Str, list: Str, most: Int) -> List<Int> {
+  list.split(',').map(digits => {
+    if digits.parse_digits(10) is some(number) and 1 <= number <= most { return Int(number) }
+    fail Failure.bad_input("{option} takes numbers from 1 to {most}, with commas between")
+  })
 }
 
 fn save_printout(path: Path, puzzle: Puzzle, answer: [Placement], measure: Size, size: TileSize) {
@@ -177,6 +226,7 @@ fn main() -> u8 {
     match command {
       :design(board, options) => run_design(board, options)
       :solve(file, options) => run_solve(file, options)
+      :hints(file, options) => run_hints(file, options)
     }
   } catch failure {
     match failure {

@@ -1,4 +1,5 @@
 // Puts the outcome of a search into words.
+import ./hints { Card }
 import ./notation
 import ./puzzle { Placement, Puzzle }
 import ./search { Outcome }
@@ -13,7 +14,33 @@ pub fn text(puzzle: Puzzle, outcome: Outcome) -> Text {
     }
   }
 
-  "{contents(puzzle)}\n{conclusion(outcome)}\n{layouts}"
+  summary(puzzle, outcome) + layouts
+}
+
+// Gives the hint cards in place of the answer.
+pub fn cards_text(puzzle: Puzzle, outcome: Outcome, cards: [Card]) -> Text {
+  rows = puzzle.board.rows()
+  var text = summary(puzzle, outcome)
+  for i, card in cards {
+    text.add("\n{card_heading(i + 1, card)}\n")
+    for down, row in rows {
+      for across, space in row {
+        placed = card.clues[space] else continue
+        text.add("  row {down + 1}, space {across + 1}: {placement_text(puzzle, placed)}\n")
+      }
+    }
+  }
+
+  text
+}
+
+pub fn card_heading(number: Int, card: Card) -> Text {
+  clues = counted(card.clues.count(clue => clue is not none), "clue")
+  "Card {number}: {clues}, {card.tries.with_noun("try", "tries")}."
+}
+
+fn summary(puzzle: Puzzle, outcome: Outcome) -> Text {
+  "{contents(puzzle)}\n{conclusion(outcome)}\n"
 }
 
 pub fn contents(puzzle: Puzzle) -> Text {
@@ -36,9 +63,13 @@ pub fn counted(count: Int, noun: Str) -> Text {
   "{count.with_commas()} {noun}{if count == 1 { "" } else { "s" }}"
 }
 
+fn placement_text(puzzle: Puzzle, placed: Placement) -> Text {
+  "{placed.tile + 1}({notation.tile_text(puzzle.face(placed))})"
+}
+
 // Rows are centered, so that each tile is printed below the one that it touches.
 fn layout_text(title: Str, puzzle: Puzzle, layout: [Placement]) -> Text {
-  cells = layout.map(placed => "{placed.tile + 1}({notation.tile_text(puzzle.face(placed))})")
+  cells = layout.map(placed => placement_text(puzzle, placed))
   width = cells.map(cell => cell.size).max() else panic("a board has a space")
   rows = puzzle.board.rows()
   longest = rows.map(row => row.size).max() else panic("a board has a row")
