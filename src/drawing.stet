@@ -32,16 +32,15 @@ fn lettering(number: Int, sides: Int) -> Lettering {
   Lettering { letter_size, badge_radius, label, label_size }
 }
 
-// Returns the size of the smallest type on a set's tiles, in hundredths of an edge.
-pub fn smallest_type(tile_count: Int, sides: Int) -> Int {
-  last = lettering(tile_count, sides)
+// Returns the size of the smallest type on the tiles up to a number, in hundredths of an edge.
+pub fn smallest_type(highest_number: Int, sides: Int) -> Int {
+  last = lettering(highest_number, sides)
   min(last.letter_size, last.label_size)
 }
 
 // The tile is drawn around its center with edges of 100 units, and then scaled.
 pub fn tile(number: Int, colors: [Color], spot: Spot) -> Html {
-  is_square = colors.size == 4
-  to_edge = if is_square { 50.0 } else { 100.0 * triangle_height / 3.0 }
+  to_edge = center_to_edge(colors.size)
   Lettering { letter_size, badge_radius, label, label_size } = lettering(number, colors.size)
   corners = "0,0 -50,{(-to_edge).to_fixed(2)} 50,{(-to_edge).to_fixed(2)}"
   baseline = (F64(letter_size) + 2.0 - to_edge).to_fixed(2)
@@ -62,6 +61,26 @@ pub fn tile(number: Int, colors: [Color], spot: Spot) -> Html {
     <g transform="{place}" text-anchor="middle" font-weight="bold" stroke-linejoin="round">{wedges}<circle r="{badge_radius}" fill="#fff" stroke="#111" stroke-width="0.6"/><text y="{label_size / 3}" font-size="{label_size}">{label}</text></g>
 
     """
+}
+
+// Draws the edges of the space where a tile would lie.
+pub fn outline(sides: Int, spot: Spot) -> Html {
+  (x, y) = (-spot.edge / 2.0, -spot.edge * center_to_edge(sides) / 100.0)
+  corners = List.filled_by(sides, side => {
+    angle = F64(spot.angle + side * 360 / sides).to_radians()
+    (sin, cos) = (angle.sin(), angle.cos())
+    "{(spot.x + x * cos - y * sin).to_fixed(3)},{(spot.y + x * sin + y * cos).to_fixed(3)}"
+  })
+
+  """
+    <polygon points="{corners.join(" ")}" fill="none" stroke="#111" stroke-width="0.2" stroke-linejoin="round"/>
+
+    """
+}
+
+// This is in hundredths of an edge.
+fn center_to_edge(sides: Int) -> F64 {
+  if sides == 4 { 50.0 } else { 100.0 * triangle_height / 3.0 }
 }
 
 // Beyond the palette, multiplying by an odd number scatters the colors and never repeats one.

@@ -1,4 +1,4 @@
-// Cuts a board into parts, for an answer that's too large to read on one page.
+// Cuts a board into parts, for a card or an answer that's too large to read on one page.
 import ./board { Board }
 import ./outline { Outline }
 

@@ -1,11 +1,12 @@
-// The document to print: sheets of tiles at their true size, and then the answer on its own pages.
-// Lengths are in millimeters.
+// The document to print: sheets of tiles at their true size, and then any hint cards and the
+// answer, each on its own pages. Lengths are in millimeters.
 import markup
 import ./board { Board }
 import ./drawing { Spot, pointing_up, triangle_height }
+import ./hints { Card }
 import ./outline { Point }
 import ./parts
-import ./puzzle { Placement, Puzzle }
+import ./puzzle { Clues, Placement, Puzzle }
 import ./report
 import ./search { Outcome }
 
@@ -15,10 +16,10 @@ const page_height = 250.0
 const heading_height = 14.0
 const gap = 3.0
 
-// Nothing that's needed from the answer is in smaller type than this.
+// Nothing that's needed from a card or the answer is in smaller type than this.
 const least_type_size = 2
 
-// A part of the answer has a map of the board beside its heading, and its tiles below that.
+// A part has a map of the board beside its heading, and its tiles below that.
 const map_width = 50.0
 const map_height = 22.0
 const least_map_length = 3.0
@@ -36,8 +37,16 @@ const style: Html = """
   </style>
   """
 
-pub fn document(puzzle: Puzzle, answer: [Placement], measure: Size, tile_size: TileSize) -> Html {
-  pages = sheets(puzzle, tile_size) + answer_pages(puzzle, answer, measure)
+pub fn document(
+  puzzle: Puzzle,
+  answer: [Placement],
+  measure: Size,
+  tile_size: TileSize,
+  cards: [Card] = [],
+) -> Html {
+  var pages = sheets(puzzle, tile_size)
+  for i, card in cards { pages += card_pages(puzzle, i + 1, card) }
+  pages += answer_pages(puzzle, answer, measure)
   """
     <!doctype html>
     <meta charset="utf-8">
@@ -98,30 +107,55 @@ fn triangle_spots(edge: F64) -> List<Spot> {
   spots
 }
 
-// The whole board is scaled to fill a page. If that's too small to read, parts follow it.
+// A board with some tiles on it, and the words above it. Its parts are headed with its name.
+data View { name: Text, heading: Text, note: Text, tiles: Clues, has_outlines: Bool }
+
+// This isn't given the answer, so it can't show more of that than the card's clues.
+fn card_pages(puzzle: Puzzle, number: Int, card: Card) -> List<Html> {
+  view_pages(puzzle, View {
+    name: "Card {number}",
+    heading: report.card_heading(number, card),
+    note: "Lay any clues exactly as shown, and then fill the board so that all touching edges match.",
+    tiles: card.clues,
+    has_outlines: true,
+  })
+}
+
 fn answer_pages(puzzle: Puzzle, answer: [Placement], measure: Size) -> List<Html> {
+  view_pages(puzzle, View {
+    name: "The answer",
+    heading: "The answer",
+    note: report.conclusion(Outcome { verdict: :unique(answer), placements: measure }),
+    tiles: answer.map(placed => some(placed)),
+    has_outlines: false,
+  })
+}
+
+// The whole board is scaled to fill a page. If that's too small to read, parts follow it.
+fn view_pages(puzzle: Puzzle, view: View) -> List<Html> {
   board = puzzle.board
   (width, height) = size_in_edges(board)
   edge = min((page_width - 2.0) / width, (page_height - heading_height - 1.0) / height)
   spaces = List.filled_by(board.size(), space => space)
-  tiles = laid_tiles(puzzle, answer, spaces, edge, heading_height)
-  outcome = Outcome { verdict: :unique(answer), placements: measure }
-  whole = page("The answer", report.conclusion(outcome), tiles)
+  whole = page(view.heading, view.note, draw_spaces(puzzle, view, spaces, edge, heading_height))
 
-  type_size = drawing.smallest_type(board.size(), board.sides)
+  highest = view.tiles.filter_map(placed => placed?.tile).max() else return [whole]
+  type_size = drawing.smallest_type(highest + 1, board.sides)
   if edge * F64(type_size) >= F64(100 * least_type_size) { return [whole] }
-  [whole] + part_pages(puzzle, answer, (100 * least_type_size).ceil_div(type_size))
+  [whole] + part_pages(puzzle, view)
 }
 
-fn part_pages(puzzle: Puzzle, answer: [Placement], edge: Int) -> List<Html> {
+// Every view of a board is cut in the same places, whichever tiles it has.
+fn part_pages(puzzle: Puzzle, view: View) -> List<Html> {
   board = puzzle.board
-  (most_rows, most_columns) = room_on_a_part(board.sides, F64(edge))
+  edge = F64((100 * least_type_size).ceil_div(drawing.smallest_type(board.size(), board.sides)))
+  (most_rows, most_columns) = room_on_a_part(board.sides, edge)
   cut = parts.cut(board, most_rows, most_columns)
   rows = board.rows()
   List.filled_by(cut.size, i => {
-    tiles = laid_tiles(puzzle, answer, cut[i], F64(edge), part_top)
+    tiles = draw_spaces(puzzle, view, cut[i], edge, part_top)
     place = parts.place_text(cut[i], rows, board.outline)
-    page("The answer, part {i + 1} of {cut.size}", place, [map_of(board, cut[i])] + tiles)
+    page("{view.name}, part {i + 1} of {cut.size}", place, [map_of(board, cut[i])] + tiles)
   })
 }
 
@@ -164,15 +198,20 @@ fn room_on_a_part(sides: Int, edge: F64) -> (Int, Int) {
 
 fn rounded_down(count: F64) -> Int { count.floor().to_int() else panic("a page is finite") }
 
-// Draws the answer's tiles on some spaces, centered across the page and reaching down from `top`.
-fn laid_tiles(
-  puzzle: Puzzle,
-  answer: [Placement],
-  spaces: [Int],
-  edge: F64,
-  top: F64,
-) -> List<Html> {
-  board = puzzle.board
+fn draw_spaces(puzzle: Puzzle, view: View, spaces: [Int], edge: F64, top: F64) -> List<Html> {
+  var drawn = List<Html>()
+  for i, spot in spots_of(puzzle.board, spaces, edge, top) {
+    if view.has_outlines { drawn.push(drawing.outline(puzzle.board.sides, spot)) }
+    if view.tiles[spaces[i]] is some(placed) {
+      drawn.push(drawing.tile(placed.tile + 1, puzzle.face(placed), spot))
+    }
+  }
+
+  drawn
+}
+
+// Returns where some spaces are drawn, centered across the page and reaching down from `top`.
+fn spots_of(board: Board, spaces: [Int], edge: F64, top: F64) -> List<Spot> {
   (unit_x, unit_y) = grid_units(board)
   bounds = bounds_of(spaces.flat_map(space => board.spaces[space]))
   middle = F64(bounds.left + bounds.right) / 2.0
@@ -181,14 +220,12 @@ fn laid_tiles(
     corners = board.spaces[space]
     x = F64(corners.sum(corner => corner.x)) - sides * middle
     y = F64(corners.sum(corner => corner.y - bounds.top))
-    spot = Spot {
+    Spot {
       x: page_width / 2.0 + edge * unit_x * x / sides,
       y: top + edge * unit_y * y / sides,
       edge,
       angle: if corners[0].y == corners[1].y { 0 } else { pointing_up },
     }
-
-    drawing.tile(answer[space].tile + 1, puzzle.face(answer[space]), spot)
   })
 }
 

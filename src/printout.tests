@@ -291,3 +291,83 @@ test "a part's map has the board's shape, and marks its tiles' places" (width: S
     expect tiles.all(tile => tile.corners.all(((_, y)) => y > 24.0))
   }
 }
+
+fn card_of(answer: [Placement], is_clue: fn(Placement) -> Bool) -> Card {
+  var clues = Clues()
+  for placed in answer {
+    clues.push(if is_clue(placed) { placed } else { none })
+  }
+
+  Card { clues, tries: 1234 }
+}
+
+fn printed_pages(puzzle: Puzzle, answer: [Placement], cards: [Card]) -> List<Text> {
+  document(puzzle, answer, 1, 40, cards).text().split_text("<svg ").list()[1..].map(svg => copy svg)
+}
+
+test "cards come between the sheets and the answer, and change neither" {
+  (puzzle, answer) = jumble("13x1")
+  cards = [0, 1].map(count => card_of(answer, placed => placed.tile < count))
+  pages = printed_pages(puzzle, answer, cards)
+  expect pages[1..5].map(svg => last_text(svg)) == [
+    "Card 1: 0 clues, 1,234 tries.",
+    "Card 2: 1 clue, 1,234 tries.",
+    "Card 2, part 1 of 2",
+    "Card 2, part 2 of 2",
+  ]
+  expect pages[1..3].all(svg => place_on(svg).starts_with("Lay any clues exactly as shown, "))
+  expect pages[..1] + pages[5..] == printed_pages(puzzle, answer, [])
+}
+
+fn read_outlines(svg: Str) -> List<List<(F64, F64)>> {
+  svg.lines().filter(line => line.starts_with("<polygon ")).map(line => {
+    expect between(line, "fill=\"", "\"") == "none"
+    numbers(between(line, "points=\"", "\"")).chunks(2).map(pair => (pair[0], pair[1]))
+  })
+}
+
+test "each page of a card has the answer's spaces, and of its tiles just the clues" (
+  width: Side,
+  height: Side,
+  seed: u32,
+) {
+  (puzzle, answer) = jumble(each_shape(width, height))
+  var rng = random.new(seed)
+  tiles = List.filled_by(rng.below(6), _ => rng.below(answer.size))
+  labels = tiles.map(tile => "{tile + 1}.")
+  card = card_of(answer, placed => tiles.has(placed.tile))
+  pages = card_pages(puzzle, 1, card).map(svg => copy svg.text())
+  originals = answer_pages(puzzle, answer, 1).map(svg => copy svg.text())
+  is_readable = read_page(pages[0]).all(tile => tile.smallest_type >= 2.0)
+  expect pages.size == if is_readable { 1 } else { originals.size }
+
+  for i, svg in pages {
+    spaces = read_page(originals[i])
+    expect read_page(svg) == spaces.filter(tile => labels.has(tile.label))
+    expect read_paths(svg) == read_paths(originals[i])
+    expect i == 0 or place_on(svg) == place_on(originals[i])
+
+    outlines = read_outlines(svg)
+    expect outlines.map(corners => corners.size) == spaces.map(tile => tile.corners.size)
+    for at, corners in outlines {
+      for side, corner in corners { expect distance(corner, spaces[at].corners[side]) < 0.02 }
+    }
+  }
+}
+
+test "a card has parts only if its own clues are too small to read" {
+  (puzzle, answer) = jumble("10x10")
+  expect card_pages(puzzle, 1, card_of(answer, placed => placed.tile < 99)).size == 1
+  expect card_pages(puzzle, 1, card_of(answer, placed => placed.tile == 99)).size == 5
+}
+
+test "a card's pages are the same wherever the other tiles lie, and whatever the next card has" {
+  (puzzle, answer) = jumble(each("4x3", "13x2", "hexagon-5"))
+  other = answer[..2] + answer[2..].reversed()
+  [one, another] = [answer, other].map(layout => {
+    cards = [2, 5].map(count => card_of(layout, placed => layout[..count].has(placed)))
+    printed_pages(puzzle, layout, cards).filter(svg => last_text(svg).starts_with("Card 1"))
+  }) else panic("there are two")
+
+  expect not one.is_empty() and one == another
+}
