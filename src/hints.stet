@@ -50,3 +50,18 @@ fn one_harder(player: Player, clues: [Placement?], limit: Int, kept: [Int]) -> C
 
   best
 }
+
+// Returns a card for the same set once it's boxed, and plays it again with those very tiles. A
+// search turns its answer by the colors alone, so the box's answer shows the same on each space.
+pub fn renumbered(card: Card, puzzle: Puzzle, box: Puzzle, box_answer: [Placement]) -> Card {
+  clues: Clues = List.filled_by(card.clues.size, space => card.clues[space].map(placed => {
+    if box.face(box_answer[space]) != puzzle.face(placed) { panic("boxing changed a clue") }
+    box_answer[space]
+  }))
+
+  if Player.new(box).tries(clues, card.tries) != card.tries {
+    panic("boxing changed a card's tries")
+  }
+
+  Card { ..card, clues }
+}

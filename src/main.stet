@@ -6,7 +6,7 @@ import io
 import system
 import ./board { Board }
 import ./designer { Work }
-import ./hints
+import ./hints { Card }
 import ./notation
 import ./outline { Outline }
 import ./printout { TileSize }
@@ -36,14 +36,19 @@ data SolveOptions {
 
 data HintsOptions {
   tries: Text = "3000,300,30",  // the most tries that each card may take
-  keep: Text?,                  // the tiles that are clues on every card, as in 4,17
-  effort: Millions?,            // give up after N million placements
+  keep: Text?,  // the tiles that are clues on every card, as in 4,17
+  effort: Millions?,  // give up after N million placements
+  print: cli.File?,  // save a unique set's tiles, cards and answer as an HTML file to print
+  tile_size: TileSize = default_tile_size,  // the length of a printed tile's edge
 }
 
 Command is cli.Cli
 DesignOptions is cli.Cli { tile_size as "--tile-size MM" }
 SolveOptions is cli.Cli { tile_size as "--tile-size MM" }
-HintsOptions is cli.Cli { tries as "--tries LIST", keep as "--keep LIST" }
+
+HintsOptions is cli.Cli {
+  tries as "--tries LIST", keep as "--keep LIST", tile_size as "--tile-size MM"
+}
 
 type ColorCount = Int where 2 <= it
 
@@ -72,7 +77,7 @@ claim before report.text(puzzle, outcome) {
 }
 
 // A printout is only made of tiles that a search called unique, with the answer that it found.
-claim before printout.document(puzzle, answer, measure, _) {
+claim before printout.document(puzzle, answer, measure, _, _) {
   any search.Solver.solve(_, searched, _) returned found {
     identical(searched, puzzle) and found.verdict == :unique(answer) and found.placements == measure
   }
@@ -84,10 +89,10 @@ claim before notation.write(puzzle) {
   any answer: Layout { is_only_solution(puzzle, answer) }
 }
 
-claim before printout.document(puzzle, answer, _, _) { is_only_solution(puzzle, answer) }
+claim before printout.document(puzzle, answer, _, _, _) { is_only_solution(puzzle, answer) }
 
 // Printed tiles are boxed, so their numbers and which way up they are say nothing of the answer.
-claim before printout.document(puzzle, _, _, _) { is_boxed(puzzle.tiles) }
+claim before printout.document(puzzle, _, _, _, _) { is_boxed(puzzle.tiles) }
 
 // Nothing is saved over a set, and there's no other way to change a file.
 claim before io.save(path, _) { last check_is_not_a_set(path) returned _ }
@@ -115,7 +120,7 @@ fn run_design(board_name: Str, options: DesignOptions) -> u8 {
 
   // This comes last, so that a file that can't be saved doesn't lose the design.
   if options.print is some(out) {
-    save_printout(out.path(), made.puzzle, made.answer, made.measure, options.tile_size)
+    save_printout(out.path(), made.puzzle, made.answer, made.measure, options.tile_size, cards: [])
   }
 
   0
@@ -143,14 +148,8 @@ fn run_solve(file: cli.File?, options: SolveOptions) -> u8 {
   outcome = search.solve(puzzle, placement_limit(options.effort))
   print(report.text(puzzle, outcome))
   if outcome.verdict is not :unique(_) { return 1 }
-  out = options.print else return 0
-
-  // As in a design, the verdict that counts is on the very tiles that are printed.
-  box = puzzle.boxed()
-  answer = search.confirm(box, outcome.placements)
-  save_printout(out.path(), box, answer, outcome.placements, options.tile_size)
-  if box.tiles != puzzle.tiles {
-    io.print_error("The printed tiles are sorted and renumbered, so go by the printed answer.")
+  if options.print is some(out) {
+    save_boxed(out.path(), puzzle, outcome.placements, options.tile_size, cards: [])
   }
 
   0
@@ -169,6 +168,8 @@ fn run_hints(file: cli.File?, options: HintsOptions) -> u8 {
     []
   }
 
+  if options.print is some(out) { check_is_not_a_set(out.path()) }
+
   outcome = search.solve(puzzle, placement_limit(options.effort))
   :unique(answer) = outcome.verdict else {
     print(report.text(puzzle, outcome))
@@ -177,6 +178,10 @@ fn run_hints(file: cli.File?, options: HintsOptions) -> u8 {
 
   cards = hints.cards(puzzle, answer, limits, kept: numbers.map(number => number - 1))
   print(report.cards_text(puzzle, outcome, cards))
+  if options.print is some(out) {
+    save_boxed(out.path(), puzzle, outcome.placements, options.tile_size, cards)
+  }
+
   0
 }
 
@@ -187,8 +192,26 @@ fn parse_list(option: Str, list: Str, most: Int) -> List<Int> {
   })
 }
 
-fn save_printout(path: Path, puzzle: Puzzle, answer: [Placement], measure: Size, size: TileSize) {
-  document = printout.document(puzzle, answer, measure, size)
+// As in a design, the verdict that counts is on the very tiles that are printed.
+fn save_boxed(path: Path, puzzle: Puzzle, measure: Size, size: TileSize, cards: [Card]) {
+  box = puzzle.boxed()
+  answer = search.confirm(box, measure)
+  renumbered = cards.map(card => hints.renumbered(card, puzzle, box, answer))
+  save_printout(path, box, answer, measure, size, renumbered)
+  if box.tiles != puzzle.tiles {
+    io.print_error("The printed tiles are sorted and renumbered, so go by the printed answer.")
+  }
+}
+
+fn save_printout(
+  path: Path,
+  puzzle: Puzzle,
+  answer: [Placement],
+  measure: Size,
+  size: TileSize,
+  cards: [Card],
+) {
+  document = printout.document(puzzle, answer, measure, size, cards)
 
   // This was checked before the search too, but the output may have been redirected to this file.
   check_is_not_a_set(path)

@@ -138,8 +138,10 @@ test "a design's printout is the same however its tiles are listed" with scenari
 }
 
 test "a set that isn't unique isn't printed" with scenarios {
+  command = each("solve", "hints")
   with_tool(() => {
-    expect run_command("solve --print a.html", input: "board 2x1\nA B C D\nA B E F").exit_code == 1
+    expect run_command("{command} --print a.html", input: "board 2x1\nA B C D\nA B E F").exit_code
+      == 1
     expect read_file("a.html") is none
   })
 }
@@ -168,7 +170,7 @@ test "no command overwrites any set, even one that's being edited" with scenario
     "board 2X2\nA B C D\n",
     ring + ring,
   )
-  command = each("solve", "solve ring", "design 2x2 --effort 1")
+  command = each("solve", "solve ring", "hints", "hints ring", "design 2x2 --effort 1")
   with_tool(() => {
     write_file("mine", set)
     expect run_command("{command} --print mine", input: ring)
@@ -275,5 +277,55 @@ test "hints refuses more than 256 tiles" with scenarios {
   with_tool(() => {
     expect run_command("hints", input: set_of("257x1", "ABCD ".repeat(257)))
       == refusal(2, "a set can have at most 256 tiles for hints")
+  })
+}
+
+fn pages_of(name: Str) -> List<Text> {
+  html = read_file(name) else panic("it was saved")
+  html.split_text("<svg ").map(svg => copy svg)
+}
+
+fn drawn_tiles(svg: Str) -> List<Text> {
+  svg.lines().filter(line => line.contains("<circle")).map(line => copy line)
+}
+
+fn letters_on(drawn_tile: Str) -> Text {
+  wedges = drawn_tile.cut_text("<circle").0
+  wedges.split_text("</text>").filter_map(piece => piece.cut_last('>').1).join(" ").trim()
+}
+
+test "hints prints what solve does, and the text's clues with the printed numbers" with scenarios {
+  // The first has identical tiles, and the second a tile that looks the same when it's turned.
+  (board_name, tiles) = each(
+    ("3x2", "EFBD FCAD BDEF DDEF DEFD ADFC"),
+    ("3x3", nine_tiles),
+    ("triangle-2", "ABC ADE BFG CHI"),
+  )
+  input = notation.write(helpers.shuffled(helpers.puzzle_of(board_name, tiles), u32(each(1..=3))))
+  with_tool(() => {
+    solved = run_command("solve --print a.html --tile-size 90", input: input)
+    hinted = run_command("hints --tries 99,9,2 --print b.html --tile-size 90", input: input)
+    stdout = run_command("hints --tries 99,9,2", input: input).stdout
+    expect hinted == CommandResult { ..solved, stdout }
+
+    pages = pages_of("b.html")
+    expect pages.filter(svg => not svg.contains(">Card ")) == pages_of("a.html")
+    answer = drawn_tiles(pages[pages.size - 1])
+    cards = pages.filter(svg => svg.contains(">Card "))
+    listed = stdout.split_text("\n\n").list()[1..].map(card => card.lines())
+    expect cards.size == listed.size and cards.size > 1
+    for i, lines in listed {
+      drawn = drawn_tiles(cards[i])
+      expect cards[i].contains(">{lines[0]}<") and drawn.all(tile => answer.has(tile))
+      expect drawn.map(tile => "{letters_on(tile)})").sorted()
+        == lines.filter_map(line => line.cut('(').1.map(colors => copy colors)).sorted()
+    }
+  })
+}
+
+test "the cards aren't lost if their printout can't be saved" with scenarios {
+  with_tool(() => {
+    result = run_command("hints ring --print missing/a.html")
+    expect result.exit_code == 3 and result.stdout == run_command("hints ring").stdout
   })
 }
