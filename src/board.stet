@@ -140,15 +140,23 @@ pub fn Board.tops(self) -> List<Int> {
 
 // Returns the spaces of each row, from the top down and from left to right.
 pub fn Board.rows(self) -> List<List<Int>> {
+  claim is_permutation(result.flat_map(row => row), range_list(0, @size()))
+
   top = @tops()
-  List
-    .filled_by(@size(), space => space)
-    .sorted_by(space => (top[space], @spaces[space][0].x))
-    .chunks_by(space => top[space])
-    .map(row => copy row)
+  spaces = List.filled_by(@size(), space => space)
+  in_order = spaces.sorted_by(space => (top[space], @spaces[space][0].x))
+  runs = in_order.chunks_by(space => top[space])
+  rows = runs.map(row => copy row)
+  prove runs.flat_map(row => row) == in_order
+  prove rows.flat_map(row => row) == runs.flat_map(row => row)
+  rows
 }
 
-pub fn Board.reading_order(self) -> List<Int> { @rows().flatten() }
+pub fn Board.reading_order(self) -> List<Int> {
+  claim is_permutation(result, range_list(0, @size()))
+
+  @rows().flatten()
+}
 
 fn segments_of(spaces: [Polygon], sides: Int) -> List<Segment> {
   require 3 <= sides <= 4, every corners in spaces { corners.size == sides }

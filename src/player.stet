@@ -1,10 +1,16 @@
 // A careful player, who starts from some clues and tries every way to finish the board. How often
 // they lay a tile says how hard those clues are for a person.
 import bitset { BitSet }
-import ./faces { Faces }
-import ./puzzle { Placement, Puzzle }
+import ./faces { Faces, describes, has_face_for, number_for }
+import ./puzzle {
+  Layout, Placement, Puzzle, finishes, is_solution, shown, shows_the_same, times_used,
+}
+
+part proofs/player
 
 pub type Player { pub readonly puzzle: Puzzle, faces: Faces, reading_order: List<Int> }
+  claim describes(@faces, @puzzle)
+  claim every space in 0..@puzzle.tiles.size { @reading_order.has(space) }
 
 data Game {
   // The face on each space.
@@ -19,23 +25,49 @@ data Game {
 }
 
 pub fn Player.new(puzzle: Puzzle) -> Player {
+  claim identical(result.puzzle, puzzle)
+
   Player { puzzle, faces: Faces.new(puzzle), reading_order: puzzle.board.reading_order() }
 }
 
 // Returns the tries, if they're within the limit and the player finishes exactly one board.
 pub fn Player.tries(self, clues: [Placement?], limit: Int) -> Size? {
+  claim if result is some(tries) { tries <= limit and leave_no_choice(@puzzle, clues) }
+
   // Finishing a board takes a try for each empty space.
   if clues.count(clue => clue is none) > limit { return none }
 
   var game = @new_game()
   for space, clue in clues {
+    invariant is_stocked(@faces, game)
+    invariant every at, face in game.laid {
+      face is none
+        or at < space and clues[at] is some(placed) and face == number_for(@faces, placed)
+    }
+
     if clue is some(placed) { @lay(edit game, space, @faces.number_of(placed)) }
   }
 
-  if @play(edit game, limit) and game.finished is not none { game.tries } else { none }
+  if not @play(edit game, limit) or game.finished is none { return none }
+  proof one_board_leaves_no_choice(self, game.finished, clues)
+  game.tries
+}
+
+// All the ways to finish the clues look the same, even without turning the board.
+pub spec fn leave_no_choice(puzzle: Puzzle, clues: [Placement?]) -> Bool {
+  opaque
+  every one: Layout {
+    every other: Layout {
+      if finishes(puzzle, one, clues) and finishes(puzzle, other, clues) {
+        shows_the_same(puzzle, one, other)
+      }
+    }
+  }
 }
 
 fn Player.new_game(self) -> Game {
+  claim is_stocked(@faces, result) and result.tries == 0 and result.laid.all(face => face is none)
+
   size = @puzzle.tiles.size
   var stock = List.filled(size, 0)
   for kind in @faces.kinds { stock[kind] += 1 }
@@ -50,13 +82,34 @@ fn Player.new_game(self) -> Game {
 // Tries every way to go on. Returns false as soon as it passes the limit or finishes a second
 // board, and then leaves the tiles where they are.
 fn Player.play(self, edit game: Game, limit: Int) -> Bool {
+  proved require is_stocked(@faces, game)
+  claim if old game.tries <= limit { game.tries <= limit }
+  claim if old game.finished is not none { game.finished == old game.finished }
+  claim if result { game.laid == old game.laid and is_stocked(@faces, game) }
+  claim if result {
+    every layout: Layout {
+      if can_become(self, old game.laid, layout) { is_finished_as(@faces, game.finished, layout) }
+    }
+  }
+
   space = @tightest_space(game) else {
     if game.finished is not none { return false }
     game.finished = game.laid
     return true
   }
 
-  for face in @fits(game, space) {
+  fits = @fits(game, space)
+  for done, face in fits {
+    invariant game.laid == old game.laid and is_stocked(@faces, game)
+    invariant if old game.tries <= limit { game.tries <= limit }
+    invariant if old game.finished is not none { game.finished == old game.finished }
+    invariant every layout: Layout {
+      if can_become(self, old game.laid, layout)
+          and fits[..done].has(number_for(@faces, layout[space])) {
+        is_finished_as(@faces, game.finished, layout)
+      }
+    }
+
     if game.tries >= limit { return false }
     game.tries += 1
     @lay(edit game, space, face)
@@ -69,9 +122,22 @@ fn Player.play(self, edit game: Game, limit: Int) -> Bool {
 
 // Returns the first of the empty spaces with the fewest fits.
 fn Player.tightest_space(self, game: Game) -> Int? {
+  proved require is_stocked(@faces, game)
+  claim if result is some(space) {
+    game.laid.get(space) is some(none)
+  } else {
+    not game.laid.has(none)
+  }
+
   unused_count = game.unused.count()
   var tightest: Int? = none, fewest = 0
-  for space in @reading_order {
+  for at, space in @reading_order {
+    invariant if tightest is some(found) {
+      game.laid.get(found) is some(none)
+    } else {
+      every other, face in game.laid { face is not none or not @reading_order[..at].has(other) }
+    }
+
     if game.laid[space] is not none { continue }
     count = game.matching[space]?.count_shared(game.unused) else unused_count
     if count == 0 { return space }
@@ -82,6 +148,13 @@ fn Player.tightest_space(self, game: Game) -> Int? {
 }
 
 fn Player.fits(self, game: Game, space: Size) -> List<Size> {
+  proved require is_stocked(@faces, game), game.laid.get(space) is some(none)
+  claim every layout: Layout {
+    if can_become(self, game.laid, layout) { result.has(number_for(@faces, layout[space])) }
+  } by {
+    a_tile_that_is_needed_is_unused(self, game, layout, space)
+  }
+
   var fits = @matching(game.laid, space) else return game.unused.list()
   fits.retain_all(game.unused)
   fits.list()
@@ -89,12 +162,27 @@ fn Player.fits(self, game: Game, space: Size) -> List<Size> {
 
 // Returns the faces that match every tile beside a space, or none if there's no tile beside it.
 fn Player.matching(self, laid: [Size?], space: Size) -> BitSet? {
+  proved require space < laid.size
+  claim lets_each_solution_in(self, laid, space, result)
+
   sides = @puzzle.board.sides
   var matching: BitSet? = none
   for side in 0..sides {
+    invariant lets_each_solution_in(self, laid, space, matching)
+
     slot = @puzzle.board.across[space * sides + side] else continue
     face = laid[slot / sides] else continue
     color = @faces.all[face].colors[slot % sides]
+    prove every layout: Layout {
+      if can_become(self, laid, layout) {
+        @faces.with_edge.get((color, side)) is some(set)
+          and set.has(number_for(@faces, layout[space]))
+      }
+    } by {
+      a_face_is_what_its_space_shows(self, layout, space, side)
+      a_face_is_what_its_space_shows(self, layout, slot / sides, slot % sides)
+    }
+
     with_edge = @faces.with_edge.get((color, side)) else return BitSet.new()
     if edit matching is some(faces) { faces.retain_all(with_edge) } else { matching = with_edge }
   }
@@ -103,6 +191,9 @@ fn Player.matching(self, laid: [Size?], space: Size) -> BitSet? {
 }
 
 fn Player.lay(self, edit game: Game, space: Size, face: Size) {
+  proved require is_stocked(@faces, game), game.laid.get(space) is not some(some(_))
+  claim is_stocked(@faces, game) and game.laid == (old game.laid).with_item_at(space, some(face))
+
   kind = @faces.all[face].kind
   game.laid[space] = face
   game.stock[kind] -= 1
@@ -111,6 +202,9 @@ fn Player.lay(self, edit game: Game, space: Size, face: Size) {
 }
 
 fn Player.take_back(self, edit game: Game, space: Size, face: Size) {
+  proved require is_stocked(@faces, game), space < game.laid.size and game.laid[space] == face
+  claim is_stocked(@faces, game) and game.laid == (old game.laid).with_item_at(space, none)
+
   kind = @faces.all[face].kind
   game.laid[space] = none
   game.stock[kind] += 1

@@ -165,6 +165,13 @@ pub spec fn is_solution(puzzle: Puzzle, layout: [Placement]) -> Bool {
     }
 }
 
+// A solution that has each clue in its place and turn.
+pub spec fn finishes(puzzle: Puzzle, layout: [Placement], clues: [Placement?]) -> Bool {
+  is_solution(puzzle, layout)
+    and clues.size == layout.size
+    and every space, clue in clues { clue is none or clue == layout[space] }
+}
+
 pub spec fn times_used(layout: [Placement], tile: Int) -> Int {
   layout.count(placed => placed.tile == tile)
 }

@@ -1,0 +1,156 @@
+// Why the player reaches every solution that has the clues. Whichever empty space they take, the
+// face that the solution has there matches the tiles beside it, and a tile for it is still unused.
+part of player
+
+spec fn can_become(player: Player, laid: [Size?], layout: [Placement]) -> Bool {
+  is_solution(player.puzzle, layout) and laid.size == layout.size and every space, face in laid {
+    face is none or face == number_for(player.faces, layout[space])
+  }
+}
+
+spec fn is_finished_as(faces: Faces, finished: List<Size?>?, layout: [Placement]) -> Bool {
+  finished is some(laid)
+    and laid.size == layout.size
+    and every space, placed in layout { laid[space] == number_for(faces, placed) }
+}
+
+spec fn lets_each_solution_in(
+  player: Player,
+  laid: [Size?],
+  space: Size,
+  matching: BitSet?,
+) -> Bool {
+  every layout: Layout {
+    if matching is some(set) and can_become(player, laid, layout) and space < layout.size {
+      set.has(number_for(player.faces, layout[space]))
+    }
+  }
+}
+
+// The stock is the tiles that aren't laid.
+spec fn is_stocked(faces: Faces, game: Game) -> Bool {
+  game.laid.size == faces.kinds.size
+    and game.stock.size == faces.kinds.size
+    and every kind, left in game.stock {
+      left + count_laid(faces, game.laid, kind) == faces.kinds.count(each => each == kind)
+    }
+    and every number, face in faces.all {
+      if (game.stock.get(face.kind) else 0) > 0 { game.unused.has(number) }
+    }
+}
+
+spec fn count_laid(faces: Faces, laid: [Size?], kind: Int) -> Int {
+  laid.count(
+    each => each is some(number) and faces.all.get(number) is some(face) and face.kind == kind
+  )
+}
+
+spec fn count_used(faces: Faces, layout: [Placement], kind: Int) -> Int {
+  layout.count(placed => faces.kinds.get(placed.tile) == kind)
+}
+
+proof fn a_tile_that_is_needed_is_unused(
+  player: Player,
+  game: Game,
+  layout: [Placement],
+  space: Size,
+) {
+  require is_stocked(player.faces, game), can_become(player, game.laid, layout)
+  require game.laid.get(space) is some(none)
+  claim game.unused.has(number_for(player.faces, layout[space]))
+
+  faces = player.faces
+  kind = faces.kinds[layout[space].tile]
+  a_solution_uses_each_kind_up(player, layout, kind)
+  no_more_are_laid_than_used(
+    faces,
+    player.puzzle,
+    game.laid.with_item_at(space, some(number_for(faces, layout[space]))),
+    layout,
+    kind,
+  )
+}
+
+proof fn no_more_are_laid_than_used(
+  faces: Faces,
+  puzzle: Puzzle,
+  laid: [Size?],
+  layout: [Placement],
+  kind: Int,
+) {
+  require laid.size == layout.size, every placed in layout { has_face_for(faces, puzzle, placed) }
+  require every space, face in laid { face is none or face == number_for(faces, layout[space]) }
+  claim count_laid(faces, laid, kind) <= count_used(faces, layout, kind)
+}
+
+proof fn a_solution_uses_each_kind_up(player: Player, layout: [Placement], kind: Int) {
+  require is_solution(player.puzzle, layout)
+  claim count_used(player.faces, layout, kind) == player.faces.kinds.count(each => each == kind)
+
+  the_first_tiles_are_used_once(player.faces.kinds, layout, kind, layout.size)
+}
+
+proof fn the_first_tiles_are_used_once(kinds: [Size], layout: [Placement], kind: Int, count: Int) {
+  require 0 <= count <= kinds.size, every tile in 0..count { times_used(layout, tile) == 1 }
+  claim layout.count(placed => placed.tile < count and kinds.get(placed.tile) == kind)
+    == kinds[..count].count(each => each == kind)
+
+  if count > 0 {
+    the_first_tiles_are_used_once(kinds, layout, kind, count - 1)
+    prove times_used(layout, count - 1) == 1
+  }
+}
+
+proof fn a_face_is_what_its_space_shows(
+  player: Player,
+  layout: [Placement],
+  space: Int,
+  side: Int,
+) {
+  sides = player.puzzle.board.sides
+
+  require is_solution(player.puzzle, layout), 0 <= space < layout.size, 0 <= side < sides
+
+  claim player.faces.all.get(number_for(player.faces, layout[space])) is some(face)
+    and face.colors.size == sides
+    and shown(player.puzzle, layout, space * sides + side) == face.colors[side]
+
+  prove has_face_for(player.faces, player.puzzle, layout[space])
+}
+
+proof fn the_same_faces_show_the_same(
+  player: Player,
+  finished: List<Size?>?,
+  one: [Placement],
+  other: [Placement],
+) {
+  require is_solution(player.puzzle, one), is_finished_as(player.faces, finished, one)
+  require is_solution(player.puzzle, other), is_finished_as(player.faces, finished, other)
+  claim shows_the_same(player.puzzle, one, other)
+
+  sides = player.puzzle.board.sides
+  prove every slot in 0..player.puzzle.board.across.size {
+    shown(player.puzzle, one, slot) == shown(player.puzzle, other, slot)
+  } by {
+    a_face_is_what_its_space_shows(player, one, slot / sides, slot % sides)
+    a_face_is_what_its_space_shows(player, other, slot / sides, slot % sides)
+  }
+}
+
+proof fn one_board_leaves_no_choice(player: Player, finished: List<Size?>?, clues: [Placement?]) {
+  require every layout: Layout {
+    if finishes(player.puzzle, layout, clues) { is_finished_as(player.faces, finished, layout) }
+  }
+
+  claim leave_no_choice(player.puzzle, clues)
+
+  prove every one: Layout {
+    every other: Layout {
+      if finishes(player.puzzle, one, clues) and finishes(player.puzzle, other, clues) {
+        shows_the_same(player.puzzle, one, other)
+      }
+    }
+  } by {
+    the_same_faces_show_the_same(player, finished, one, other)
+  }
+}
