@@ -6,7 +6,7 @@ import io
 import system
 import ./board { Board }
 import ./designer { Work }
-import ./hints { Card }
+import ./hints { Card, are_hints }
 import ./notation
 import ./outline { Outline }
 import ./printout { TileSize }
@@ -75,6 +75,20 @@ claim before report.text(puzzle, outcome) {
       and found.placements == outcome.placements
   }
 }
+
+// So does a list of cards, and those are hints for the answer that the search found.
+claim before report.cards_text(puzzle, outcome, cards) {
+  any search.Solver.solve(_, searched, _) returned found {
+    identical(searched, puzzle)
+      and found.verdict == outcome.verdict
+      and found.placements == outcome.placements
+      and found.verdict is :unique(answer)
+      and are_hints(cards, puzzle, answer)
+  }
+}
+
+// Printed cards are hints for the printed tiles and the printed answer.
+claim before printout.document(puzzle, answer, _, _, cards) { are_hints(cards, puzzle, answer) }
 
 // A printout is only made of tiles that a search called unique, with the answer that it found.
 claim before printout.document(puzzle, answer, measure, _, _) {

@@ -112,6 +112,12 @@ data View { name: Text, heading: Text, note: Text, tiles: Clues, has_outlines: B
 
 // This isn't given the answer, so it can't show more of that than the card's clues.
 fn card_pages(puzzle: Puzzle, number: Int, card: Card) -> List<Html> {
+  claim before drawing.tile(label, colors, _) {
+    any clue in card.clues {
+      clue is some(placed) and label == placed.tile + 1 and colors == puzzle.face(placed)
+    }
+  }
+
   view_pages(puzzle, View {
     name: "Card {number}",
     heading: report.card_heading(number, card),
