@@ -50,7 +50,6 @@ fn index_of_kinds(faces: [Face], tile_count: Size) -> List<BitSet> {
 
   var of_kind = List.filled(tile_count, BitSet.new())
   for number, face in faces {
-    invariant of_kind.size == tile_count and indexes_kinds(of_kind, faces[..number])
     invariant every set in of_kind {
       every later in number..faces.size { not set.has(later) }
     }

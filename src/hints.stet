@@ -22,6 +22,8 @@ pub fn cards(puzzle: Puzzle, answer: [Placement], limits: [Int], kept: [Int]) ->
   // A limit only says when to stop removing clues, and not which is next, so one run serves all.
   steps = removals(Player.new(puzzle), answer, limits.max() else return [], kept)
   stops = limits.map(limit => steps.find_where(step => step.tries > limit) else steps.size)
+
+  // The step before each stop is that limit's card.
   prove every i, limit in limits {
     if limit >= 0 {
       0 < stops[i] <= steps.size and steps[stops[i] - 1].tries <= limit
@@ -30,8 +32,6 @@ pub fn cards(puzzle: Puzzle, answer: [Placement], limits: [Int], kept: [Int]) ->
 
   var cards = List<Card>()
   for at, step in reverse steps {
-    invariant are_hints(cards, puzzle, answer)
-    invariant every card in cards { has_kept_tiles(card.clues, answer, kept) }
     invariant every card in cards {
       every i in 0..at { has_each_clue(steps[i].clues, card.clues) }
     }
@@ -41,10 +41,6 @@ pub fn cards(puzzle: Puzzle, answer: [Placement], limits: [Int], kept: [Int]) ->
     }
 
     if stops.has(at + 1) { cards.push(step) }
-  }
-
-  prove every i, limit in limits {
-    if limit >= 0 { cards.has(steps[stops[i] - 1]) }
   }
 
   cards

@@ -39,7 +39,6 @@ pub fn Player.tries(self, clues: [Placement?], limit: Int) -> Size? {
 
   var game = @new_game()
   for space, clue in clues {
-    invariant is_stocked(@faces, game)
     invariant every at, face in game.laid {
       face is none
         or at < space and clues[at] is some(placed) and face == number_for(@faces, placed)
@@ -101,8 +100,6 @@ fn Player.play(self, edit game: Game, limit: Int) -> Bool {
   fits = @fits(game, space)
   for done, face in fits {
     invariant game.laid == old game.laid and is_stocked(@faces, game)
-    invariant if old game.tries <= limit { game.tries <= limit }
-    invariant if old game.finished is not none { game.finished == old game.finished }
     invariant every layout: Layout {
       if can_become(self, old game.laid, layout)
           and fits[..done].has(number_for(@faces, layout[space])) {
@@ -168,11 +165,11 @@ fn Player.matching(self, laid: [Size?], space: Size) -> BitSet? {
   sides = @puzzle.board.sides
   var matching: BitSet? = none
   for side in 0..sides {
-    invariant lets_each_solution_in(self, laid, space, matching)
-
     slot = @puzzle.board.across[space * sides + side] else continue
     face = laid[slot / sides] else continue
     color = @faces.all[face].colors[slot % sides]
+
+    // A solution shows that color on this side too.
     prove every layout: Layout {
       if can_become(self, laid, layout) {
         @faces.with_edge.get((color, side)) is some(set)

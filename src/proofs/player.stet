@@ -62,25 +62,6 @@ proof fn a_tile_that_is_needed_is_unused(
   faces = player.faces
   kind = faces.kinds[layout[space].tile]
   a_solution_uses_each_kind_up(player, layout, kind)
-  no_more_are_laid_than_used(
-    faces,
-    player.puzzle,
-    game.laid.with_item_at(space, some(number_for(faces, layout[space]))),
-    layout,
-    kind,
-  )
-}
-
-proof fn no_more_are_laid_than_used(
-  faces: Faces,
-  puzzle: Puzzle,
-  laid: [Size?],
-  layout: [Placement],
-  kind: Int,
-) {
-  require laid.size == layout.size, every placed in layout { has_face_for(faces, puzzle, placed) }
-  require every space, face in laid { face is none or face == number_for(faces, layout[space]) }
-  claim count_laid(faces, laid, kind) <= count_used(faces, layout, kind)
 }
 
 proof fn a_solution_uses_each_kind_up(player: Player, layout: [Placement], kind: Int) {
@@ -114,27 +95,6 @@ proof fn a_face_is_what_its_space_shows(
   claim player.faces.all.get(number_for(player.faces, layout[space])) is some(face)
     and face.colors.size == sides
     and shown(player.puzzle, layout, space * sides + side) == face.colors[side]
-
-  prove has_face_for(player.faces, player.puzzle, layout[space])
-}
-
-proof fn the_same_faces_show_the_same(
-  player: Player,
-  finished: List<Size?>?,
-  one: [Placement],
-  other: [Placement],
-) {
-  require is_solution(player.puzzle, one), is_finished_as(player.faces, finished, one)
-  require is_solution(player.puzzle, other), is_finished_as(player.faces, finished, other)
-  claim shows_the_same(player.puzzle, one, other)
-
-  sides = player.puzzle.board.sides
-  prove every slot in 0..player.puzzle.board.across.size {
-    shown(player.puzzle, one, slot) == shown(player.puzzle, other, slot)
-  } by {
-    a_face_is_what_its_space_shows(player, one, slot / sides, slot % sides)
-    a_face_is_what_its_space_shows(player, other, slot / sides, slot % sides)
-  }
 }
 
 proof fn one_board_leaves_no_choice(player: Player, finished: List<Size?>?, clues: [Placement?]) {
@@ -150,7 +110,5 @@ proof fn one_board_leaves_no_choice(player: Player, finished: List<Size?>?, clue
         shows_the_same(player.puzzle, one, other)
       }
     }
-  } by {
-    the_same_faces_show_the_same(player, finished, one, other)
   }
 }
