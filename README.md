@@ -1,7 +1,8 @@
 # edgematch
 
 Designs sets of square or triangular tiles whose colored edges match in just one way, and makes that
-way hard to find. It gives you tiles to print, the answer, and a measure of the search needed.
+way hard to find. It gives you tiles to print, hint cards, the answer, and a measure of the search
+needed.
 
     stet build -o tmp/edgematch
     tmp/edgematch design 3x3 --print box.html > box.txt
@@ -30,14 +31,47 @@ such as one that you've edited, and says whether it's unique, ambiguous, impossi
 
 | Option | Meaning |
 |-|-|
-| `--print FILE` | Save a unique set's tiles and answer as HTML |
+| `--print FILE` | Save a unique set's tiles, any cards and the answer as HTML |
 | `--tile-size MM` | The length of a printed edge, 40 by default |
-| `--effort N` | Try about N million placements. `design` takes 1,000 by default, and `solve` goes on until it's done |
+| `--effort N` | Try about N million placements. `design` takes 1,000 by default, and the others search until they're done |
 | `--colors N` | Design with exactly N colors, and not the number that makes the longest search |
 | `--seed N` | Design another set |
+| `--tries LIST` | For `hints`, a limit of 1 to 1000000 tries for each card, `3000,300,30` by default |
+| `--keep LIST` | For `hints`, the tiles that are clues on every card, numbered as in the report |
 
 It exits with 0 for a unique set, 1 if it has none to show, 2 for bad input, and 3 if it couldn't
 write its output.
+
+## A box with hint cards
+Nobody will finish a 6x6 unaided. `hints` makes cards, from hard to easy, that each show some tiles
+in place, called *clues*. It reads and searches a set of up to 256 tiles as `solve` does.
+
+    tmp/edgematch design 6x6 > box.txt
+    tmp/edgematch hints box.txt --print box.html
+
+That lists the cards, and not the answer:
+
+    36 tiles in 11 colors, for a 6x6 board.
+    Unique: a complete search of 109,639,341 placements found one solution.
+
+    Card 1: 3 clues, 665 tries.
+      row 4, space 3: 26(I I C J)
+      row 6, space 1: 1(C B A A)
+      row 6, space 3: 22(C F F H)
+
+    Card 2: 4 clues, 105 tries.
+    ...
+
+Print box.html, and cut out the tiles. The cards come between those and the answer. Each starts a
+page, and has parts if it's too small to read. A stuck player takes the next card, which only adds
+clues. If the printed tiles were renumbered, the printed cards have the new numbers.
+
+A card's *tries* are how often a careful player lays a tile, if they always take the space with the
+fewest fits and go through every possibility. Clues are taken out of the answer one at a time, each
+time the one that leaves the fewest tries, until the next would pass the card's limit or allow a
+second board. Every empty space takes a try, so a limit of 30 shows all but at most 30 tiles, and a
+large board wants larger limits. Designs of 256 tiles take under a second with the default limits,
+and up to about 15 s with the largest, apart from their searches.
 
 ## How it works
 The search fills the board in a spiral from the middle. It keeps a bitset of tile rotations for each
@@ -53,7 +87,7 @@ The designer colors a board at random and cuts it up. While the search finds a r
 recolors an edge that the rival depends on. It does that with fewer and fewer colors, and spends
 what effort is left on small changes that lengthen the search.
 
-Before a design is shown, or `solve --print` saves anything, the very tiles that go in the box get a
+Before a design is shown, or `--print` saves anything, the very tiles that go in the box get a
 *last search*. It's complete, uses no surveys, and is beyond the effort. It can take about ten times
 as long as plain `solve`.
 
@@ -81,7 +115,14 @@ minute. With the defaults, these take under 20 MB:
 - The same holds for a set that plain `solve` calls unique, and one that it calls impossible has no
   solution. That also covers running several rounds at once. **Only there is it assumed that no
   survey leaps past a solution,** and only for 13 to 256 tiles. `solve --print` shows that same
-  report before it makes its last search.
+  report before it makes its last search, and `hints` shows its first two lines.
+- The clues of every card that's listed or printed are from the answer, and any way to finish them
+  looks just like it, the same way up. That's the report's answer for a listed card, and the printed
+  answer for a printed one. Nothing is assumed of surveys.
+- Each card has every clue of the card before it. The cards that are chosen all have the tiles that
+  they were to keep, and each limit has a card whose stated tries are within it. Reading those
+  options and counting the tries are only tested.
+- The only tiles drawn on a card's pages are its clues. Where they're drawn is only tested.
 - A search is only undecided once it has made all the placements that it was allowed.
 - Which edges touch, and which turns a board has, follow from where its spaces' corners are.
 - The check of a layout accepts it exactly when each tile is used once and all touching edges match.
@@ -90,8 +131,7 @@ minute. With the defaults, these take under 20 MB:
   sort first, which doesn't depend on the answer.
 - The report and the printout are given the very tiles that were searched, with that search's answer
   and measure, and the list of tiles is given the design's.
-- Cutting a board into parts for the answer puts each space in exactly one. Drawing them is only
-  tested.
+- Cutting a board into parts puts each space in exactly one. Drawing them is only tested.
 - No file is changed except by a save that follows a check that it doesn't hold a set. That the
   check knows a set when it sees one is only tested.
 - Some parts of a survey: its running totals, dealing candidates to lanes, finding a set bit, and
@@ -108,8 +148,9 @@ tally.stet), and at how a walk follows its route. The lemmas are in src/proofs/.
   ambiguous.
 - A board's turns keep its spaces whole and touching edges together, each can be undone, and any two
   make a third or none. The proof of uniqueness rests on that check.
-- The last search of a design, or of `solve --print`, agrees with the one before it: the set is
-  unique, with the same measure. Otherwise no design is shown, and nothing is saved.
+- The last search of a design, or for a printout, agrees with the one before it: the set is unique,
+  with the same measure. Otherwise no design is shown, and nothing is saved.
+- A printed card's clues show the same colors as the listed card's, and take as many tries.
 
 **Only tested:**
 - Surveys change no result of plain `solve`, nor which set is designed. A search that leaps is
@@ -125,6 +166,10 @@ tally.stet), and at how a walk follows its route. The lemmas are in src/proofs/.
   read back, and the drawing is measured.
 - An answer has parts just when its first page has type under 2 mm. They show each tile once, whole,
   in its place and turn, in type of at least 2 mm, and their words and maps say where they belong.
+- A card's tries, and which clues it has, are those of a plain version of the rules
+  (src/hints_model.tests).
+- A card's pages outline every space, and draw each clue just as the answer's pages do. It has parts
+  just when its first page has type under 2 mm. The other pages are those of `solve --print`.
 - The designer finds a set, and starts with its colors in equal shares.
 - The result is the same on any number of cores.
 
