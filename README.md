@@ -68,10 +68,10 @@ clues. If the printed tiles were renumbered, the printed cards have the new numb
 
 A card's *tries* are how often a careful player lays a tile, if they always take the space with the
 fewest fits and go through every possibility. Clues are taken out of the answer one at a time, each
-time the one that leaves the fewest tries, until the next would pass the card's limit or allow a
-second board. Every empty space takes a try, so a limit of 30 shows all but at most 30 tiles, and a
-large board wants larger limits. Designs of 256 tiles take under a second with the default limits,
-and up to about 15 s with the largest, apart from their searches.
+time the one that leaves the fewest tries, until none can go without passing the card's limit or
+allowing a second board. Every empty space takes a try, so a limit of 30 leaves at most 30 spaces
+empty, and a large board wants larger limits. For a design of 256 tiles, choosing the clues takes
+under a second with the default limits, and up to about 15 s with the largest.
 
 ## How it works
 The search fills the board in a spiral from the middle. It keeps a bitset of tile rotations for each
