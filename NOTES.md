@@ -1,7 +1,10 @@
 # Notes
 
 ## Open questions about the spec
-There are none.
+- Should `--recolor` ever draw two of a set's colors as one? By the ticket, `H=I` would do that to a
+  set that has both, and it makes the ticket's own 6x6 ambiguous. That breaks rules 4, 7 and 9, so
+  `--print` refuses such a list. It does so even if the box would still be unique, since those
+  aren't the tiles that were searched, measured or graded.
 
 ## Rules that must always hold
 1. In the answer, every touching pair of edges matches, and each tile is used once.
@@ -17,6 +20,8 @@ There are none.
 9. A card's clues can be finished in just one way, and that's the answer as it's shown.
 10. Each card has every clue of the card before it.
 11. No page of a card shows anything of the answer but that card's clues.
+12. A color is drawn the same way on every page of a printout.
+13. A recolored printout differs from the usual one only in its edges' inks and letters.
 
 ## Other rules
 - A board is a rectangle of square tiles, or a triangle or a hexagon of triangular ones. One of more
@@ -51,7 +56,7 @@ There are none.
 - The first 26 colors' inks are chosen to look different. Later ones may look alike, and the
   letters on every edge are enough to tell them apart, so there are no patterns.
 - `hints` refuses a set of more than 256 tiles, a bad list or a number out of range before any
-  search, even if the set isn't unique. A list has only digits and single commas between them.
+  search, even if the set isn't unique. A list of numbers has only digits, and single commas between.
 - A card's *tries* are how often a careful player lays a tile. They take the empty space with the
   fewest fits, the first in reading order on a tie, lay each fit in turn, go on and take it back.
   Fits that look the same count once, and they don't stop at a finished board.
@@ -65,3 +70,9 @@ There are none.
   report's numbers, and a printed clue has the number that the printed answer has on its space.
 - A card has parts only if its own page has type under 2 mm, so one with no clues has none. They're
   cut and scaled as the answer's are, and a part with no clue on it is printed too.
+- `--recolor` takes pairs of colors like `H=R,K=M`, which all apply at once, and only to the
+  printout. A list of any other form, or with a color on the left twice, even as in `A=M,A=M`, is
+  refused before any search, with or without `--print`.
+- With `--print`, `solve` and `hints` refuse a list that would draw two of the set's colors as one
+  before any search, even if the set isn't unique. `design` only knows its colors at the end, so it
+  shows the design, and then refuses the list. Pairs for colors that the set lacks don't count.
