@@ -48,7 +48,7 @@ pub fn color_name(color: Color) -> Text {
   name
 }
 
-fn parse_color(name: Str) -> Color? {
+pub fn parse_color(name: Str) -> Color? {
   if not (1 <= name.size <= max_letters) { return none }
   var number = 0
   for letter in name.bytes {
