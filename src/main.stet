@@ -88,10 +88,10 @@ claim before report.cards_text(puzzle, outcome, cards) {
 }
 
 // Printed cards are hints for the printed tiles and the printed answer.
-claim before printout.document(puzzle, answer, _, _, cards) { are_hints(cards, puzzle, answer) }
+claim before printout.document(puzzle, answer, _, _, cards, _) { are_hints(cards, puzzle, answer) }
 
 // A printout is only made of tiles that a search called unique, with the answer that it found.
-claim before printout.document(puzzle, answer, measure, _, _) {
+claim before printout.document(puzzle, answer, measure, _, _, _) {
   any search.Solver.solve(_, searched, _) returned found {
     identical(searched, puzzle) and found.verdict == :unique(answer) and found.placements == measure
   }
@@ -103,10 +103,10 @@ claim before notation.write(puzzle) {
   any answer: Layout { is_only_solution(puzzle, answer) }
 }
 
-claim before printout.document(puzzle, answer, _, _, _) { is_only_solution(puzzle, answer) }
+claim before printout.document(puzzle, answer, _, _, _, _) { is_only_solution(puzzle, answer) }
 
 // Printed tiles are boxed, so their numbers and which way up they are say nothing of the answer.
-claim before printout.document(puzzle, _, _, _, _) { is_boxed(puzzle.tiles) }
+claim before printout.document(puzzle, _, _, _, _, _) { is_boxed(puzzle.tiles) }
 
 // Nothing is saved over a set, and there's no other way to change a file.
 claim before io.save(path, _) { last check_is_not_a_set(path) returned _ }

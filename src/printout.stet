@@ -7,6 +7,7 @@ import ./hints { Card }
 import ./outline { Point }
 import ./parts
 import ./puzzle { Clues, Placement, Puzzle }
+import ./recolor { Recolor }
 import ./report
 import ./search { Outcome }
 
@@ -43,10 +44,12 @@ pub fn document(
   measure: Size,
   tile_size: TileSize,
   cards: [Card] = [],
+  recolor: Recolor = Recolor {},
 ) -> Html {
-  var pages = sheets(puzzle, tile_size)
-  for i, card in cards { pages += card_pages(puzzle, i + 1, card) }
-  pages += answer_pages(puzzle, answer, measure)
+  drawn = recolor.puzzle(puzzle)
+  var pages = sheets(drawn, tile_size)
+  for i, card in cards { pages += card_pages(drawn, i + 1, card) }
+  pages += answer_pages(drawn, answer, measure)
   """
     <!doctype html>
     <meta charset="utf-8">

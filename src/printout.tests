@@ -371,3 +371,36 @@ test "a card's pages are the same wherever the other tiles lie, and whatever the
 
   expect not one.is_empty() and one == another
 }
+
+// Returns a document with its edges' inks and letters taken out, and then those in order.
+fn split_off_edges(html: Html) -> (Text, List<Text>) {
+  pieces = html.text().split_text("rotate(").list()
+  var rest = copy pieces[0], edges = List<Text>()
+  for piece in pieces[1..] {
+    (wedge, some(after)) = piece.cut_text("</text>") else panic("an edge has letters")
+    [shape, ink, letters] = wedge.split_text("fill=\"").list() else panic("an edge has two inks")
+    (fill, some(sizes)) = ink.cut('"') else panic("a quote is closed")
+    rest.add("{shape}{sizes}{after}")
+    edges.push("{fill} {letters.replace("\">", " ")}")
+  }
+
+  (rest, edges)
+}
+
+test "recoloring changes a color's ink and letters on every page, and nothing else" {
+  puzzle = helpers.even_puzzle(each("13x2", "hexagon-5"), 11, 1)
+  answer = helpers.uncut(puzzle).reversed().map(placed => Placement { ..placed, first_edge: 1 })
+  cards = [3, 20].map(count => card_of(answer, placed => placed.tile < count))
+  recolor = Recolor.parse("H=R,K=B,B=H,A=A,Z=C")
+  (usual, edges) = split_off_edges(document(puzzle, answer, 1, 40, cards))
+  (recolored, new_edges) = split_off_edges(document(puzzle, answer, 1, 40, cards, recolor))
+  expect ["sheet 2", "Card 2, part 2", "The answer, part 2"].all(title => usual.contains(title))
+  expect recolored == usual
+  expect new_edges != edges
+    and new_edges == edges.map(edge => match edge {
+      "#f8a5c8 #111 H" => copy "#7d0f27 #fff R"
+      "#14235c #fff K" => copy "#fdd835 #111 B"
+      "#fdd835 #111 B" => copy "#f8a5c8 #111 H"
+      else => edge
+    })
+}
