@@ -37,3 +37,15 @@ pub fn Recolor.tile(self, tile: [Color]) -> Tile { tile.map(own => @color(own)) 
 pub fn Recolor.puzzle(self, puzzle: Puzzle) -> Puzzle {
   Puzzle { ..puzzle, tiles: puzzle.tiles.map(tile => @tile(tile)) }
 }
+
+// Returns two of the set's colors that would be drawn as one, if there are any.
+pub fn Recolor.find_merged(self, puzzle: Puzzle) -> (Color, Color)? {
+  var owners = Map<Color, Color>()
+  for own in puzzle.tiles.flatten() {
+    drawn = @color(own)
+    if owners.get(drawn) is some(other) and other != own { return (other, own) }
+    owners[drawn] = own
+  }
+
+  none
+}

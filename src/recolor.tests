@@ -30,3 +30,20 @@ test "a list of any other form is refused" {
 test "a color can't be on the left twice, even to say the same" {
   expect Recolor.parse(each("B=M,B=N", "B=M,B=M", "B=B,A=N,B=M")) fails :repeated(1)
 }
+
+fn merged(list: Str) -> (Color, Color)? {
+  Recolor.parse(list).find_merged(puzzle_of("2x1", "AABC BCDD"))
+}
+
+test "two colors merge if they're given one letter, or one is given a letter that's still in use" {
+  expect merged(each("A=D", "D=A", "A=M,D=M", "A=D,D=D", "A=B,B=M,D=B")) == (0, 3)
+  expect merged(each("A=A", "A=D,D=A", "A=D,D=M", "K=A", "A=M,K=M", "K=M,L=M")) is none
+}
+
+// This tries every way to draw four colors, of which the set has three.
+test "a merge is found just when fewer colors would be drawn" {
+  puzzle = puzzle_of("2x1", "AABB BBDA")
+  recolor = Recolor { pairs: Map.of([0, 1, 2, 3], own => (u16(own), u16(each(0..5)))) }
+  count = Set.of(recolor.puzzle(puzzle).tiles.flatten()).size
+  expect (recolor.find_merged(puzzle) is none) == (count == 3)
+}
