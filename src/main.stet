@@ -7,10 +7,11 @@ import system
 import ./board { Board }
 import ./designer { Work }
 import ./hints { Card, are_hints }
-import ./notation
+import ./notation { color_name }
 import ./outline { Outline }
 import ./printout { TileSize }
 import ./puzzle { Layout, Placement, Puzzle, is_boxed }
+import ./recolor { Recolor }
 import ./report { counted }
 import ./search { Outcome, is_only_solution }
 
@@ -26,12 +27,14 @@ data DesignOptions {
   seed: u64 = 1,  // another seed gives another set
   print: cli.File?,  // save the tiles and the answer as an HTML file to print
   tile_size: TileSize = default_tile_size,  // the length of a printed tile's edge
+  recolor: Text?,  // draw some colors as others in the printout, as in H=R,K=M
 }
 
 data SolveOptions {
   effort: Millions?,  // give up after N million placements
   print: cli.File?,  // save a unique set's tiles and answer as an HTML file to print
   tile_size: TileSize = default_tile_size,  // the length of a printed tile's edge
+  recolor: Text?,  // draw some colors as others in the printout, as in H=R,K=M
 }
 
 data HintsOptions {
@@ -40,14 +43,18 @@ data HintsOptions {
   effort: Millions?,  // give up after N million placements
   print: cli.File?,  // save a unique set's tiles, cards and answer as an HTML file to print
   tile_size: TileSize = default_tile_size,  // the length of a printed tile's edge
+  recolor: Text?,  // draw some colors as others in the printout, as in H=R,K=M
 }
 
 Command is cli.Cli
-DesignOptions is cli.Cli { tile_size as "--tile-size MM" }
-SolveOptions is cli.Cli { tile_size as "--tile-size MM" }
+DesignOptions is cli.Cli { tile_size as "--tile-size MM", recolor as "--recolor LIST" }
+SolveOptions is cli.Cli { tile_size as "--tile-size MM", recolor as "--recolor LIST" }
 
 HintsOptions is cli.Cli {
-  tries as "--tries LIST", keep as "--keep LIST", tile_size as "--tile-size MM"
+  tries as "--tries LIST",
+  keep as "--keep LIST",
+  tile_size as "--tile-size MM",
+  recolor as "--recolor LIST"
 }
 
 type ColorCount = Int where 2 <= it
@@ -113,6 +120,7 @@ claim before io.save(path, _) { last check_is_not_a_set(path) returned _ }
 claim never uses files except [files.read, io.save]
 
 fn run_design(board_name: Str, options: DesignOptions) -> u8 {
+  recolor = parse_recolor(options.recolor)
   board = Board.new(Outline.parse(board_name) catch e { fail Failure.bad_input("{e}") })
   if options.colors is some(count) and count > board.edge_count() {
     fail Failure.bad_input("--colors must be at most {board.edge_count()} on this board")
@@ -132,9 +140,18 @@ fn run_design(board_name: Str, options: DesignOptions) -> u8 {
   print(notation.write(made.puzzle) + "\n" + comments.join(""))
   io.print_error(work_text(made.work, Clock.monotonic() - start))
 
-  // This comes last, so that a file that can't be saved doesn't lose the design.
+  // This comes last, so that a printout that's refused or can't be saved doesn't lose the design.
   if options.print is some(out) {
-    save_printout(out.path(), made.puzzle, made.answer, made.measure, options.tile_size, cards: [])
+    check_keeps_colors_apart(recolor, made.puzzle)
+    save_printout(
+      out.path(),
+      made.puzzle,
+      made.answer,
+      made.measure,
+      options.tile_size,
+      recolor,
+      cards: [],
+    )
   }
 
   0
@@ -156,14 +173,18 @@ fn placement_limit(effort: Millions?) -> Size {
 }
 
 fn run_solve(file: cli.File?, options: SolveOptions) -> u8 {
+  recolor = parse_recolor(options.recolor)
   puzzle = read_set(file)
-  if options.print is some(out) { check_is_not_a_set(out.path()) }
+  if options.print is some(out) {
+    check_is_not_a_set(out.path())
+    check_keeps_colors_apart(recolor, puzzle)
+  }
 
   outcome = search.solve(puzzle, placement_limit(options.effort))
   print(report.text(puzzle, outcome))
   if outcome.verdict is not :unique(_) { return 1 }
   if options.print is some(out) {
-    save_boxed(out.path(), puzzle, outcome.placements, options.tile_size, cards: [])
+    save_boxed(out.path(), puzzle, outcome.placements, options.tile_size, recolor, cards: [])
   }
 
   0
@@ -171,6 +192,7 @@ fn run_solve(file: cli.File?, options: SolveOptions) -> u8 {
 
 fn run_hints(file: cli.File?, options: HintsOptions) -> u8 {
   limits = parse_list("--tries", options.tries, hints.max_tries)
+  recolor = parse_recolor(options.recolor)
   puzzle = read_set(file)
   if puzzle.tiles.size > hints.max_tiles {
     fail Failure.bad_input("a set can have at most {hints.max_tiles} tiles for hints")
@@ -182,7 +204,10 @@ fn run_hints(file: cli.File?, options: HintsOptions) -> u8 {
     []
   }
 
-  if options.print is some(out) { check_is_not_a_set(out.path()) }
+  if options.print is some(out) {
+    check_is_not_a_set(out.path())
+    check_keeps_colors_apart(recolor, puzzle)
+  }
 
   outcome = search.solve(puzzle, placement_limit(options.effort))
   :unique(answer) = outcome.verdict else {
@@ -193,7 +218,7 @@ fn run_hints(file: cli.File?, options: HintsOptions) -> u8 {
   cards = hints.cards(puzzle, answer, limits, kept: numbers.map(number => number - 1))
   print(report.cards_text(puzzle, outcome, cards))
   if options.print is some(out) {
-    save_boxed(out.path(), puzzle, outcome.placements, options.tile_size, cards)
+    save_boxed(out.path(), puzzle, outcome.placements, options.tile_size, recolor, cards)
   }
 
   0
@@ -206,12 +231,31 @@ fn parse_list(option: Str, list: Str, most: Int) -> List<Int> {
   })
 }
 
+fn parse_recolor(option: Text?) -> Recolor {
+  list = option else return Recolor {}
+  Recolor.parse(list) catch e { fail Failure.bad_input("--recolor: {e}") }
+}
+
+// If two colors were drawn as one, the printed tiles could fit in ways that weren't searched.
+fn check_keeps_colors_apart(recolor: Recolor, puzzle: Puzzle) {
+  (one, other) = recolor.find_merged(puzzle) else return
+  merge = "both {color_name(one)} and {color_name(other)} as {color_name(recolor.color(one))}"
+  fail Failure.bad_input("--recolor would draw {merge}, so the box could have other solutions")
+}
+
 // As in a design, the verdict that counts is on the very tiles that are printed.
-fn save_boxed(path: Path, puzzle: Puzzle, measure: Size, size: TileSize, cards: [Card]) {
+fn save_boxed(
+  path: Path,
+  puzzle: Puzzle,
+  measure: Size,
+  size: TileSize,
+  recolor: Recolor,
+  cards: [Card],
+) {
   box = puzzle.boxed()
   answer = search.confirm(box, measure)
   renumbered = cards.map(card => hints.renumbered(card, puzzle, box, answer))
-  save_printout(path, box, answer, measure, size, renumbered)
+  save_printout(path, box, answer, measure, size, recolor, renumbered)
   if box.tiles != puzzle.tiles {
     io.print_error("The printed tiles are sorted and renumbered, so go by the printed answer.")
   }
@@ -223,9 +267,10 @@ fn save_printout(
   answer: [Placement],
   measure: Size,
   size: TileSize,
+  recolor: Recolor,
   cards: [Card],
 ) {
-  document = printout.document(puzzle, answer, measure, size, cards)
+  document = printout.document(puzzle, answer, measure, size, cards, recolor)
 
   // This was checked before the search too, but the output may have been redirected to this file.
   check_is_not_a_set(path)

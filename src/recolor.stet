@@ -7,7 +7,7 @@ pub data Recolor { pairs: Map<Color, Color> = Map() }
 pub type InvalidList = bad_pair | bad_color | repeated(Color)
 
 InvalidList is Shown {
-  fn text(self) -> LogLine {
+  fn text(self) -> Text {
     match self {
       :bad_pair => "a list is written like H=R,K=M, with single commas and no spaces"
       :bad_color => "a color is one to three capital letters, with no spaces"
