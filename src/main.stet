@@ -11,7 +11,7 @@ import ./notation { color_name }
 import ./outline { Outline }
 import ./printout { TileSize }
 import ./puzzle { Layout, Placement, Puzzle, is_boxed }
-import ./recolor { Recolor }
+import ./recolor { Recolor, keeps_colors_apart, recoloring_keeps_the_puzzle }
 import ./report { counted }
 import ./search { Outcome, is_only_solution }
 
@@ -111,6 +111,18 @@ claim before notation.write(puzzle) {
 }
 
 claim before printout.document(puzzle, answer, _, _, _, _) { is_only_solution(puzzle, answer) }
+
+// However they're recolored, the tiles as they're drawn have one solution, and the cards lead to
+// it.
+claim before printout.document(puzzle, answer, _, _, cards, recolor) {
+  is_only_solution(recolor.puzzle(puzzle), answer)
+    and are_hints(cards, recolor.puzzle(puzzle), answer)
+}
+
+// No two of a set's colors are drawn as one.
+claim before printout.document(puzzle, _, _, _, _, recolor) {
+  keeps_colors_apart(recolor, puzzle.tiles)
+}
 
 // Printed tiles are boxed, so their numbers and which way up they are say nothing of the answer.
 claim before printout.document(puzzle, _, _, _, _, _) { is_boxed(puzzle.tiles) }
@@ -270,6 +282,7 @@ fn save_printout(
   recolor: Recolor,
   cards: [Card],
 ) {
+  proof recoloring_keeps_the_puzzle(recolor.puzzle(puzzle), puzzle, recolor, answer, cards)
   document = printout.document(puzzle, answer, measure, size, cards, recolor)
 
   // This was checked before the search too, but the output may have been redirected to this file.

@@ -7,7 +7,7 @@ import ./hints { Card }
 import ./outline { Point }
 import ./parts
 import ./puzzle { Clues, Placement, Puzzle }
-import ./recolor { Recolor }
+import ./recolor { Recolor, is_recolored }
 import ./report
 import ./search { Outcome }
 
@@ -46,6 +46,11 @@ pub fn document(
   cards: [Card] = [],
   recolor: Recolor = Recolor {},
 ) -> Html {
+  // The sheets, the cards and the answer are all drawn from the same recolored tiles.
+  claim before sheets(set, _) { is_recolored(set, puzzle, recolor) }
+  claim before view_pages(set, _) { is_recolored(set, puzzle, recolor) }
+  claim never uses drawing.tile except [sheets, view_pages]
+
   drawn = recolor.puzzle(puzzle)
   var pages = sheets(drawn, tile_size)
   for i, card in cards { pages += card_pages(drawn, i + 1, card) }

@@ -67,6 +67,9 @@ proof fn the_least_turn_is_upright(tile: [Color], least: [Color]) {
 // can't hint at where they go.
 pub fn Puzzle.boxed(self) -> Puzzle {
   claim identical(result.board, @board) and is_boxed(result.tiles)
+  claim every color: Color {
+    if has_color(result.tiles, color) { has_color(@tiles, color) }
+  }
 
   Puzzle { ..self, tiles: @tiles.map(tile => upright(tile)).sorted() }
 }
@@ -74,6 +77,10 @@ pub fn Puzzle.boxed(self) -> Puzzle {
 // There's only one way to box any set of tiles like this.
 pub spec fn is_boxed(tiles: [Tile]) -> Bool {
   tiles.is_sorted() and every tile in tiles { is_upright(tile) }
+}
+
+pub spec fn has_color(tiles: [Tile], color: Color) -> Bool {
+  any tile in tiles { tile.has(color) }
 }
 
 // Returns the colors that a placed tile shows, clockwise from its space's first side.

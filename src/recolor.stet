@@ -1,6 +1,12 @@
 // The colors that a printout draws in place of a set's own, from a list such as H=R,K=M.
+import ./hints { Card, are_hints }
 import ./notation { color_name, parse_color }
-import ./puzzle { Color, Puzzle, Tile }
+import ./puzzle {
+  Color, Layout, Puzzle, Tile, has_color, is_same_solution, is_solution, shown, shows_the_same,
+}
+import ./search { is_only_solution }
+
+part proofs/recolor
 
 pub data Recolor { pairs: Map<Color, Color> = Map() }
 
@@ -35,17 +41,50 @@ pub fn Recolor.tile(self, tile: [Color]) -> Tile { tile.map(own => @color(own)) 
 
 // Returns the set as it's drawn, with each tile in the same place and turn.
 pub fn Recolor.puzzle(self, puzzle: Puzzle) -> Puzzle {
+  claim is_recolored(result, puzzle, self)
+
   Puzzle { ..puzzle, tiles: puzzle.tiles.map(tile => @tile(tile)) }
 }
 
 // Returns two of the set's colors that would be drawn as one, if there are any.
 pub fn Recolor.find_merged(self, puzzle: Puzzle) -> (Color, Color)? {
+  claim (result is none) == keeps_colors_apart(self, puzzle.tiles)
+
+  colors = puzzle.tiles.flatten()
   var owners = Map<Color, Color>()
-  for own in puzzle.tiles.flatten() {
+  for at, own in colors {
+    invariant every seen in colors[..at] { owners.get(@color(seen)) == seen }
+    invariant every drawn, owner in owners {
+      has_color(puzzle.tiles, owner) and @color(owner) == drawn
+    }
+
+    prove has_color(puzzle.tiles, own)
     drawn = @color(own)
     if owners.get(drawn) is some(other) and other != own { return (other, own) }
     owners[drawn] = own
   }
 
+  prove every color: Color {
+    if has_color(puzzle.tiles, color) { colors.has(color) }
+  }
+
   none
+}
+
+// The owner's rule: an edge whose color is on a pair's left has that pair's right. Nothing else
+// changes.
+pub spec fn is_recolored(drawn: Puzzle, puzzle: Puzzle, recolor: Recolor) -> Bool {
+  identical(drawn.board, puzzle.board) and every i, tile in puzzle.tiles {
+    every edge, own in tile { drawn.tiles[i][edge] == (recolor.pairs.get(own) else own) }
+  }
+}
+
+pub spec fn keeps_colors_apart(recolor: Recolor, tiles: [Tile]) -> Bool {
+  every one: Color {
+    every other: Color {
+      if has_color(tiles, one) and has_color(tiles, other) and one != other {
+        recolor.color(one) != recolor.color(other)
+      }
+    }
+  }
 }
