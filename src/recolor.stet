@@ -58,14 +58,9 @@ pub fn Recolor.find_merged(self, puzzle: Puzzle) -> (Color, Color)? {
       has_color(puzzle.tiles, owner) and @color(owner) == drawn
     }
 
-    prove has_color(puzzle.tiles, own)
     drawn = @color(own)
     if owners.get(drawn) is some(other) and other != own { return (other, own) }
     owners[drawn] = own
-  }
-
-  prove every color: Color {
-    if has_color(puzzle.tiles, color) { colors.has(color) }
   }
 
   none

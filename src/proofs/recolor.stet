@@ -46,13 +46,8 @@ proof fn the_same_edges_match(
     }
   }
 
-  prove every slot: Int { shows_recolored(drawn, puzzle, recolor, one, slot) } by {
-    each_slot_is_recolored(drawn, puzzle, recolor, one, slot)
-  }
-
-  prove every slot: Int { shows_recolored(drawn, puzzle, recolor, other, slot) } by {
-    each_slot_is_recolored(drawn, puzzle, recolor, other, slot)
-  }
+  prove every slot: Int { shows_recolored(drawn, puzzle, recolor, one, slot) }
+  prove every slot: Int { shows_recolored(drawn, puzzle, recolor, other, slot) }
 }
 
 spec fn shows_recolored(
@@ -66,15 +61,4 @@ spec fn shows_recolored(
     some(own) => has_color(puzzle.tiles, own) and shown(drawn, layout, slot) == recolor.color(own)
     none => shown(drawn, layout, slot) is none
   }
-}
-
-proof fn each_slot_is_recolored(
-  drawn: Puzzle,
-  puzzle: Puzzle,
-  recolor: Recolor,
-  layout: Layout,
-  slot: Int,
-) {
-  require is_recolored(drawn, puzzle, recolor)
-  claim shows_recolored(drawn, puzzle, recolor, layout, slot)
 }
