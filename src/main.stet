@@ -250,6 +250,8 @@ fn parse_recolor(option: Text?) -> Recolor {
 
 // If two colors were drawn as one, the printed tiles could fit in ways that weren't searched.
 fn check_keeps_colors_apart(recolor: Recolor, puzzle: Puzzle) {
+  claim succeeds == keeps_colors_apart(recolor, puzzle.tiles)
+
   (one, other) = recolor.find_merged(puzzle) else return
   merge = "both {color_name(one)} and {color_name(other)} as {color_name(recolor.color(one))}"
   fail Failure.bad_input("--recolor would draw {merge}, so the box could have other solutions")
