@@ -33,6 +33,7 @@ such as one that you've edited, and says whether it's unique, ambiguous, impossi
 |-|-|
 | `--print FILE` | Save a unique set's tiles, any cards and the answer as HTML |
 | `--tile-size MM` | The length of a printed edge, 40 by default |
+| `--recolor LIST` | Print some colors as others, as in `H=R,K=M` |
 | `--effort N` | Try about N million placements. `design` takes 1,000 by default, and the others search until they're done |
 | `--colors N` | Design with exactly N colors, and not the number that makes the longest search |
 | `--seed N` | Design another set |
@@ -72,6 +73,23 @@ time the one that leaves the fewest tries, until none can go without passing the
 allowing a second board. Every empty space takes a try, so a limit of 30 leaves at most 30 spaces
 empty, and a large board wants larger limits. For a design of 256 tiles, choosing the clues takes
 under a second with the default limits, and up to about 15 s with the largest.
+
+## Choosing the printed colors
+An H on its side reads like an I, and K's navy is nearly black. To print others in their place:
+
+    tmp/edgematch hints box.txt --recolor H=R,K=M --print box.html
+
+Every page then has R's ink and letter on each H edge, and M's on each K edge. The tiles keep their
+numbers, places and turns, and the set, the report and the listed cards keep their own letters.
+`design` and `solve` take the option too.
+
+The pairs all apply at once, so `A=B,B=A` swaps two colors. A pair whose left color isn't in the set
+does nothing, so one list can serve many boxes. A list has no spaces, and no color on the left twice.
+
+`--print` refuses a list that would draw two of the set's colors as one, since the box could then
+have other solutions. So if a set has both H and R, `H=R` needs a pair that moves R too, as in
+`H=R,R=AA`. `solve` and `hints` refuse before they search. `design` shows its set first, which you
+can give to `solve` with a better list. Either way, no printout is saved and the exit code is 2.
 
 ## How it works
 The search fills the board in a spiral from the middle. It keeps a bitset of tile rotations for each
@@ -123,12 +141,16 @@ minute. With the defaults, these take under 20 MB:
   they were to keep, and each limit has a card whose stated tries are within it. Reading those
   options and counting the tries are only tested.
 - The only tiles drawn on a card's pages are its clues. Where they're drawn is only tested.
+- A printout's sheets, cards and answer are all drawn from the same tiles, which differ from the
+  searched ones only by the pairs of `--recolor`. No two of their colors become one, so they too have
+  just one solution, and each card leads only to it. The check for that refuses no other list.
+  Reading the list, and each color's ink and letters, are only tested.
 - A search is only undecided once it has made all the placements that it was allowed.
 - Which edges touch, and which turns a board has, follow from where its spaces' corners are.
 - The check of a layout accepts it exactly when each tile is used once and all touching edges match.
   The check of two layouts calls them alike exactly when they show the same colors, turned or not.
 - The tiles of a design, and of every printout, are sorted, and each is turned so that its colors
-  sort first, which doesn't depend on the answer.
+  sort first, which doesn't depend on the answer. That goes by the set's own colors.
 - The report and the printout are given the very tiles that were searched, with that search's answer
   and measure, and the list of tiles is given the design's.
 - Cutting a board into parts puts each space in exactly one. Drawing them is only tested.
@@ -150,7 +172,8 @@ tally.stet), and at how a walk follows its route. The lemmas are in src/proofs/.
   make a third or none. The proof of uniqueness rests on that check.
 - The last search of a design, or for a printout, agrees with the one before it: the set is unique,
   with the same measure. Otherwise no design is shown, and nothing is saved.
-- A printed card's clues show the same colors as the listed card's, and take as many tries.
+- Before any `--recolor`, a printed card's clues show the same colors as the listed card's, and take
+  as many tries.
 
 **Only tested:**
 - Surveys change no result of plain `solve`, nor which set is designed. A search that leaps is
@@ -170,6 +193,7 @@ tally.stet), and at how a walk follows its route. The lemmas are in src/proofs/.
   (src/hints_model.tests).
 - A card's pages outline every space, and draw each clue just as the answer's pages do. It has parts
   just when its first page has type under 2 mm. The other pages are those of `solve --print`.
+- A recolored printout is the usual one, apart from its edges' inks and letters.
 - The designer finds a set, and starts with its colors in equal shares.
 - The result is the same on any number of cores.
 
