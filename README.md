@@ -125,44 +125,41 @@ minute. With the defaults, these take under 20 MB:
 | 16x16 | 256 | 53 | 44,609,737 | 1.0 s |
 
 ## What's proved, checked and tested
+The proofs are about the tiles, answers and cards inside the program. Reading your set and options,
+writing the text and drawing the pages are only tested. Turning the board or swapping identical
+tiles doesn't count as another solution.
+
 **Proved:**
-- Every set that's designed or printed has no solution but its answer, apart from turning the board
-  or swapping identical tiles. That covers the tables of pieces, each step, splitting the search
-  among the cores, and keeping just one turn of the board. Nothing is assumed of surveys, and an
-  edit that let them into a last search would fail the proof.
-- The same holds for a set that plain `solve` calls unique, and one that it calls impossible has no
-  solution. That also covers running several rounds at once. **Only there is it assumed that no
-  survey leaps past a solution,** and only for 13 to 256 tiles. `solve --print` shows that same
-  report before it makes its last search, and `hints` shows its first two lines.
-- The clues of every card that's listed or printed are from the answer, and any way to finish them
-  looks just like it, the same way up. That's the report's answer for a listed card, and the printed
-  answer for a printed one. Nothing is assumed of surveys.
-- Each card has every clue of the card before it. The cards that are chosen all have the tiles that
-  they were to keep, and each limit has a card whose stated tries are within it. Reading those
-  options and counting the tries are only tested.
-- The only tiles drawn on a card's pages are its clues. Where they're drawn is only tested.
-- A printout's sheets, cards and answer are all drawn from the same tiles, which differ from the
-  searched ones only by the pairs of `--recolor`. No two of their colors become one, so they too have
-  just one solution, and each card leads only to it. The check for that refuses no other list.
-  Reading the list, and each color's ink and letters, are only tested.
-- A search is only undecided once it has made all the placements that it was allowed.
-- Which edges touch, and which turns a board has, follow from where its spaces' corners are.
+- Every set that's designed or printed has no solution but its answer. Nothing is assumed of
+  surveys. That the answer itself fits is checked on every run.
+- A set that the report of `solve` or `hints` calls unique has no other solution, and one that it
+  calls impossible has none. **For 13 to 256 tiles, this assumes that no survey leaps past a
+  solution.** No other rule here assumes that, so use `--print` to be sure that a set is unique.
+- A card's clues are from the answer, and any way to finish them looks just like it, the same way
+  up. That's the answer of `solve` for a listed card, and the printed answer for a printed one.
+- Each card has every clue of the card before it, and the tiles of `--keep`.
+- Each limit of `--tries` has a card whose stated tries are within it. Counting the tries, and
+  taking out clues until no more can go, are only tested.
+- The only tiles drawn on a card's pages are its clues.
+- The report has the verdict, answer and measure of a search of its very tiles. A printout has the
+  tiles, answer and measure of its last search.
+- `--recolor` changes the sheets, cards and answer alike. No two of a set's colors become one,
+  though their inks may look alike, so the box still has one solution and each card leads only to
+  it. A list is only refused for merging colors if it really would.
+- Designed and printed tiles are sorted and turned by the set's own colors alone, and not by where
+  they go in the answer.
+- A search is only undecided once its count of placements has reached its limit.
+- When a board is cut into parts, each space is in exactly one.
+- Which edges touch, and how a board can be turned, follow from where its spaces' corners are.
 - The check of a layout accepts it exactly when each tile is used once and all touching edges match.
   The check of two layouts calls them alike exactly when they show the same colors, turned or not.
-- The tiles of a design, and of every printout, are sorted, and each is turned so that its colors
-  sort first, which doesn't depend on the answer. That goes by the set's own colors.
-- The report and the printout are given the very tiles that were searched, with that search's answer
-  and measure, and the list of tiles is given the design's.
-- Cutting a board into parts puts each space in exactly one. Drawing them is only tested.
-- No file is changed except by a save that follows a check that it doesn't hold a set. That the
-  check knows a set when it sees one is only tested.
-- Some parts of a survey: its running totals, dealing candidates to lanes, finding a set bit, and
-  that its lookups have each piece in the walk's order. Its screens keep any candidate, of those
-  that fit in a word, that leaves the next space two colors which some piece has.
+- No file is replaced without first being checked for a set. The check itself isn't proved, and
+  **it misses a set with a mistyped first line such as `board 3 x 3`,** which `--print` then
+  replaces. See REVIEWS.md.
 
-The proofs are about runs that finish. They don't say that one will, or rule out a panic. They stop
-at the rest of a survey (src/survey.stet, batch.stet, schedule.stet, forecast.stet and the route in
-tally.stet), and at how a walk follows its route. The lemmas are in src/proofs/.
+The proofs are about runs that finish. They don't say that one will, or rule out a panic. Of a
+survey, only some arithmetic and lookup tables are proved (in src/rows.stet, lookups.stet,
+screens.stet and tally.stet), and not its result. The lemmas are in src/proofs/.
 
 **Checked on every run,** with a panic if the check fails:
 - Every solution that's shown passes the check of a layout.
