@@ -179,6 +179,26 @@ test "no command overwrites any set, even one that's being edited" with scenario
   })
 }
 
+test "nor one whose board line is mistyped, late, missing or in UTF-16" with scenarios {
+  set: List<u8> = each(
+    concat(["board 2 x 1\nA B C D\nA E F G\n"]),
+    concat(["Board 2x1\nA B C D\nA E F G\n"]),
+    concat(["My box\n", ring]),
+    concat(["A B C D\nA E F G\n"]),
+    concat([
+      "<!doctype html>\n<title>My box</title>\n<pre>\nBoard 2x1\nA B C D\nA E F G\n</pre>\n",
+    ]),
+    [u8(0xff), 0xfe] + ring.bytes.flat_map(byte => [byte, 0]),
+  )
+  command = each("solve", "hints", "design 2x2 --effort 1")
+  with_tool(() => {
+    write_file("mine", set)
+    result = run_command("{command} --print mine", input: ring)
+    expect result.exit_code == 2 and result.stdout == "" and result.stderr.contains("overwrite")
+    expect scenarios.read_file_bytes("mine") == set
+  })
+}
+
 test "a printout replaces a file that isn't a set" with scenarios {
   with_tool(() => {
     expect run_command("solve ring --print new.html").exit_code == 0
