@@ -294,6 +294,15 @@ fn save_printout(
 
 // This goes by what's in the file, since a set that comes by standard input has no name.
 fn check_is_not_a_set(path: Path) {
+  // It only passes if there's no file to lose, or that's empty or begins as a printout does.
+  claim if succeeds {
+    (any io.stat(at) returned found { at == path and found?.kind is not some(:file) })
+      or any io.read(from, _) returned held {
+        from == path
+          and (held.is_empty() or held.starts_with("<!doctype html>\n<meta charset=\"utf-8\">\n"))
+      }
+  }
+
   contents = {
     if io.stat(path)?.kind is not some(:file) { return }
     io.read(path)
