@@ -22,6 +22,7 @@
 11. No page of a card shows anything of the answer but that card's clues.
 12. A color is drawn the same way on every page of a printout.
 13. A recolored printout differs from the usual one only in its edges' inks and letters.
+14. `--print` never replaces a file, unless it's empty or begins as a printout does.
 
 ## Other rules
 - A board is a rectangle of square tiles, or a triangle or a hexagon of triangular ones. One of more
@@ -51,8 +52,10 @@
 - All the parts have one scale: the shortest edge, in whole millimeters, that gives type of 2 mm.
 - A part's page counts rows from the top, and spaces from the left end of their own row. Its map is
   at least 3 mm each way, so a thin board's isn't to scale.
-- `--print` replaces its file, unless that holds a set, even one with mistakes in it. That's any text
-  that begins with a `board` line, apart from comments. It also leaves a file that it can't read.
+- `--print` checks its file before the search and again just before it saves, so it refuses one that
+  the command's own output went to. A link, even /dev/stdout, counts as the file that it leads to. A
+  file that can't be read is left alone, with exit code 3.
+- A printout's first two lines each end in LF, with nothing before them, not even a byte order mark.
 - The first 26 colors' inks are chosen to look different. Later ones may look alike, and the
   letters on every edge are enough to tell them apart, so there are no patterns.
 - `hints` refuses a set of more than 256 tiles, a bad list or a number out of range before any

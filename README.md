@@ -43,6 +43,15 @@ such as one that you've edited, and says whether it's unique, ambiguous, impossi
 It exits with 0 for a unique set, 1 if it has none to show, 2 for bad input, and 3 if it couldn't
 write its output.
 
+`--print` only replaces a file that's empty, or that begins with exactly the two lines that every
+printout does:
+
+    <!doctype html>
+    <meta charset="utf-8">
+
+Any other is refused before any search, with exit code 2. That can't protect what another program is
+about to write: with `--print f | tee f`, f may still be empty when it's checked.
+
 ## A box with hint cards
 Nobody will finish a 6x6 unaided. `hints` makes cards, from hard to easy, that each show some tiles
 in place, called *clues*. It reads and searches a set of up to 256 tiles as `solve` does.
@@ -153,9 +162,8 @@ tiles doesn't count as another solution.
 - Which edges touch, and how a board can be turned, follow from where its spaces' corners are.
 - The check of a layout accepts it exactly when each tile is used once and all touching edges match.
   The check of two layouts calls them alike exactly when they show the same colors, turned or not.
-- No file is replaced without first being checked for a set. The check itself isn't proved, and
-  **it misses a set with a mistyped first line such as `board 3 x 3`,** which `--print` then
-  replaces. See REVIEWS.md.
+- No file is replaced unless it was missing, empty or began as a printout does when it was last
+  checked. Pipes and devices aren't checked.
 
 The proofs are about runs that finish. They don't say that one will, or rule out a panic. Of a
 survey, only some arithmetic and lookup tables are proved (in src/rows.stet, lookups.stet,

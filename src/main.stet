@@ -127,8 +127,8 @@ claim before printout.document(puzzle, _, _, _, _, recolor) {
 // Printed tiles are boxed, so their numbers and which way up they are say nothing of the answer.
 claim before printout.document(puzzle, _, _, _, _, _) { is_boxed(puzzle.tiles) }
 
-// Nothing is saved over a set, and there's no other way to change a file.
-claim before io.save(path, _) { last check_is_not_a_set(path) returned _ }
+// Only an empty file or a printout is replaced, and there's no other way to change a file.
+claim before io.save(path, _) { last check_may_replace(path) returned _ }
 claim never uses files except [files.read, io.save]
 
 fn run_design(board_name: Str, options: DesignOptions) -> u8 {
@@ -138,7 +138,7 @@ fn run_design(board_name: Str, options: DesignOptions) -> u8 {
     fail Failure.bad_input("--colors must be at most {board.edge_count()} on this board")
   }
 
-  if options.print is some(out) { check_is_not_a_set(out.path()) }
+  if options.print is some(out) { check_may_replace(out.path()) }
 
   start = Clock.monotonic()
   made = designer.design(board, options.colors, options.effort * million, options.seed) else {
@@ -188,7 +188,7 @@ fn run_solve(file: cli.File?, options: SolveOptions) -> u8 {
   recolor = parse_recolor(options.recolor)
   puzzle = read_set(file)
   if options.print is some(out) {
-    check_is_not_a_set(out.path())
+    check_may_replace(out.path())
     check_keeps_colors_apart(recolor, puzzle)
   }
 
@@ -217,7 +217,7 @@ fn run_hints(file: cli.File?, options: HintsOptions) -> u8 {
   }
 
   if options.print is some(out) {
-    check_is_not_a_set(out.path())
+    check_may_replace(out.path())
     check_keeps_colors_apart(recolor, puzzle)
   }
 
@@ -288,30 +288,33 @@ fn save_printout(
   document = printout.document(puzzle, answer, measure, size, cards, recolor)
 
   // This was checked before the search too, but the output may have been redirected to this file.
-  check_is_not_a_set(path)
+  check_may_replace(path)
   io.save(path, document.text()) catch e { fail Failure.write_failed("{e}") }
 }
 
 // This goes by what's in the file, since a set that comes by standard input has no name.
-fn check_is_not_a_set(path: Path) {
+fn check_may_replace(path: Path) {
   // It only passes if there's no file to lose, or that's empty or begins as a printout does.
-  claim if succeeds {
-    (any io.stat(at) returned found { at == path and found?.kind is not some(:file) })
-      or any io.read(from, _) returned held {
-        from == path
-          and (held.is_empty() or held.starts_with("<!doctype html>\n<meta charset=\"utf-8\">\n"))
-      }
+  claim never uses files except [files.read]
+  claim every held: List<u8> {
+    if succeeds and io.holds(path.display(), held) {
+      (any io.stat(at) returned found { at == path and found?.kind is not some(:file) })
+        or held.is_empty()
+        or held.starts_with("<!doctype html>\n<meta charset=\"utf-8\">\n")
+    }
   }
 
-  contents = {
+  expected = printout.first_lines.bytes
+  may_replace = {
     if io.stat(path)?.kind is not some(:file) { return }
-    io.read(path)
+    file = io.open(path)
+    file.size() == 0 or (file.read_exact(0, expected.size) is some(start) and start == expected)
   } catch e {
     fail Failure.write_failed("{e}")
   }
 
-  if notation.begins_like_a_set(contents.utf8_lossy()) {
-    fail Failure.bad_input("--print would overwrite the set")
+  if not may_replace {
+    fail Failure.bad_input("--print would overwrite {path.display()}, which isn't a printout")
   }
 }
 

@@ -146,17 +146,22 @@ test "a set that isn't unique isn't printed" with scenarios {
   })
 }
 
+const printout_start = "<!doctype html>\n<meta charset=\"utf-8\">\n"
+
+fn overwrite_refusal(name: Str) -> CommandResult {
+  refusal(2, "--print would overwrite {name}, which isn't a printout")
+}
+
 test "printing doesn't overwrite the set that was read" with scenarios {
   with_tool(() => {
-    expect run_command("solve ring --print ./ring") == refusal(2, "--print would overwrite the set")
+    expect run_command("solve ring --print ./ring") == overwrite_refusal("./ring")
     expect read_file("ring") == ring
   })
 }
 
 test "nor does it when the set came by standard input" with scenarios {
   with_tool(() => {
-    expect run_command("solve --print ring", input: ring)
-      == refusal(2, "--print would overwrite the set")
+    expect run_command("solve --print ring", input: ring) == overwrite_refusal("ring")
     expect read_file("ring") == ring
   })
 }
@@ -173,8 +178,7 @@ test "no command overwrites any set, even one that's being edited" with scenario
   command = each("solve", "solve ring", "hints", "hints ring", "design 2x2 --effort 1")
   with_tool(() => {
     write_file("mine", set)
-    expect run_command("{command} --print mine", input: ring)
-      == refusal(2, "--print would overwrite the set")
+    expect run_command("{command} --print mine", input: ring) == overwrite_refusal("mine")
     expect read_file("mine") == set
   })
 }
@@ -193,19 +197,47 @@ test "nor one whose board line is mistyped, late, missing or in UTF-16" with sce
   command = each("solve", "hints", "design 2x2 --effort 1")
   with_tool(() => {
     write_file("mine", set)
-    result = run_command("{command} --print mine", input: ring)
-    expect result.exit_code == 2 and result.stdout == "" and result.stderr.contains("overwrite")
+    expect run_command("{command} --print mine", input: ring) == overwrite_refusal("mine")
     expect scenarios.read_file_bytes("mine") == set
   })
 }
 
-test "a printout replaces a file that isn't a set" with scenarios {
+test "nor a file that only nearly begins as a printout does" with scenarios {
+  text = each(
+    "\n",
+    "# board 2x2\n",
+    "boards 2x2\n",
+    "<!doctype html>\n",
+    "{printout_start.trim_end()}",
+    "{printout_start.trim_end()}<p>\n",
+    "\n{printout_start}",
+    "\u{feff}{printout_start}",
+    printout_start.replace("\n", "\r\n"),
+    printout_start.replace("doctype", "DOCTYPE"),
+  )
   with_tool(() => {
-    expect run_command("solve ring --print new.html").exit_code == 0
+    write_file("mine", text)
+    expect run_command("solve ring --print mine") == overwrite_refusal("mine")
+    expect read_file("mine") == text
+  })
+}
+
+test "a printout replaces an empty file, or one that begins as a printout does" with scenarios {
+  command = each("solve ring", "hints ring", "design 2x2 --effort 1")
+  with_tool(() => {
+    expect run_command("{command} --print new.html").exit_code == 0
     printout = read_file("new.html") else panic("it was saved")
-    write_file("old.html", each("", "# board 2x2\n", "boards 2x2\n", printout + "<p>"))
-    expect run_command("solve ring --print old.html").exit_code == 0
+    write_file("old.html", each("", printout_start, printout + "<p>"))
+    expect run_command("{command} --print old.html").exit_code == 0
     expect read_file("old.html") == printout
+  })
+}
+
+test "a file that can't be read is left alone, before any search" with scenarios {
+  with_tool(() => {
+    scenarios.main_host().edit_disk(disk => { disk.denied = ["ring"] })
+    result = run_command("solve --print ring", input: ring)
+    expect result.exit_code == 3 and result.stdout == ""
   })
 }
 
@@ -408,10 +440,10 @@ test "a printout that would draw two colors as one is refused before any search"
   command = each("solve", "hints")
   input = each(set_of("3x3", designed_tiles), set_of("2x1", "ABCD ABEF"))
   with_tool(() => {
-    write_file("a.html", "old")
+    write_file("a.html", printout_start)
     expect run_command("{command} --recolor A=B --print a.html", input: input)
       == refusal(2, merge_message)
-    expect read_file("a.html") == "old"
+    expect read_file("a.html") == printout_start
   })
 }
 

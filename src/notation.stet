@@ -93,12 +93,6 @@ pub fn parse(text: Str) -> Puzzle {
   Puzzle { board: Board.new(known), tiles }
 }
 
-// This is also true of a set with a mistake in it, as long as it has a line for the board.
-pub fn begins_like_a_set(text: Str) -> Bool {
-  _ = parse(text) catch invalid { return invalid.problem is not :no_board }
-  true
-}
-
 fn parse_board(words: [Str]) -> Outline {
   ["board", name] = words else fail Problem.no_board
   Outline.parse(name) catch reason { fail Problem.bad_board(reason) }

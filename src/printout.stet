@@ -29,6 +29,9 @@ const part_top = 1.0 + map_height + gap
 // The length of a tile's edge. The largest just fits across the page.
 pub type TileSize = Int where 1 <= it <= 180
 
+// Every document begins with these, which is how an old one is told from a user's other files.
+pub const first_lines = "<!doctype html>\n<meta charset=\"utf-8\">\n"
+
 const style: Html = """
   <style>
   @page \{ margin: 10mm }

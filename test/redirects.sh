@@ -21,5 +21,11 @@ cat set | "$PROGRAM" solve --print set
 "$PROGRAM" design 2x2 --effort 1 --print set >> set
 END
 
-# A printout can still go down a pipe, and reading that to look for a set would never end.
+# This file is empty before the search, but has the report by the time that it would be replaced.
+status=0
+"$PROGRAM" solve original --print report > report || status=$?
+[ "$status" = 2 ]
+"$PROGRAM" solve original | cmp - report
+
+# A printout can still go down a pipe, and reading that to see how it begins would never end.
 "$PROGRAM" solve original --print /dev/stdout | grep -c '<circle' | grep -qx 8
