@@ -99,6 +99,41 @@ test "bad input exits with 2" with scenarios {
   })
 }
 
+test "an option that's given twice is refused, even with the same value" with scenarios {
+  (command, its_own) = each(
+    ("design 2x2", "--colors=5 --seed=1"),
+    ("solve ring", ""),
+    ("hints ring", "--tries=9 --keep=1"),
+  )
+  options = "{its_own} --effort=1 --print=a.html --tile-size=9 --recolor=A=M"
+  with_tool(() => {
+    for option in options.words() {
+      (name, some(value)) = option.cut('=') else panic("each has a value")
+      expect run_command("{command} {options} {name} {value}")
+        == refusal(2, "{name} was given twice (see --help)")
+    }
+
+    expect read_file("a.html") is none
+  })
+}
+
+test "a second list doesn't take the place of the first" with scenarios {
+  with_tool(() => {
+    expect run_command("hints ring --keep 1 --keep 2")
+      == refusal(2, "--keep was given twice (see --help)")
+    expect run_command("solve ring --recolor H=R --recolor K=M --print a.html")
+      == refusal(2, "--recolor was given twice (see --help)")
+  })
+}
+
+test "help may be asked for twice" with scenarios {
+  command = each("design", "solve", "hints")
+  with_tool(() => {
+    result = run_command("{command} {each("--help", "-h")} --help")
+    expect result.exit_code == 0 and result == run_command("{command} --help")
+  })
+}
+
 test "a reader that goes away ends the tool with 141" with scenarios {
   with_tool(() => {
     process = start_command("solve ring")
