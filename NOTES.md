@@ -79,4 +79,3 @@
 - With `--print`, `solve` and `hints` refuse a list that would draw two of the set's colors as one
   before any search, even if the set isn't unique. `design` only knows its colors at the end, so it
   shows the design, and then refuses the list. Pairs for colors that the set lacks don't count.
-- If `--recolor` is given twice, only the last list counts, as with the other options.

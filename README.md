@@ -40,6 +40,8 @@ such as one that you've edited, and says whether it's unique, ambiguous, impossi
 | `--tries LIST` | For `hints`, a limit of 1 to 1000000 tries for each card, `3000,300,30` by default |
 | `--keep LIST` | For `hints`, the tiles that are clues on every card, numbered as in the report |
 
+An option that's given twice is refused, even with the same value, so put a whole list in one.
+
 It exits with 0 for a unique set, 1 if it has none to show, 2 for bad input, and 3 if it couldn't
 write its output.
 

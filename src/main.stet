@@ -330,7 +330,7 @@ fn report_error(exit_code: u8, message: Str) -> u8 {
 }
 
 fn main() -> u8 {
-  command = cli.read<Command>("edgematch") catch e { return cli.report(e) }
+  command = cli.read<Command>("edgematch", reject_repeats: true) catch e { return cli.report(e) }
   {
     match command {
       :design(board, options) => run_design(board, options)
