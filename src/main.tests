@@ -183,6 +183,33 @@ test "a set that isn't unique isn't printed" with scenarios {
 
 const printout_start = "<!doctype html>\n<meta charset=\"utf-8\">\n"
 
+const unsaved_message = "edgematch: nothing was saved to box.html\n"
+
+test "an old printout doesn't pass for that of an ambiguous set" with scenarios {
+  stdout = """
+    9 tiles in 4 colors, for a 3x3 board.
+    Ambiguous: two solutions were found within 670 placements.
+
+    One solution, with each tile's colors clockwise from its top left corner:
+      9(D D D D)  5(A C A D)  7(C A B C)
+      4(D A C C)  1(A A A A)  2(B B A A)
+      6(C D B B)  8(A B C D)  3(A C C B)
+
+    Another, with each tile's colors clockwise from its top left corner:
+      9(D D D D)  5(A C A D)  4(D A C C)
+      8(D A B C)  1(A A A A)  3(C C B A)
+      6(B B C D)  2(A A B B)  7(B C C A)
+
+    """
+  input = set_of("3x3", "AAAA ABBA ACCB ACCD ACAD BBCD BCCA BCDA DDDD")
+  with_tool(() => {
+    write_file("box.html", printout_start)
+    expect run_command("solve --print box.html", input: input)
+      == CommandResult { exit_code: 1, stdout, stderr: unsaved_message }
+    expect read_file("box.html") == printout_start
+  })
+}
+
 fn overwrite_refusal(name: Str) -> CommandResult {
   refusal(2, "--print would overwrite {name}, which isn't a printout")
 }
