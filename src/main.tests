@@ -210,6 +210,35 @@ test "an old printout doesn't pass for that of an ambiguous set" with scenarios 
   })
 }
 
+test "every way to exit with 1 says that nothing was saved, and only with --print" with scenarios {
+  command = each("solve", "hints", "design 3x3 --colors 2")
+  input = each(
+    set_of("2x1", "ABCD ABEF"),
+    set_of("2x1", "AAAA BBBB"),
+    notation.write(helpers.random_puzzle("8x8", 12, 1)),
+  )
+  with_tool(() => {
+    plain = run_command("{command} --effort 1", input: input)
+    expect plain.exit_code == 1 and not plain.stderr.contains("saved")
+    expect run_command("{command} --effort 1 --print box.html", input: input)
+      == CommandResult { ..plain, stderr: plain.stderr + unsaved_message }
+  })
+}
+
+type FewColors = Int where 1 <= it <= 12
+
+test "whatever the set, an old printout is replaced or the user is told that it wasn't" (
+  colors: FewColors,
+  seed: u32,
+) with scenarios {
+  input = notation.write(helpers.random_puzzle("2x1", colors, seed))
+  with_tool(() => {
+    write_file("box.html", printout_start)
+    result = run_command("{each("solve", "hints")} --print box.html", input: input)
+    expect (read_file("box.html") == printout_start) == (result.stderr == unsaved_message)
+  })
+}
+
 fn overwrite_refusal(name: Str) -> CommandResult {
   refusal(2, "--print would overwrite {name}, which isn't a printout")
 }
