@@ -43,7 +43,8 @@ such as one that you've edited, and says whether it's unique, ambiguous, impossi
 An option that's given twice is refused, even with the same value, so put a whole list in one.
 
 It exits with 0 for a unique set, 1 if it has none to show, 2 for bad input, and 3 if it couldn't
-write its output.
+write its output. When it exits with 1, the file of `--print` is left as it was, and standard error
+says that nothing was saved to it.
 
 `--print` only replaces a file that's empty, or that begins with exactly the two lines that every
 printout does:

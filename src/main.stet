@@ -329,8 +329,7 @@ fn report_error(exit_code: u8, message: Str) -> u8 {
   io.report(exit_code, "edgematch: {system.unquoted_line(message)}")
 }
 
-fn main() -> u8 {
-  command = cli.read<Command>("edgematch", reject_repeats: true) catch e { return cli.report(e) }
+fn run(command: Command) -> u8 {
   {
     match command {
       :design(board, options) => run_design(board, options)
@@ -344,4 +343,24 @@ fn main() -> u8 {
       :write_failed(message) => report_error(3, message)
     }
   }
+}
+
+fn Command.printout_file(self) -> cli.File? {
+  match self {
+    :design(_, options) => options.print
+    :solve(_, options) => options.print
+    :hints(_, options) => options.print
+  }
+}
+
+fn main() -> u8 {
+  command = cli.read<Command>("edgematch", reject_repeats: true) catch e { return cli.report(e) }
+  exit_code = run(command)
+
+  // An earlier printout may still be in the file, and mustn't pass for a new one.
+  if exit_code == 1 and command.printout_file() is some(out) {
+    return report_error(1, "nothing was saved to {out.text()}")
+  }
+
+  exit_code
 }

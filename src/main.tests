@@ -505,8 +505,11 @@ test "--recolor ignores the colors that a set lacks" with scenarios {
 test "--recolor doesn't change what's said of a set that isn't unique" with scenarios {
   input = set_of("2x1", "ABCD ABEF")
   with_tool(() => {
-    expect run_command("solve --recolor A=M --print a.html", input: input)
-      == run_command("solve", input: input)
+    expect run_command("solve --recolor A=M --print a.html", input: input) == CommandResult {
+      ..run_command("solve", input: input),
+      stderr: "edgematch: nothing was saved to a.html\n",
+    }
+
     expect read_file("a.html") is none
   })
 }
