@@ -343,6 +343,26 @@ fn set_of(board_name: Str, tiles: Str) -> Text {
   notation.write(helpers.puzzle_of(board_name, tiles))
 }
 
+test "the report and the printout say \"an 8x2 board\"" with scenarios {
+  stdout = """
+    16 tiles in 9 colors, for an 8x2 board.
+    Unique: a complete search of 27,247 placements found one solution.
+
+    The answer, with each tile's colors clockwise from its top left corner:
+      11(E G C E)  16(F F G G)  13(G D D F)   4(E I A D)  10(H D B I)   5(A H F D)   6(I A H H)   7(H I B A)
+      12(C I E G)   2(G A C I)   3(D B C A)   1(A C B B)   9(B F I C)  14(F D H F)  15(H G E D)   8(B C B G)
+
+    """
+  input =
+    set_of("8x2", "ACBB ACIG ADBC ADEI AHFD AHHI AHIB BCBG BFIC BIHD CEEG CIEG DDFG DHFF DHGE FFGG")
+  with_tool(() => {
+    expect run_command("solve --print box.html", input: input) == CommandResult { stdout }
+    expect read_file("box.html") is some(html)
+      and html.contains("for an 8x2 board")
+      and not html.contains("for a ")
+  })
+}
+
 const nine_tiles = "BABA ABBH FECA GGAH CGFA HGGA FBCA HFFB FBAE"
 
 test "hints gives cards in place of the answer, and the first may have no clues" with scenarios {
