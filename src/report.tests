@@ -66,3 +66,19 @@ test "a search that's stopped after one solution shows it, but not as the answer
     text(puzzle, solve(puzzle, solve(puzzle, 100).placements - 1)).lines().map(line => copy line)
   expect lines[1].starts_with("Undecided: ") and lines[3].starts_with("One solution, ")
 }
+
+fn expect_article(article: Str, board_name: Str) {
+  expect contents(random_puzzle(board_name, 1, 1)).ends_with(", for {article} {board_name} board.")
+}
+
+test "a board takes \"an\" if its width is 8, 11, 18, 80 to 89 or 800 to 899" {
+  expect_article("an", "{each(8, 11, 18, 80, 85, 89, 800, 850, 899)}x1")
+}
+
+test "any other board takes \"a\"" {
+  for width in [1, 7, 9, 10, 12, 17, 19, 28, 79, 90, 108, 110, 180, 799, 900, 1100, 1800] {
+    expect_article("a", "{width}x1")
+  }
+
+  for name in ["1x8", "2x11", "triangle-8", "hexagon-8"] { expect_article("a", name) }
+}
