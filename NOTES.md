@@ -42,6 +42,8 @@
 - The seed is 1 unless it's given.
 - In a set's text, a color is one to three capital letters, and `#` begins a comment. The report
   numbers tiles by their order, whatever the comments say.
+- A report or a printout says "an" before a board that's 8, 11, 18, 80 to 89 or 800 to 899 wide, and
+  "a" before any other.
 - `solve --print` sorts and turns the tiles as a design does. If that changes them, it says that the
   printout has numbers of its own.
 - `solve --print` first gives the report that plain `solve` would, within the effort. Only if that

@@ -1,6 +1,7 @@
 // Puts the outcome of a search into words.
 import ./hints { Card }
 import ./notation
+import ./outline { Outline }
 import ./puzzle { Placement, Puzzle }
 import ./search { Outcome }
 
@@ -46,7 +47,13 @@ fn summary(puzzle: Puzzle, outcome: Outcome) -> Text {
 pub fn contents(puzzle: Puzzle) -> Text {
   tiles = counted(puzzle.tiles.size, "tile")
   colors = counted(Set.of(puzzle.tiles.flatten()).size, "color")
-  "{tiles} in {colors}, for a {puzzle.board.outline.name()} board."
+  outline = puzzle.board.outline
+  "{tiles} in {colors}, for {article(outline)} {outline.name()} board."
+}
+
+// These widths begin with a vowel when they're spoken.
+fn article(outline: Outline) -> Text {
+  if outline is :rectangle(8 | 11 | 18 | 80..=89 | 800..=899, _) { "an" } else { "a" }
 }
 
 pub fn conclusion(outcome: Outcome) -> Text {

@@ -11,7 +11,7 @@ done <<END
 5x5 300 2219978871 936
 6x4 300 496812482 905
 6x6 300 1316245980 1235
-8x8 300 1903219326 1995
+8x8 300 1218627075 1996
 10x10 300 2621886163 3095
 16x16 300 3810405435 9177
 triangle-6 300 3058689925 1266

@@ -51,7 +51,7 @@ expect_output '3853519897 4917' design hexagon-5 --effort 50 --tile-size 25 --pr
 expect_printout 4 '2293372501 225514'
 
 "$PROGRAM" design 8x8 --effort 5 --print box.html > output
-expect_printout 0 '3293140560 119715'
+expect_printout 0 '3337551813 119720'
 
 "$PROGRAM" design hexagon-4 --effort 5 --print box.html > output
 expect_printout 0 '136478419 144947'
