@@ -37,8 +37,9 @@
 - A design may have identical tiles, or a tile of one color.
 - The effort is counted in placements and not in time, and setting up each search is charged to it.
   The last search of the finished set is extra.
-- Without `--colors`, the design is the one with the longest search, which may not have the fewest
-  colors that worked. If the effort runs out before any set is shown to be unique, none is printed.
+- Without `--colors`, the design has the number of colors whose first unique set had the longest
+  search, which may not be the fewest that worked. If the effort runs out before any set is shown to
+  be unique, none is printed.
 - The seed is 1 unless it's given.
 - In a set's text, a color is one to three capital letters, and `#` begins a comment. The report
   numbers tiles by their order, whatever the comments say.

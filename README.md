@@ -35,10 +35,14 @@ such as one that you've edited, and says whether it's unique, ambiguous, impossi
 | `--tile-size MM` | The length of a printed edge, 40 by default |
 | `--recolor LIST` | Print some colors as others, as in `H=R,K=M` |
 | `--effort N` | Try about N million placements. `design` takes 1,000 by default, and the others search until they're done |
-| `--colors N` | Design with exactly N colors, and not the number that makes the longest search |
+| `--colors N` | Design with exactly N colors, which may give a harder set than the default |
 | `--seed N` | Design another set |
 | `--tries LIST` | For `hints`, a limit of 1 to 1000000 tries for each card, `3000,300,30` by default |
 | `--keep LIST` | For `hints`, the tiles that are clues on every card, numbered as in the report |
+
+The default design is only the hardest that the designer came across. Other `--colors` may be harder:
+the default 4x4 takes a search of 82,531 placements, and `--colors 11` gives 139,658. More `--effort`
+may not give a harder set, and can give an easier one.
 
 An option that's given twice is refused, even with the same value, so put a whole list in one.
 

@@ -22,8 +22,8 @@ type Command =
   | hints(file: cli.File?, HintsOptions)  // make cards that show a few of a set's tiles in place
 
 data DesignOptions {
-  colors: ColorCount?,  // use exactly N colors, and not the number with the longest search
-  effort: Millions = 1000,  // try about N million placements
+  colors: ColorCount?,  // use exactly N colors, which may be harder than the default
+  effort: Millions = 1000,  // try about N million placements; more may not give a harder set
   seed: u64 = 1,  // another seed gives another set
   print: cli.File?,  // save the tiles and the answer as an HTML file to print
   tile_size: TileSize = default_tile_size,  // the length of a printed tile's edge

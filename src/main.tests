@@ -579,3 +579,11 @@ test "each command's help gives --recolor" with scenarios {
   command = each("solve", "hints", "design")
   with_tool(() => expect run_command("{command} --help").stdout.contains("--recolor LIST"))
 }
+
+test "the help doesn't promise the hardest design" with scenarios {
+  with_tool(() => {
+    help = run_command("design --help").stdout.words().list().join(" ")
+    expect help.contains("colors, which may be harder than the default")
+    expect help.contains("more may not give a harder set")
+  })
+}
