@@ -1,10 +1,7 @@
 # Notes
 
 ## Open questions about the spec
-- Should `--recolor` ever draw two of a set's colors as one? By the ticket, `H=I` would do that to a
-  set that has both, and it makes the ticket's own 6x6 ambiguous. That breaks rules 4, 7 and 9, so
-  `--print` refuses such a list. It does so even if the box would still be unique, since those
-  aren't the tiles that were searched, measured or graded.
+None.
 
 ## Rules that must always hold
 1. In the answer, every touching pair of edges matches, and each tile is used once.
@@ -23,6 +20,7 @@
 12. A color is drawn the same way on every page of a printout.
 13. A recolored printout differs from the usual one only in its edges' inks and letters.
 14. `--print` never replaces a file, unless it's empty or begins as a printout does.
+15. `--recolor` never draws two of a set's colors as one, even if the box would still be unique.
 
 ## Other rules
 - A board is a rectangle of square tiles, or a triangle or a hexagon of triangular ones. One of more
