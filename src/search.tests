@@ -56,6 +56,12 @@ test "a search that's even one placement short doesn't call a set unique" {
   expect solve(puzzle, needed).verdict is :unique(_)
 }
 
+test "an easy set is soon ambiguous, even with its tiles in an unlucky order" {
+  set_time_limit(120s)
+  puzzle = puzzle_of("7x7", "AAAA AABB AAAB ".repeat(16) + "AAAA")
+  expect solve(puzzle, 3_000_000).verdict is :ambiguous(_, _)
+}
+
 fn expect_same_count_as_model(puzzle: Puzzle) {
   findings = explore(puzzle, plenty, plenty)
   expect findings.is_complete
