@@ -76,6 +76,10 @@ pub fn Plan.new(course: Course, puzzle: Puzzle) -> Plan {
   Plan { course, pieces, atlas }
 }
 
+pub fn Plan.without_surveys(course: Course, puzzle: Puzzle) -> Plan {
+  Plan { course, pieces: Pieces.new(puzzle), atlas: none }
+}
+
 pub fn Plan.has_surveys(self) -> Bool { @atlas is not none }
 
 fn step_after(board: Board, space: Size) -> Step {
