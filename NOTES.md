@@ -1,7 +1,9 @@
 # Notes
 
 ## Open questions about the spec
-None.
+- Should a scout's placements (see README.md) come out of `--effort`? Then a unique set that's just
+  within its effort would become undecided, and its report mustn't change. So a scout that doesn't
+  find two solutions is extra, by at most a thousandth, and the report doesn't count it.
 
 ## Rules that must always hold
 1. In the answer, every touching pair of edges matches, and each tile is used once.
@@ -21,6 +23,8 @@ None.
 13. A recolored printout differs from the usual one only in its edges' inks and letters.
 14. `--print` never replaces a file, unless it's empty or begins as a printout does.
 15. `--recolor` never draws two of a set's colors as one, even if the box would still be unique.
+16. An ambiguous set is shown with two real, different solutions.
+17. A unique set keeps its measure, whatever the order of its lines.
 
 ## Other rules
 - A board is a rectangle of square tiles, or a triangle or a hexagon of triangular ones. One of more
@@ -35,6 +39,10 @@ None.
 - A design may have identical tiles, or a tile of one color.
 - The effort is counted in placements and not in time, and setting up each search is charged to it.
   The last search of the finished set is extra.
+- When a scout finds two solutions, the report counts its placements and the search's, and the sum is
+  within the effort. So `--effort 1` leaves no room for a scout, and `--effort 2` may not.
+- Of sets that are cut from a board colored at random in 2 to 4 colors, at least 99 in 100 are
+  decided at `--effort 20`, on each of 5x5, 6x6, 5x7, 7x7, 9x9, triangle-5, triangle-7 and hexagon-3.
 - Without `--colors`, the design has the number of colors whose first unique set had the longest
   search, which may not be the fewest that worked. If the effort runs out before any set is shown to
   be unique, none is printed.

@@ -28,6 +28,8 @@ tile's colors, clockwise, and then the report:
 `design` takes a board like `5x4` for square tiles, or `triangle-4` or `hexagon-2` for triangular
 ones, where the number is the length of a side. `solve` reads a set from a file or standard input,
 such as one that you've edited, and says whether it's unique, ambiguous, impossible or undecided.
+**Some sets can stall `solve` and `hints`,** even ambiguous ones, and nothing is printed meanwhile. If
+yours does, limit the search with `--effort`, as in `--effort 1000`.
 
 | Option | Meaning |
 |-|-|
@@ -117,6 +119,11 @@ Nearly every placement leads to a dead end, so the backtracking loop (src/walk.s
 layouts at once, in vector registers, and counts the placements in the loop's own order. The loop
 then leaps past them, so it finds just what it would have found alone, with the same measure.
 
+A bad choice early on can keep the search from a set's many solutions. So once `solve` or `hints` has
+made a million placements, a *scout* (src/scout.stet) gets one for each thousand of the search's. It
+makes short searches with the tiles shuffled, and if those find two solutions, the set is ambiguous.
+Otherwise the report is just what it would have been without it.
+
 The designer colors a board at random and cuts it up. While the search finds a rival solution, it
 recolors an edge that the rival depends on. It does that with fewer and fewer colors, and spends
 what effort is left on small changes that lengthen the search.
@@ -188,10 +195,13 @@ screens.stet and tally.stet), and not its result. The lemmas are in src/proofs/.
   as many tries.
 
 **Only tested:**
-- Surveys change no result of plain `solve`, nor which set is designed. A search that leaps is
-  compared with one that makes every placement singly (src/walk.tests and src/search.tests), on each
-  side of the limits on tiles and colors, and on answers that a turn leaves as they were.
+- Surveys change no verdict or measure of plain `solve`, nor which set is designed. A search that
+  leaps is compared with one that makes every placement singly (src/walk.tests and src/search.tests),
+  on each side of the limits on tiles and colors, and on answers that a turn leaves as they were.
   test/designs.sh pins ten whole designs.
+- A unique set has the same measure in any order.
+- A scout keeps to its share and counts its placements rightly. With it, at least 99 in 100 random
+  sets in 2 to 4 colors are decided at `--effort 20`, on eight boards (test/easy_sets.stet).
 - The search itself finds each solution just once, and counts its placements rightly. Its solutions,
   and the designs' uniqueness, are also counted by a plain solver that shares no code with it
   (src/model.tests).

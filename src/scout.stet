@@ -21,7 +21,7 @@ pub type Scout {
 // The seed is fixed, so that the same command gives the same report.
 pub fn Scout.new() -> Scout { Scout { rng: random.new(1) } }
 
-pub fn Scout.has_two_solutions(self) -> Bool { @solutions.size == 2 }
+fn Scout.has_two_solutions(self) -> Bool { @solutions.size == 2 }
 
 // Makes trips until it has two solutions, or another could take its placements past `total`.
 pub fn Scout.search(edit self, course: Course, puzzle: Puzzle, total: Int) {

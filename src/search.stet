@@ -2,6 +2,7 @@
 import ./board { Board }
 import ./crew { Crew, have_lost_nothing }
 import ./puzzle { Layout, Puzzle, is_same_solution, is_solution }
+import ./scout { Scout }
 import ./walk {
   Course, Path, Plan, Walk, each_solution_has_a_path, is_plan_for, is_shared_by, is_wanted,
   layout_of,
@@ -19,6 +20,11 @@ const placements_per_slice = 1 << 16
 // one of them isn't quiet after all, so it's kept to a fraction of the spell.
 const most_rounds_at_once = 8
 const quiet_rounds_for_each = 5
+
+// A long search has a scout look for two solutions between its rounds. That's wasted on a unique
+// set, and is far slower than a survey, so the scout only gets a small share of the placements.
+const placements_before_scouting = 1_000_000
+const placements_for_each_scouted = 1000
 
 pub type Verdict =
   | impossible
@@ -42,14 +48,15 @@ data Findings {
 }
 
 // Searches one set after another on the same board, without setting it all up again.
-pub type Solver { pub readonly course: Course, crew: Crew }
+pub type Solver { pub readonly course: Course, crew: Crew, may_scout: Bool }
 
 // Surveys only save time, so a solver that may not use them is a check on one that does.
-pub fn Solver.new(board: Board, may_survey: Bool = true) -> Solver {
-  Solver { course: Course.new(board, may_survey), crew: Crew.new(max_walks) }
+pub fn Solver.new(board: Board, may_survey: Bool = true, may_scout: Bool = false) -> Solver {
+  Solver { course: Course.new(board, may_survey), crew: Crew.new(max_walks), may_scout }
 }
 
-// Looks for two solutions, making at most `limit` placements.
+// Looks for two solutions, in a search of at most `limit` placements. A scout's placements are only
+// counted if it finds them, so that it changes no other outcome.
 pub fn solve(puzzle: Puzzle, limit: Size) -> Outcome {
   claim shows_only_solutions(puzzle, result.verdict)
   claim shows_no_solution_twice(puzzle, result.verdict)
@@ -57,7 +64,7 @@ pub fn solve(puzzle: Puzzle, limit: Size) -> Outcome {
   claim result.leaps_were_safe or 13 <= puzzle.tiles.size <= 256
   claim if result.verdict is :undecided(_) { result.placements == limit }
 
-  var solver = Solver.new(puzzle.board)
+  var solver = Solver.new(puzzle.board, may_scout: true)
   solver.solve(puzzle, limit)
 }
 
@@ -164,7 +171,7 @@ fn Solver.explore(
 
   plan = Plan.new(@course, puzzle)
   var walks: List<Walk> = [Walk.new(plan)], solutions = List<Layout>(), placements = 0
-  var quiet_rounds = 0
+  var quiet_rounds = 0, scout = Scout.new()
   spec var is_safe = true
   loop {
     invariant if is_safe { accounts_for_all(plan, walks, solutions) } else { plan.has_surveys() }
@@ -203,8 +210,31 @@ fn Solver.explore(
       }
     }
 
+    if @may_scout {
+      scout.search(@course, puzzle, scouting_allowance(placements, limit))
+    }
+
+    if scout.solutions.size >= wanted {
+      return Findings {
+        solutions: scout.solutions,
+        placements: placements + scout.placements,
+        is_complete: false,
+        leaps_were_safe: proof_only(is_safe),
+      }
+    }
+
     split_some(edit walks)
   }
+}
+
+// Returns how many placements a scout may have made in all, once the search has made so many.
+fn scouting_allowance(searched: Size, limit: Size) -> Int {
+  claim if searched < 1_000_000 { result == 0 }
+  claim 1000 * result <= searched
+  claim if searched <= limit { searched + result <= limit }
+
+  if searched < placements_before_scouting { return 0 }
+  min(searched / placements_for_each_scouted, limit - searched)
 }
 
 fn drop_finished(edit walks: List<Walk>) {

@@ -56,10 +56,52 @@ test "a search that's even one placement short doesn't call a set unique" {
   expect solve(puzzle, needed).verdict is :unique(_)
 }
 
+fn unlucky_puzzle() -> Puzzle { puzzle_of("7x7", "AAAA AABB AAAB ".repeat(16) + "AAAA") }
+
 test "an easy set is soon ambiguous, even with its tiles in an unlucky order" {
   set_time_limit(120s)
-  puzzle = puzzle_of("7x7", "AAAA AABB AAAB ".repeat(16) + "AAAA")
-  expect solve(puzzle, 3_000_000).verdict is :ambiguous(_, _)
+  expect solve(unlucky_puzzle(), 3_000_000).verdict is :ambiguous(_, _)
+}
+
+fn unscouted(puzzle: Puzzle, limit: Size) -> Outcome {
+  var solver = Solver.new(puzzle.board)
+  solver.solve(puzzle, limit)
+}
+
+test "a scout's placements are counted when it finds the solutions, and never pass the limit" {
+  set_time_limit(120s)
+  puzzle = unlucky_puzzle()
+  var scout = Scout.new()
+  scout.search(Course.new(puzzle.board), puzzle, plenty)
+
+  // The search passes a million placements in its fifth round, with 1, 2, 4, 8 and then 16 walks.
+  needed = 31 * placements_per_slice + scout.placements
+  expect solve(puzzle, plenty).placements == needed
+  short = solve(puzzle, needed - 1)
+  expect short.verdict is :undecided(_) and short.placements == needed - 1
+}
+
+// The set that `design 5x5` makes.
+const designed_tiles = """
+  ABGD ACII ADGH AEEH AFEB AFGF AFHG AFIH AGCF AGEC AGGH AGIF BBGF
+  BCBD BCEE BEEH BFEI BGDC BGDH CCFE CDEI CHDH CHED DHDI FIIH
+  """
+
+test "a unique set keeps its measure in any order, and needs no higher limit" {
+  set_time_limit(120s)
+  outcome = solve(shuffled(puzzle_of("5x5", designed_tiles), u32(each(1, 2))), 4_897_094)
+  expect outcome.verdict is :unique(_) and outcome.placements == 4_897_094
+}
+
+test "a scout changes nothing within a million placements, nor unless it finds two solutions" {
+  set_time_limit(120s)
+  (puzzle, limit) = each(
+    (unlucky_puzzle(), 1_000_000),
+    (puzzle_of("5x5", designed_tiles), 3_000_000),
+    (puzzle_of("5x5", designed_tiles.replace("ABGD", "ZZZZ")), plenty),
+  )
+  (scouted, plain) = (solve(puzzle, limit), unscouted(puzzle, limit))
+  expect (scouted.verdict, scouted.placements) == (plain.verdict, plain.placements)
 }
 
 fn expect_same_count_as_model(puzzle: Puzzle) {

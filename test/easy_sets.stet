@@ -27,7 +27,7 @@ fn main() {
     board = Board.new(Outline.parse(name))
     sets = List.filled_by(30, i => listings(board, 2 + i % 3, edit rng)).flatten()
     undecided = sets.count(tiles => {
-      search.solve(Puzzle { board, tiles }, 20_000_000).verdict is :undecided(_)
+      search.solve(Puzzle { board: copy board, tiles }, 20_000_000).verdict is :undecided(_)
     })
 
     if 100 * undecided > sets.size { panic("{undecided} of {sets.size} are undecided on {name}") }
