@@ -56,6 +56,13 @@ expect_printout 0 '3337551813 119720'
 "$PROGRAM" design hexagon-4 --effort 5 --print box.html > output
 expect_printout 0 '136478419 144947'
 
+# With its lines reversed, the set has the same measure and printout, which replaces an empty file.
+{ head -n 1 square; sed 1d square | tac; } > reversed
+: > box.html
+"$PROGRAM" solve --print box.html < reversed > output
+[ "$(cksum < output)" = '586717546 512' ]
+expect_printout 0 '2366119365 47225'
+
 # This effort is only enough for the first search, and the last is beyond it.
 expect_output '3802254614 512' solve --effort 5 --print box.html < square
 expect_printout 0 '2366119365 47225'
