@@ -39,10 +39,11 @@
 - A design may have identical tiles, or a tile of one color.
 - The effort is counted in placements and not in time, and setting up each search is charged to it.
   The last search of the finished set is extra.
-- When a scout finds two solutions, the report counts its placements and the search's, and the sum is
-  within the effort. So `--effort 1` leaves no room for a scout, and `--effort 2` may not.
+- When a scout finds two solutions, the report counts its placements and the search's, and the sum
+  is within the effort. So `--effort 1` leaves no room for a scout, and `--effort 2` may not.
 - Of sets that are cut from a board colored at random in 2 to 4 colors, at least 99 in 100 are
-  decided at `--effort 20`, on each of 5x5, 6x6, 5x7, 7x7, 9x9, triangle-5, triangle-7 and hexagon-3.
+  decided at `--effort 20`, on each of 5x5, 6x6, 5x7, 7x7, 9x9, triangle-5, triangle-7 and
+  hexagon-3.
 - Without `--colors`, the design has the number of colors whose first unique set had the longest
   search, which may not be the fewest that worked. If the effort runs out before any set is shown to
   be unique, none is printed.

@@ -28,8 +28,8 @@ tile's colors, clockwise, and then the report:
 `design` takes a board like `5x4` for square tiles, or `triangle-4` or `hexagon-2` for triangular
 ones, where the number is the length of a side. `solve` reads a set from a file or standard input,
 such as one that you've edited, and says whether it's unique, ambiguous, impossible or undecided.
-**Some sets can stall `solve` and `hints`,** even ambiguous ones, and nothing is printed meanwhile. If
-yours does, limit the search with `--effort`, as in `--effort 1000`.
+**Some sets can stall `solve` and `hints`,** even ambiguous ones, and nothing is printed meanwhile.
+If yours does, limit the search with `--effort`, as in `--effort 1000`.
 
 | Option | Meaning |
 |-|-|
@@ -42,9 +42,9 @@ yours does, limit the search with `--effort`, as in `--effort 1000`.
 | `--tries LIST` | For `hints`, a limit of 1 to 1000000 tries for each card, `3000,300,30` by default |
 | `--keep LIST` | For `hints`, the tiles that are clues on every card, numbered as in the report |
 
-The default design is only the hardest that the designer came across. Other `--colors` may be harder:
-the default 4x4 takes a search of 82,531 placements, and `--colors 11` gives 139,658. More `--effort`
-may not give a harder set, and can give an easier one.
+The default design is only the hardest that the designer came across. Other `--colors` may be
+harder: the default 4x4 takes a search of 82,531 placements, and `--colors 11` gives 139,658. More
+`--effort` may not give a harder set, and can give an easier one.
 
 An option that's given twice is refused, even with the same value, so put a whole list in one.
 
@@ -90,7 +90,7 @@ fewest fits and go through every possibility. Clues are taken out of the answer 
 time the one that leaves the fewest tries, until none can go without passing the card's limit or
 allowing a second board. Every empty space takes a try, so a limit of 30 leaves at most 30 spaces
 empty, and a large board wants larger limits. For a design of 256 tiles, choosing the clues takes
-under a second with the default limits, and up to about 15 s with the largest.
+under a second with the default limits, and up to about 30 s with the largest.
 
 ## Choosing the printed colors
 An H on its side reads like an I, and K's navy is nearly black. To print others in their place:
@@ -119,10 +119,10 @@ Nearly every placement leads to a dead end, so the backtracking loop (src/walk.s
 layouts at once, in vector registers, and counts the placements in the loop's own order. The loop
 then leaps past them, so it finds just what it would have found alone, with the same measure.
 
-A bad choice early on can keep the search from a set's many solutions. So once `solve` or `hints` has
-made a million placements, a *scout* (src/scout.stet) gets one for each thousand of the search's. It
-makes short searches with the tiles shuffled, and if those find two solutions, the set is ambiguous.
-Otherwise the report is just what it would have been without it.
+A bad choice early on can keep the search from a set's many solutions. So once `solve` or `hints`
+has made a million placements, a *scout* (src/scout.stet) gets one for each thousand of the
+search's. It makes short searches with the tiles shuffled, and if those find two solutions, the set
+is ambiguous. Otherwise the report is just what it would have been without it.
 
 The designer colors a board at random and cuts it up. While the search finds a rival solution, it
 recolors an edge that the rival depends on. It does that with fewer and fewer colors, and spends
@@ -176,8 +176,8 @@ tiles doesn't count as another solution.
 - Which edges touch, and how a board can be turned, follow from where its spaces' corners are.
 - The check of a layout accepts it exactly when each tile is used once and all touching edges match.
   The check of two layouts calls them alike exactly when they show the same colors, turned or not.
-- No file is replaced unless it was missing, empty or began as a printout does when it was last
-  checked. Pipes and devices aren't checked.
+- No file is replaced unless it was empty or began as a printout does when it was last checked, or
+  wasn't there yet. Pipes and devices aren't checked.
 
 The proofs are about runs that finish. They don't say that one will, or rule out a panic. Of a
 survey, only some arithmetic and lookup tables are proved (in src/rows.stet, lookups.stet,
@@ -196,9 +196,9 @@ screens.stet and tally.stet), and not its result. The lemmas are in src/proofs/.
 
 **Only tested:**
 - Surveys change no verdict or measure of plain `solve`, nor which set is designed. A search that
-  leaps is compared with one that makes every placement singly (src/walk.tests and src/search.tests),
-  on each side of the limits on tiles and colors, and on answers that a turn leaves as they were.
-  test/designs.sh pins ten whole designs.
+  leaps is compared with one that makes every placement singly (src/walk.tests and
+  src/search.tests), on each side of the limits on tiles and colors, and on answers that a turn
+  leaves as they were. test/designs.sh pins ten whole designs.
 - A unique set has the same measure in any order.
 - A scout keeps to its share and counts its placements rightly. With it, at least 99 in 100 random
   sets in 2 to 4 colors are decided at `--effort 20`, on eight boards (test/easy_sets.stet).

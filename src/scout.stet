@@ -34,7 +34,7 @@ pub fn Scout.search(edit self, course: Course, puzzle: Puzzle, total: Int) {
 fn Scout.make_trip(edit self, course: Course, puzzle: Puzzle, length: Size) {
   sides = puzzle.board.sides
   var deal =
-    List.filled_by(puzzle.tiles.size, tile => { Placement { tile, first_edge: @rng.below(sides) } })
+    List.filled_by(puzzle.tiles.size, tile => Placement { tile, first_edge: @rng.below(sides) })
 
   @rng.shuffle(edit deal)
   shuffled = Puzzle { ..puzzle, tiles: deal.map(dealt => puzzle.face(dealt)) }
