@@ -26,8 +26,9 @@ tile's colors, clockwise, and then the report:
     #   3(B A C C)  1(E A A A)  2(B B E A)
 
 `design` takes a board like `5x4` for square tiles, or `triangle-4` or `hexagon-2` for triangular
-ones, where the number is the length of a side. `solve` reads a set from a file or standard input,
-such as one that you've edited, and says whether it's unique, ambiguous, impossible or undecided.
+ones, where the number is the length of a side. A board can have up to 4,096 tiles. `solve` reads a
+set from a file or standard input, such as one that you've edited, and says whether it's unique,
+ambiguous, impossible or undecided.
 **Some sets can stall `solve` and `hints`,** even ambiguous ones, and nothing is printed meanwhile.
 If yours does, limit the search with `--effort`, as in `--effort 1000`.
 
@@ -38,7 +39,7 @@ If yours does, limit the search with `--effort`, as in `--effort 1000`.
 | `--recolor LIST` | Print some colors as others, as in `H=R,K=M` |
 | `--effort N` | Try about N million placements. `design` takes 1,000 by default, and the others search until they're done |
 | `--colors N` | Design with exactly N colors, which may give a harder set than the default |
-| `--seed N` | Design another set |
+| `--seed N` | Design another set. The seed is 1 by default |
 | `--tries LIST` | For `hints`, a limit of 1 to 1000000 tries for each card, `3000,300,30` by default |
 | `--keep LIST` | For `hints`, the tiles that are clues on every card, numbered as in the report |
 
@@ -99,7 +100,8 @@ An H on its side reads like an I, and K's navy is nearly black. To print others 
 
 Every page then has R's ink and letter on each H edge, and M's on each K edge. The tiles keep their
 numbers, places and turns, and the set, the report and the listed cards keep their own letters.
-`design` and `solve` take the option too.
+`design` and `solve` take the option too. The inks of the first 26 colors, A to Z, are chosen to
+look different. Later ones may look alike, and then only their letters tell them apart.
 
 The pairs all apply at once, so `A=B,B=A` swaps two colors. A pair whose left color isn't in the set
 does nothing, so one list can serve many boxes. A list has no spaces, and no color on the left twice.
@@ -201,7 +203,8 @@ screens.stet and tally.stet), and not its result. The lemmas are in src/proofs/.
   leaves as they were. test/designs.sh pins ten whole designs.
 - A unique set has the same measure in any order.
 - A scout keeps to its share and counts its placements rightly. With it, at least 99 in 100 random
-  sets in 2 to 4 colors are decided at `--effort 20`, on eight boards (test/easy_sets.stet).
+  sets in 2 to 4 colors are decided at `--effort 20`, on each of 5x5, 6x6, 5x7, 7x7, 9x9,
+  triangle-5, triangle-7 and hexagon-3 (test/easy_sets.stet).
 - The search itself finds each solution just once, and counts its placements rightly. Its solutions,
   and the designs' uniqueness, are also counted by a plain solver that shares no code with it
   (src/model.tests).
