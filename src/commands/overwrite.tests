@@ -13,66 +13,45 @@ test "printing doesn't overwrite the set that was read" with scenarios {
   })
 }
 
-test "nor does it when the set came by standard input" with scenarios {
-  with_tool(() => {
-    expect run_command("solve --print ring", input: ring) == overwrite_refusal("ring")
-    expect read_file("ring") == ring
-  })
-}
+const sets: List<Text> = [
+  ring,
+  "board triangle-1\nA B C",
+  "# Mine\r\n\r\n board 1x1 # small\r\nA B C D\r\n",
+]
 
-test "no command overwrites any set, even one that's being edited" with scenarios {
-  set = each(
-    ring,
-    "board triangle-1\nA B C",
-    "# Mine\r\n\r\n board 1x1 # small\r\nA B C D\r\n",
-    "board 2x2\nA B c\n",
-    "board 2X2\nA B C D\n",
-    ring + ring,
-  )
+const mistyped_sets: List<Text> = [
+  ring + ring,
+  "board 2x2\nA B c\n",
+  "board 2X2\nA B C D\n",
+  "board 2 x 1\nA B C D\nA E F G\n",
+  "Board 2x1\nA B C D\nA E F G\n",
+  "My box\n{ring}",
+  "A B C D\nA E F G\n",
+  "# board 2x2\n",
+  "boards 2x2\n",
+  "\n",
+]
+
+const near_printouts: List<Text> = [
+  "<!doctype html>\n",
+  "<!doctype html>\n<title>My box</title>\n<pre>\nBoard 2x1\nA B C D\nA E F G\n</pre>\n",
+  printout_start.trim_end(),
+  "{printout_start.trim_end()}<p>\n",
+  "\n{printout_start}",
+  "\u{feff}{printout_start}",
+  printout_start.replace("\n", "\r\n"),
+  printout_start.replace("doctype", "DOCTYPE"),
+]
+
+test "no command overwrites a set, a mistyped one, or what's only nearly a printout"
+    with scenarios {
+  in_utf16: List<u8> = [u8(0xff), 0xfe] + ring.bytes.flat_map(byte => [byte, 0])
+  held = each((sets + mistyped_sets + near_printouts).map(text => copy text.bytes) + [in_utf16])
   command = each("solve", "solve ring", "hints", "hints ring", "design 2x2 --effort 1")
   with_tool(() => {
-    write_file("mine", set)
+    write_file("mine", held)
     expect run_command("{command} --print mine", input: ring) == overwrite_refusal("mine")
-    expect read_file("mine") == set
-  })
-}
-
-test "nor one whose board line is mistyped, late, missing or in UTF-16" with scenarios {
-  set: List<u8> = each(
-    concat(["board 2 x 1\nA B C D\nA E F G\n"]),
-    concat(["Board 2x1\nA B C D\nA E F G\n"]),
-    concat(["My box\n", ring]),
-    concat(["A B C D\nA E F G\n"]),
-    concat([
-      "<!doctype html>\n<title>My box</title>\n<pre>\nBoard 2x1\nA B C D\nA E F G\n</pre>\n",
-    ]),
-    [u8(0xff), 0xfe] + ring.bytes.flat_map(byte => [byte, 0]),
-  )
-  command = each("solve", "hints", "design 2x2 --effort 1")
-  with_tool(() => {
-    write_file("mine", set)
-    expect run_command("{command} --print mine", input: ring) == overwrite_refusal("mine")
-    expect scenarios.read_file_bytes("mine") == set
-  })
-}
-
-test "nor a file that only nearly begins as a printout does" with scenarios {
-  text = each(
-    "\n",
-    "# board 2x2\n",
-    "boards 2x2\n",
-    "<!doctype html>\n",
-    "{printout_start.trim_end()}",
-    "{printout_start.trim_end()}<p>\n",
-    "\n{printout_start}",
-    "\u{feff}{printout_start}",
-    printout_start.replace("\n", "\r\n"),
-    printout_start.replace("doctype", "DOCTYPE"),
-  )
-  with_tool(() => {
-    write_file("mine", text)
-    expect run_command("solve ring --print mine") == overwrite_refusal("mine")
-    expect read_file("mine") == text
+    expect scenarios.read_file_bytes("mine") == held
   })
 }
 
