@@ -23,7 +23,7 @@ test "the model finds just one solution to a design" (sample: Sample, seed: u64)
   expect model.count_solutions(made.puzzle.board.outline, made.puzzle.tiles) == 1
 }
 
-test "it recolors its way to a unique set with the colors that were asked for" {
+test "the designer recolors its way to a unique set with the colors that were asked for" {
   made = designed("3x3", 7, 5_000_000, u64(each(1..=3)))
   expect Set.of(made.puzzle.tiles.flatten()).size == 7
   expect made.work.recolorings > 0
@@ -39,7 +39,7 @@ test "only the last check of a design goes beyond the effort" (effort: u16) {
   expect made.work.placements <= effort + made.measure
 }
 
-test "it gives up rather than offer a set that isn't shown to be unique" {
+test "the designer gives up rather than offer a set that isn't shown to be unique" {
   expect design(board_of("3x3"), 2, 1_000_000, 1) is none  // Rivals keep coming.
   expect design(board_of("8x8"), 12, 100_000, 1) is none   // No search can finish.
 }

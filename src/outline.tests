@@ -3,7 +3,7 @@ test "a board's name reads back" {
   expect Outline.parse(name).name() == name
 }
 
-test "other names are refused" {
+test "a name that isn't a board's is refused" {
   name = each("", "5", "x", "5x", "0x3", "-2x3", "+2x3", "2x2x2", "triangle-", "circle-3")
   expect Outline.parse(name) fails :unknown
 }

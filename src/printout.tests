@@ -212,7 +212,7 @@ test "every tile of an answer can be read, in its place and turn" (
   expect_readable_answer(each_shape(width, height), tile_size)
 }
 
-test "that's so where numbers get longer, and where one page is only just enough" {
+test "an answer can be read where numbers get longer, and where one page is only just enough" {
   squares = ["11x9", "12x1", "7x14", "1x15", "10x10", "37x27", "40x25", "1000x1", "1x1000"]
   triangles = ["triangle-8", "triangle-9", "triangle-10", "triangle-32", "hexagon-13"]
   for board_name in squares { expect_readable_answer(board_name, 40) }

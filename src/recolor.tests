@@ -15,7 +15,7 @@ test "a color's own letter changes nothing, and nor does a color that the set la
   expect drawn(each("A=A", "K=B", "AA=M,ZZZ=M")) == "A A B C, B C D D"
 }
 
-test "a list of any other form is refused" {
+test "a list that isn't pairs of colors is refused" {
   for list in ["", ",", "A", "A=M,", ",A=M", "A=M,,B=N", "A==M", "A=M=N", "A=M B=N", "A:M"] {
     expect Recolor.parse(list) fails :bad_pair
   }

@@ -75,7 +75,7 @@ test "a board takes \"an\" if its width is 8, 11, 18, 80 to 89 or 800 to 899" {
   expect_article("an", "{each(8, 11, 18, 80, 85, 89, 800, 850, 899)}x1")
 }
 
-test "any other board takes \"a\"" {
+test "a board takes \"a\" if its name doesn't begin with a vowel sound" {
   for width in [1, 7, 9, 10, 12, 17, 19, 28, 79, 90, 108, 110, 180, 799, 900, 1100, 1800] {
     expect_article("a", "{width}x1")
   }

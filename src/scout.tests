@@ -10,7 +10,10 @@ fn scouted(puzzle: Puzzle, totals: [Int]) -> Scout {
 
 type Colors = Int where 1 <= it <= 12
 
-test "it finds two solutions just when the model has more than one" (colors: Colors, seed: u32) {
+test "a scout finds two solutions just when the model has more than one" (
+  colors: Colors,
+  seed: u32,
+) {
   board_name = each("2x1", "2x2", "triangle-2")
   puzzle = each(random_puzzle(board_name, colors, seed), symmetric_puzzle(board_name, colors, seed))
   solutions = scouted(puzzle, [5000]).solutions
@@ -18,7 +21,7 @@ test "it finds two solutions just when the model has more than one" (colors: Col
   expect solutions.size == min(model.count_solutions(puzzle.board.outline, puzzle.tiles), 2)
 }
 
-test "it counts every placement, and keeps within its total" {
+test "a scout counts every placement, and keeps within its total" {
   // Each trip here lays the two tiles once, and is then finished.
   expect scouted(puzzle_of("2x1", "AAAA BBBB"), [25]).placements == 6
 
@@ -27,7 +30,7 @@ test "it counts every placement, and keeps within its total" {
   expect scouted(random_puzzle("8x8", 12, 1), [total]).placements == expected
 }
 
-test "pausing changes nothing" (pause: u8, seed: u32) {
+test "pausing a scout changes nothing" (pause: u8, seed: u32) {
   puzzle = random_puzzle("5x5", 4, seed)
   (paused, whole) = (scouted(puzzle, [4 * Int(pause), 2000]), scouted(puzzle, [2000]))
   expect (paused.placements, paused.solutions) == (whole.placements, whole.solutions)

@@ -126,32 +126,39 @@ table Small      | board_name: Str | fewest_colors: Int {
 
 type Few = Int where 0 <= it <= 3
 
-test "it counts the same solutions as the model" (small: Small, extra_colors: Few, seed: u32) {
+test "a search counts the same solutions as the model" (
+  small: Small,
+  extra_colors: Few,
+  seed: u32,
+) {
   expect_same_count_as_model(
     random_puzzle(small.board_name, small.fewest_colors + extra_colors, seed)
   )
 }
 
-test "it agrees with the model when an edge is spoiled" (small: Small, seed: u32, edge: u8) {
+test "a search agrees with the model when an edge is spoiled" (small: Small, seed: u32, edge: u8) {
   Puzzle { board, tiles } = random_puzzle(small.board_name, small.fewest_colors + 2, seed)
   var spoiled = copy tiles
   spoiled[0][Int(edge) % board.sides] = 0
   expect_same_count_as_model(Puzzle { board, tiles: spoiled })
 }
 
-test "it agrees with the model when a turn leaves the answer as it was" (small: Small, seed: u32) {
+test "a search agrees with the model when a turn leaves the answer as it was" (
+  small: Small,
+  seed: u32,
+) {
   puzzle = symmetric_puzzle(small.board_name, small.fewest_colors + 3, seed)
   expect_same_count_as_model(shuffled(puzzle, seed))
 }
 
-test "it does so on boards that are surveyed, too" {
+test "a surveyed search agrees with the model when a turn leaves the answer as it was" {
   set_time_limit(120s)
   (board_name, seed) = (each("4x4", "5x3", "triangle-4", "hexagon-2"), u32(each(1..=6)))
   expect_same_count_as_model(shuffled(symmetric_puzzle(board_name, 40, seed), seed))
 }
 
 // There's a board for each copy of the loop, from two words to five.
-test "it agrees with the model on sets that take several words" {
+test "a search agrees with the model on sets that take several words" {
   (board_name, colors) =
     each(("5x4", 24), ("hexagon-2", 30), ("6x6", 60), ("7x8", 120), ("9x8", 200))
   expect_same_count_as_model(random_puzzle(board_name, colors, 1))
@@ -237,7 +244,7 @@ table Usual | board_name: Str | colors: Int {
   honeycomb | "hexagon-2"     | 12
 }
 
-test "it finds the same solutions as the plain search, after just as many placements" (
+test "a search finds the same solutions as the plain one, after just as many placements" (
   usual: Usual,
   extra_colors: Few,
   slice: Slice,
@@ -249,7 +256,7 @@ test "it finds the same solutions as the plain search, after just as many placem
   expect_same_as_plain(puzzle, limit, slice)
 }
 
-test "it does so with slices that are long enough to survey" {
+test "a search matches the plain one with slices that are long enough to survey" {
   set_time_limit(120s)
   (board_name, colors) = each(("5x5", 9), ("6x4", 9), ("hexagon-2", 11), ("8x8", 18))
   (puzzle, slice) = (random_puzzle(board_name, colors, 1), each(1000, placements_per_slice))

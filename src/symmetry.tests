@@ -10,7 +10,7 @@ test "the check accepts a board's turns, and refuses them with any one left out"
 }
 
 // Space 0 is on the left, so its side 1 touches side 3 of space 1.
-test "it refuses a mirror image, and spaces that trade places without turning" {
+test "the check refuses a mirror image, and spaces that trade places without turning" {
   across = board_of("2x1").across
   expect check_turns([[6, 7, 4, 5, 2, 3, 0, 1]], across, 4)
   expect not check_turns([[4, 7, 6, 5, 0, 3, 2, 1]], across, 4)

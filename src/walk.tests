@@ -51,7 +51,7 @@ test "a walk that leaps stops just where one that steps does" (
   expect_same_as_plain(puzzle, 3000, seed)
 }
 
-test "long leaps do too, though their batches may run out of room" {
+test "long leaps match steps, though their batches may run out of room" {
   set_time_limit(120s)
   sample = each(Sample.all)
   expect_same_as_plain(random_puzzle(sample.board_name, sample.fewest_colors, 1), 100_000, 1)
@@ -65,7 +65,7 @@ test "leaps never swap identical tiles" (seed: u32) {
   )
 }
 
-test "nor do they when barren candidates are screened out" (seed: u32) {
+test "leaps never swap identical tiles when barren candidates are screened out" (seed: u32) {
   Puzzle { board, tiles } = random_puzzle(each("hexagon-2", "6x4"), 10, seed)
   expect_same_as_plain(Puzzle { board, tiles: tiles[..16] + tiles[..4] + tiles[..4] }, 3000, seed)
 }
@@ -110,7 +110,7 @@ fn with_common_color(puzzle: Puzzle, color: u16, edges: Int) -> Puzzle {
   Puzzle { ..puzzle, tiles }
 }
 
-test "they do with a color that fills or overflows each size of word" {
+test "leaps match steps with a color that fills or overflows each size of word" {
   set_time_limit(120s)
   (edges, seed) = (each(8, 9, 16, 17, 24, 25, 32, 33), u32(each(1..=4)))
   puzzle = with_common_color(even_puzzle(each("5x5", "hexagon-2"), 15, seed), 15, edges)
@@ -120,12 +120,15 @@ test "they do with a color that fills or overflows each size of word" {
   expect_same_in_any_order(puzzle, 3000, seed)
 }
 
-test "they do when a turn of the board leaves the answer as it was" (sample: Sample, seed: u32) {
+test "leaps match steps when a turn of the board leaves the answer as it was" (
+  sample: Sample,
+  seed: u32,
+) {
   puzzle = symmetric_puzzle(sample.board_name, sample.fewest_colors + 6, seed)
   expect_same_in_any_order(puzzle, 3000, seed)
 }
 
-test "they do near the answer, where the designer's searches begin" (
+test "leaps match steps near the answer, where the designer's searches begin" (
   sample: Sample,
   extra_colors: Few,
   seed: u32,

@@ -72,7 +72,7 @@ test "a printout that would draw two colors as one is refused before any search"
   })
 }
 
-test "a design isn't lost when that's refused" with scenarios {
+test "a design isn't lost if its printout would draw two colors as one" with scenarios {
   with_tool(() => {
     result = run_command("design 3x2 --effort 1 --recolor A=B --print a.html")
     expect result.exit_code == 2 and result.stderr.ends_with("edgematch: {merge_message}\n")
