@@ -1,6 +1,6 @@
-import ./helpers { board_of, random_puzzle }
+import ./helpers { board_of, random_puzzle, shuffled }
 import ./model
-import ./puzzle { turned, upright }
+import ./puzzle { upright }
 
 table Sample   | board_name: Str {
   one_square   | "1x1"
@@ -52,9 +52,7 @@ test "the seed decides the design" {
 
 test "the box is the same wherever the answer had each tile, and whichever way up" (seed: u32) {
   puzzle = random_puzzle(each("3x3", "hexagon-1"), 4, seed)
-  var rng = random.new(seed), moved = puzzle.tiles.map(tile => turned(tile, rng.below(tile.size)))
-  rng.shuffle(edit moved)
-  expect Puzzle { ..puzzle, tiles: moved }.boxed().tiles == puzzle.boxed().tiles
+  expect shuffled(puzzle, seed).boxed().tiles == puzzle.boxed().tiles
 }
 
 test "a design's tiles are boxed" (sample: Sample, seed: u64) {

@@ -28,18 +28,6 @@ pub fn random_puzzle(board_name: Str, colors: Int, seed: u32) -> Puzzle {
   Puzzle { board, tiles }
 }
 
-// Cuts up a board whose edges have the given colors, and leaves the tiles in the order of its
-// spaces, as the designer does. A search of those soon reaches the last spaces.
-pub fn cut_up(board: Board, edge_colors: [u16]) -> Puzzle {
-  var picture = List.filled(board.slot_count(), u16(0))
-  for edge, slot in board.edges() {
-    picture[slot] = edge_colors[edge]
-    picture[board.across[slot] else slot] = edge_colors[edge]
-  }
-
-  Puzzle { board, tiles: picture.chunks(board.sides).map(tile => copy tile) }
-}
-
 // Uses every color, and each on about as many edges.
 pub fn even_puzzle(board_name: Str, colors: Int, seed: u32) -> Puzzle {
   board = board_of(board_name)
@@ -76,4 +64,12 @@ pub fn shuffled(puzzle: Puzzle, seed: u32) -> Puzzle {
 // Returns the layout that a board was cut up from.
 pub fn uncut(puzzle: Puzzle) -> Layout {
   List.filled_by(puzzle.tiles.size, tile => Placement { tile, first_edge: 0 })
+}
+
+// A printout's pages, and what comes before the first of them.
+pub data SplitPrintout { head: Text, pages: List<Text> }
+
+pub fn split_printout(html: Str) -> SplitPrintout {
+  pieces = html.split_text("<svg ").map(piece => copy piece)
+  SplitPrintout { head: pieces[0], pages: pieces[1..] }
 }

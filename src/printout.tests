@@ -1,7 +1,7 @@
 // These tests read the drawing back from the SVG, and measure it as a person would.
 import random
 import ./designer
-import ./helpers { board_of, random_puzzle }
+import ./helpers { board_of, random_puzzle, split_printout }
 import ./notation
 
 // The middle of a drawn edge, and what it shows.
@@ -100,10 +100,19 @@ test "the sheets have each tile once, at its true size, with room to cut it out"
   }
 }
 
+fn printed_pages(
+  puzzle: Puzzle,
+  answer: [Placement],
+  cards: [Card] = [],
+  tile_size: TileSize = 40,
+) -> List<Text> {
+  split_printout(document(puzzle, answer, 1, tile_size, cards).text()).pages
+}
+
 test "the drawn answer is made of the set's tiles, and its touching edges match" {
   board = board_of(each("1x1", "1x5", "4x3", "triangle-3", "triangle-4", "hexagon-2"))
   made = designer.design(board, none, 200_000, 1) else panic("there's effort enough")
-  pages = document(made.puzzle, made.answer, made.measure, 40).text().split_text("<svg ").list()
+  pages = printed_pages(made.puzzle, made.answer)
   tiles = read_page(pages[pages.size - 1])
   expect tiles.size == board.size() and tiles.all(tile => tile.is_on_the_page())
   for i, colors in made.puzzle.tiles {
@@ -127,14 +136,13 @@ test "the drawn answer is made of the set's tiles, and its touching edges match"
 
 test "the answer for a long board ends in type that can be read" {
   made = designer.design(board_of("30x1"), none, 200_000, 1) else panic("there's effort enough")
-  pages = document(made.puzzle, made.answer, made.measure, 40).text().split_text("<svg ").list()
+  pages = printed_pages(made.puzzle, made.answer)
   expect read_page(pages[pages.size - 1])[0].smallest_type >= 2.0
 }
 
 // Returns the pages that follow the sheets of tiles.
 fn printed_answer(puzzle: Puzzle, answer: [Placement], tile_size: TileSize = 40) -> List<Text> {
-  pages = document(puzzle, answer, 1, tile_size).text().split_text("<svg ").list()
-  pages[1 + sheets(puzzle, tile_size).size..].map(svg => copy svg)
+  printed_pages(puzzle, answer, tile_size: tile_size)[sheets(puzzle, tile_size).size..]
 }
 
 // Any layout can be drawn, so this one isn't searched for.
@@ -299,10 +307,6 @@ fn card_of(answer: [Placement], is_clue: fn(Placement) -> Bool) -> Card {
   }
 
   Card { clues, tries: 1234 }
-}
-
-fn printed_pages(puzzle: Puzzle, answer: [Placement], cards: [Card]) -> List<Text> {
-  document(puzzle, answer, 1, 40, cards).text().split_text("<svg ").list()[1..].map(svg => copy svg)
 }
 
 test "cards come between the sheets and the answer, and change neither" {

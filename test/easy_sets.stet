@@ -2,6 +2,7 @@
 // board, at least 99 in 100 of those sets have to be decided at an effort of 20.
 import random { Rng }
 import /src/board { Board }
+import /src/helpers
 import /src/outline { Outline }
 import /src/puzzle { Puzzle, Tile }
 import /src/search
@@ -9,13 +10,8 @@ import /src/search
 const boards = ["5x5", "6x6", "5x7", "7x7", "9x9", "triangle-5", "triangle-7", "hexagon-3"]
 
 fn listings(board: Board, colors: Int, edit rng: Rng) -> List<List<Tile>> {
-  var picture = List.filled(board.slot_count(), u16(0))
-  for slot in board.edges() {
-    picture[slot] = u16(rng.below(colors))
-    picture[board.across[slot] else slot] = picture[slot]
-  }
-
-  by_rows = board.reading_order().map(space => copy picture.chunk(space, board.sides))
+  cut = helpers.cut_up(board, List.filled_by(board.edge_count(), _ => u16(rng.below(colors))))
+  by_rows = board.reading_order().map(space => cut.tiles[space])
   var shuffled = copy by_rows
   rng.shuffle(edit shuffled)
   [by_rows, shuffled, by_rows.sorted(), by_rows.sorted().reversed()]

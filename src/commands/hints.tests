@@ -2,7 +2,7 @@ import server/scenarios { CommandResult, read_file, run_command }
 import ../helpers
 import ../main { refusal, set_of, with_tool }
 import ../notation
-import ./print { drawn_tiles, letters_on, pages_of }
+import ./print { drawn_tiles, letters_on, read_printout }
 
 const nine_tiles = "BABA ABBH FECA GGAH CGFA HGGA FBCA HFFB FBAE"
 
@@ -98,8 +98,10 @@ test "hints prints what solve does, and the text's clues with the printed number
     stdout = run_command("hints --tries 99,9,2", input: input).stdout
     expect hinted == CommandResult { ..solved, stdout }
 
-    pages = pages_of("b.html")
-    expect pages.filter(svg => not svg.contains(">Card ")) == pages_of("a.html")
+    (usual, with_cards) = (read_printout("a.html"), read_printout("b.html"))
+    pages = with_cards.pages
+    expect with_cards.head == usual.head
+    expect pages.filter(svg => not svg.contains(">Card ")) == usual.pages
     answer = drawn_tiles(pages[pages.size - 1])
     cards = pages.filter(svg => svg.contains(">Card "))
     listed = stdout.split_text("\n\n").list()[1..].map(card => card.lines())

@@ -4,9 +4,8 @@ import ../helpers
 import ../main { printout_start, set_of, with_tool }
 import ../notation
 
-pub fn pages_of(name: Str) -> List<Text> {
-  html = read_file(name) else panic("it was saved")
-  html.split_text("<svg ").map(svg => copy svg)
+pub fn read_printout(name: Str) -> helpers.SplitPrintout {
+  helpers.split_printout(read_file(name) else panic("it was saved"))
 }
 
 pub fn drawn_tiles(svg: Str) -> List<Text> {

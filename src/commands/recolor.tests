@@ -2,13 +2,13 @@ import server/scenarios { CommandResult, read_file, run_command, write_file }
 import ../helpers
 import ../main { printout_start, refusal, set_of, with_tool }
 import ../notation
-import ./print { drawn_tiles, letters_on, pages_of }
+import ./print { drawn_tiles, letters_on, read_printout }
 
 // The set that `design 3x3` makes, in the colors A to E.
 const designed_tiles = "AAAE ABBE ACCB ACCD ACED BBCD BCCE BCDE DDDD"
 
 fn printed_letters(name: Str) -> List<Text> {
-  pages_of(name).flat_map(svg => drawn_tiles(svg)).map(tile => letters_on(tile))
+  read_printout(name).pages.flat_map(svg => drawn_tiles(svg)).map(tile => letters_on(tile))
 }
 
 test "--recolor changes only the printout, whose tiles keep their order and turns" with scenarios {
