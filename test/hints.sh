@@ -1,7 +1,9 @@
 #!/bin/sh
 # Runs the owner's larger examples of hints, and the largest set, through the built program,
-# $PROGRAM. The small examples are in src/main.tests.
+# $PROGRAM. The small examples are in src/commands/hints.tests.
 set -eux
+
+sets=$(dirname "$0")/sets
 
 # Takes the set's file and then the options. The expected output comes by standard input.
 expect_hints() {
@@ -13,17 +15,7 @@ expect_hints() {
 
 expect_tiles_drawn() { [ "$(grep -c '<circle' box.html)" = "$1" ]; }
 
-tr , '\n' > six <<END
-board 6x6
-A A C B, A A J C, A C H C, A E E I, A G B E, A H C G
-A H I F, A H J J, A K C H, A K E G, B C B G, B D H G
-B D K F, B F G E, B F J F, B G E J, B I C E, B J C E
-B K F D, B K H F, C D H J, C F F H, C G E D, C H K H
-C I I E, C J I I, C K I J, D D H I, D E E K, D G D G
-D G D K, D H K I, E E I J, E G F G, E J J J, F J F K
-END
-
-expect_hints six --print box.html <<END
+expect_hints "$sets/6x6.txt" --print box.html <<END
 36 tiles in 11 colors, for a 6x6 board.
 Unique: a complete search of 109,639,341 placements found one solution.
 
@@ -50,14 +42,8 @@ Card 3: 8 clues, 28 tries.
 END
 expect_tiles_drawn $((36 + 3 + 4 + 8 + 36))
 
-tr , '\n' > hexagon <<END
-board hexagon-2
-A A J, A C G, A C I, A D F, A F K, B E C, B E G, B F I
-B G G, B H D, B H J, C D K, C D K, C F D, C I K, D F I
-D H K, E E I, E E J, E E K, G I J, G I J, H H H, I J J
-END
-
-expect_hints /dev/null hexagon --tries 20,1000,203,202,800 --tile-size 30 --print box.html <<END
+expect_hints /dev/null "$sets/hexagon-2.txt" \
+  --tries 20,1000,203,202,800 --tile-size 30 --print box.html <<END
 24 tiles in 11 colors, for a hexagon-2 board.
 Unique: a complete search of 1,037,443 placements found one solution.
 
@@ -85,15 +71,7 @@ Card 4: 5 clues, 20 tries.
 END
 expect_tiles_drawn $((24 + 2 + 3 + 4 + 5 + 24))
 
-tr , '\n' > four <<END
-board 4x4
-A A G G, A B F C, A B F E, A C F D
-A D E G, A E G D, B B D F, B B E C
-B D C E, B E C D, B F C D, C D G F
-C D G G, C G F G, D F D F, E E E F
-END
-
-expect_hints four <<END
+expect_hints "$sets/4x4.txt" <<END
 16 tiles in 7 colors, for a 4x4 board.
 Unique: a complete search of 82,531 placements found one solution.
 

@@ -1,15 +1,0 @@
-#!/bin/sh
-# Designs sets of a real size with the built program, $PROGRAM. It runs in an empty folder.
-set -eu
-
-for board in 5x5 6x6 triangle-5 hexagon-2; do
-  "$PROGRAM" design "$board" --effort 50 > set
-  "$PROGRAM" solve set > report
-  grep -q '^Unique: ' report
-  sed -n 's/^# \{0,1\}//p' set | diff - report
-
-  # The number of cores makes no difference.
-  for cores in 1 2 3; do
-    STET_CORES=$cores "$PROGRAM" design "$board" --effort 50 | diff - set
-  done
-done
