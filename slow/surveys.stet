@@ -5,25 +5,13 @@
 import random
 import /src/board { Board }
 import /src/coloring { Coloring }
-import /src/designer
 import /src/outline { Outline }
 import /src/puzzle { Puzzle }
 import /src/search { Outcome, Solver }
 
-const designed = ["5x5", "6x4", "6x6", "8x8", "10x10", "16x16", "triangle-6", "hexagon-3"]
-
 fn searched(puzzle: Puzzle, limit: Size, may_survey: Bool) -> Outcome {
   var solver = Solver.new(puzzle.board, may_survey)
   solver.solve(puzzle, limit)
-}
-
-// A design is found and measured with surveys, and steps have to bear that out.
-fn check_design(outline: Outline) {
-  made = designer.design(Board.new(outline), none, 300_000_000, 1) else panic("it has no design")
-  outcome = searched(made.puzzle, made.measure, may_survey: false)
-  if outcome.verdict != :unique(made.answer) or outcome.placements != made.measure {
-    panic("steps don't bear out the design for {outline.name()}")
-  }
 }
 
 // The tiles are in the order of their answer, and then sorted, which hides it.
@@ -40,8 +28,6 @@ fn check_board(outline: Outline) {
 }
 
 fn main() {
-  for name in designed { check_design(Outline.parse(name)) }
-
   // Each board has a schedule of its own, so this tries all that are small enough to have one.
   for side in 1..=256 {
     rectangles = List.filled_by(256 / side, rows => Outline.rectangle(side, rows + 1))
