@@ -1,4 +1,4 @@
-import server/scenarios { CommandResult, read_file, run_command }
+import server/scenarios { CommandResult, read_file, run_command, write_file }
 import ../helpers
 import ../main { refusal, set_of, with_tool }
 import ../notation
@@ -50,6 +50,29 @@ test "hints follows its limits and keeps the tiles that it's told to" with scena
   with_tool(() => {
     expect run_command("hints {options}", input: set_of("3x3", nine_tiles))
       == CommandResult { stdout: expected }
+  })
+}
+
+test "hints numbers an edited set's tiles by their order, not their comments" with scenarios {
+  stdout = """
+    9 tiles in 7 colors, for a triangle-3 board.
+    Unique: a complete search of 1,246 placements found one solution.
+
+    Card 1: 1 clue, 58 tries.
+      row 3, space 2: 2(C G D)
+
+    Card 2: 2 clues, 8 tries.
+      row 2, space 3: 4(F G B)
+      row 3, space 2: 2(C G D)
+
+    """
+  set = "# My box\r\n\r\n board triangle-3 # nine tiles\r\n"
+    + "D\tD  D  # 9\r\nG\tD  C  # 8\r\nE\tF  C  # 7\r\n"
+    + "F\tG  B  # 6\r\nE\tF  B  # 5\r\nC\tE  B  # 4\r\n"
+    + "G\tE  A  # 3\r\nB\tF  A  # 2\r\nA\tC  A  # 1\r\n"
+  with_tool(() => {
+    write_file("mine.txt", set)
+    expect run_command("hints mine.txt --tries 60,8 --keep 2") == CommandResult { stdout }
   })
 }
 

@@ -72,11 +72,37 @@ test "a printout that would draw two colors as one is refused before any search"
   })
 }
 
+test "two colors can't both be drawn as one that the set lacks" with scenarios {
+  input = set_of("3x3", designed_tiles)
+  with_tool(() => {
+    expect run_command("solve --recolor A=M,D=M --print box.html", input: input)
+      == refusal(2, "--recolor would draw both A and D as M, so the box could have other solutions")
+    expect read_file("box.html") is none
+  })
+}
+
 test "a design isn't lost if its printout would draw two colors as one" with scenarios {
+  stdout = """
+    board 3x2
+    A A A E  # 1
+    A B E C  # 2
+    A D B C  # 3
+    B B D D  # 4
+    B E C E  # 5
+    C D D E  # 6
+
+    # 6 tiles in 5 colors, for a 3x2 board.
+    # Unique: a complete search of 267 placements found one solution.
+    #
+    # The answer, with each tile's colors clockwise from its top left corner:
+    #   6(D D E C)  4(B B D D)  5(E C E B)
+    #   1(E A A A)  3(D B C A)  2(E C A B)
+
+    """
   with_tool(() => {
     result = run_command("design 3x2 --effort 1 --recolor A=B --print a.html")
     expect result.exit_code == 2 and result.stderr.ends_with("edgematch: {merge_message}\n")
-    expect result.stdout == run_command("design 3x2 --effort 1").stdout
+    expect result.stdout == stdout and stdout == run_command("design 3x2 --effort 1").stdout
     expect read_file("a.html") is none
   })
 }
