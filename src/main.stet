@@ -6,12 +6,14 @@ import io
 import system
 import ./board { Board }
 import ./designer { Work }
+import ./failure { Failure }
 import ./hints { Card, are_hints }
-import ./notation { color_name }
+import ./notation
 import ./outline { Outline }
-import ./printout { TileSize }
-import ./puzzle { Layout, Placement, Puzzle, is_boxed }
-import ./recolor { Recolor, keeps_colors_apart, recoloring_keeps_the_puzzle }
+import ./printing { PrintJob }
+import ./printout { Style, TileSize }
+import ./puzzle { Layout, Puzzle, is_boxed }
+import ./recolor { Recolor, keeps_colors_apart }
 import ./report { counted }
 import ./search { Outcome, is_only_solution }
 
@@ -22,19 +24,17 @@ type Command =
   | hints(file: cli.File?, HintsOptions)  // make cards that show a few of a set's tiles in place
 
 data DesignOptions {
-  colors: ColorCount?,  // use exactly N colors, which may be harder than the default
+  colors: ColorCount?,      // use exactly N colors, which may be harder than the default
   effort: Millions = 1000,  // try about N million placements; more may not give a harder set
-  seed: u64 = 1,  // another seed gives another set
-  print: cli.File?,  // save the tiles and the answer as an HTML file to print
-  tile_size: TileSize = default_tile_size,  // the length of a printed tile's edge
-  recolor: Text?,  // draw some colors as others in the printout, as in H=R,K=M
+  seed: u64 = 1,            // another seed gives another set
+  print: cli.File?,         // save the tiles and the answer as an HTML file to print
+  style: StyleOptions,
 }
 
 data SolveOptions {
   effort: Millions?,  // give up after N million placements
-  print: cli.File?,  // save a unique set's tiles and answer as an HTML file to print
-  tile_size: TileSize = default_tile_size,  // the length of a printed tile's edge
-  recolor: Text?,  // draw some colors as others in the printout, as in H=R,K=M
+  print: cli.File?,   // save a unique set's tiles and answer as an HTML file to print
+  style: StyleOptions,
 }
 
 data HintsOptions {
@@ -42,39 +42,39 @@ data HintsOptions {
   keep: Text?,  // the tiles that are clues on every card, as in 4,17
   effort: Millions?,  // give up after N million placements
   print: cli.File?,  // save a unique set's tiles, cards and answer as an HTML file to print
-  tile_size: TileSize = default_tile_size,  // the length of a printed tile's edge
-  recolor: Text?,  // draw some colors as others in the printout, as in H=R,K=M
+  style: StyleOptions,
+}
+
+// Each command declares --print for itself, since its help says what that command saves.
+data StyleOptions {
+  tile_size: TileSize = 40,  // the length of a printed tile's edge
+  recolor: Text?,            // draw some colors as others in the printout, as in H=R,K=M
 }
 
 Command is cli.Cli
-DesignOptions is cli.Cli { tile_size as "--tile-size MM", recolor as "--recolor LIST" }
-SolveOptions is cli.Cli { tile_size as "--tile-size MM", recolor as "--recolor LIST" }
-
-HintsOptions is cli.Cli {
-  tries as "--tries LIST",
-  keep as "--keep LIST",
-  tile_size as "--tile-size MM",
-  recolor as "--recolor LIST"
-}
+HintsOptions is cli.Cli { tries as "--tries LIST", keep as "--keep LIST" }
+StyleOptions is cli.Cli { tile_size as "--tile-size MM", recolor as "--recolor LIST" }
 
 type ColorCount = Int where 2 <= it
 
-const default_tile_size = 40
 const million = 1_000_000
 
 // A search counts its placements in a Size, and would take years to fill one.
 const countless = 1 << 56
 type Millions = Int where 1 <= it <= countless / million
 
-// The ways that a run can fail. Each one holds the message for the user.
-type Failure = gave_up(Text) | bad_input(Text) | write_failed(Text)
-
-// A set is only written out as it was designed.
+// What a design promises: its set is written out as it was designed.
 claim before notation.write(puzzle) {
   any designer.design(_, _, _, _) returned some(made) { identical(made.puzzle, puzzle) }
 }
 
-// A report gives the verdict and the measure of a search of those very tiles.
+// That set has just one solution. Surveys aren't proved to keep every solution, so this claim fails
+// if the last search can use them.
+claim before notation.write(puzzle) {
+  any answer: Layout { is_only_solution(puzzle, answer) }
+}
+
+// What a report promises: the verdict and the measure of a search of those very tiles.
 claim before report.text(puzzle, outcome) {
   any search.Solver.solve(_, searched, _) returned found {
     identical(searched, puzzle)
@@ -83,7 +83,7 @@ claim before report.text(puzzle, outcome) {
   }
 }
 
-// So does a list of cards, and those are hints for the answer that the search found.
+// A list of cards has those too, and its cards are hints for the answer that the search found.
 claim before report.cards_text(puzzle, outcome, cards) {
   any search.Solver.solve(_, searched, _) returned found {
     identical(searched, puzzle)
@@ -94,51 +94,48 @@ claim before report.cards_text(puzzle, outcome, cards) {
   }
 }
 
-// Printed cards are hints for the printed tiles and the printed answer.
-claim before printout.document(puzzle, answer, _, _, cards, _) { are_hints(cards, puzzle, answer) }
-
-// A printout is only made of tiles that a search called unique, with the answer that it found.
-claim before printout.document(puzzle, answer, measure, _, _, _) {
+// What a printout promises: its tiles are ones that a search called unique, and it has the answer
+// and the measure of that search.
+claim before printout.document(shown, _) {
   any search.Solver.solve(_, searched, _) returned found {
-    identical(searched, puzzle) and found.verdict == :unique(answer) and found.placements == measure
+    identical(searched, shown.puzzle)
+      and found.verdict == :unique(shown.answer)
+      and found.placements == shown.measure
   }
 }
 
-// Every set that's designed or printed has just one solution. Surveys aren't proved to keep every
-// solution, so these claims fail if either last search can use them.
-claim before notation.write(puzzle) {
-  any answer: Layout { is_only_solution(puzzle, answer) }
+// The printed tiles have just one solution, with nothing assumed of surveys.
+claim before printout.document(shown, _) { is_only_solution(shown.puzzle, shown.answer) }
+
+// They're boxed, so their numbers and which way up they are say nothing of the answer.
+claim before printout.document(shown, _) { is_boxed(shown.puzzle.tiles) }
+
+// The printed cards are hints for the printed tiles and the printed answer.
+claim before printout.document(shown, _) { are_hints(shown.cards, shown.puzzle, shown.answer) }
+
+// No two of the set's colors are drawn as one.
+claim before printout.document(shown, style) {
+  keeps_colors_apart(style.recolor, shown.puzzle.tiles)
 }
 
-claim before printout.document(puzzle, answer, _, _, _, _) { is_only_solution(puzzle, answer) }
-
-// However they're recolored, the tiles as they're drawn have one solution, and the cards lead to
-// it.
-claim before printout.document(puzzle, answer, _, _, cards, recolor) {
-  is_only_solution(recolor.puzzle(puzzle), answer)
-    and are_hints(cards, recolor.puzzle(puzzle), answer)
+// However they're recolored, the tiles as drawn have one solution, and the cards lead to it.
+claim before printout.document(shown, style) {
+  is_only_solution(style.recolor.puzzle(shown.puzzle), shown.answer)
+    and are_hints(shown.cards, style.recolor.puzzle(shown.puzzle), shown.answer)
 }
-
-// No two of a set's colors are drawn as one.
-claim before printout.document(puzzle, _, _, _, _, recolor) {
-  keeps_colors_apart(recolor, puzzle.tiles)
-}
-
-// Printed tiles are boxed, so their numbers and which way up they are say nothing of the answer.
-claim before printout.document(puzzle, _, _, _, _, _) { is_boxed(puzzle.tiles) }
 
 // Only an empty file or a printout is replaced, and there's no other way to change a file.
-claim before io.save(path, _) { last check_may_replace(path) returned _ }
+claim before io.save(path, _) { last printing.check_may_replace(path) returned _ }
 claim never uses files except [files.read, io.save]
 
 fn run_design(board_name: Str, options: DesignOptions) -> u8 {
-  recolor = parse_recolor(options.recolor)
+  print_job = parse_print_job(options.print?.path(), options.style)
   board = Board.new(Outline.parse(board_name) catch e { fail Failure.bad_input("{e}") })
   if options.colors is some(count) and count > board.edge_count() {
     fail Failure.bad_input("--colors must be at most {board.edge_count()} on this board")
   }
 
-  if options.print is some(out) { check_may_replace(out.path()) }
+  if print_job is some(job) { printing.check_may_replace(job.path) }
 
   start = Clock.monotonic()
   made = designer.design(board, options.colors, options.effort * million, options.seed) else {
@@ -153,19 +150,7 @@ fn run_design(board_name: Str, options: DesignOptions) -> u8 {
   io.print_error(work_text(made.work, Clock.monotonic() - start))
 
   // This comes last, so that a printout that's refused or can't be saved doesn't lose the design.
-  if options.print is some(out) {
-    check_keeps_colors_apart(recolor, made.puzzle)
-    save_printout(
-      out.path(),
-      made.puzzle,
-      made.answer,
-      made.measure,
-      options.tile_size,
-      recolor,
-      cards: [],
-    )
-  }
-
+  if print_job is some(job) { job.save_design(made) }
   0
 }
 
@@ -185,26 +170,13 @@ fn placement_limit(effort: Millions?) -> Size {
 }
 
 fn run_solve(file: cli.File?, options: SolveOptions) -> u8 {
-  recolor = parse_recolor(options.recolor)
-  puzzle = read_set(file)
-  if options.print is some(out) {
-    check_may_replace(out.path())
-    check_keeps_colors_apart(recolor, puzzle)
-  }
-
-  outcome = search.solve(puzzle, placement_limit(options.effort))
-  print(report.text(puzzle, outcome))
-  if outcome.verdict is not :unique(_) { return 1 }
-  if options.print is some(out) {
-    save_boxed(out.path(), puzzle, outcome.placements, options.tile_size, recolor, cards: [])
-  }
-
-  0
+  print_job = parse_print_job(options.print?.path(), options.style)
+  solve_and_show(read_set(file), options.effort, print_job, card_request: none)
 }
 
 fn run_hints(file: cli.File?, options: HintsOptions) -> u8 {
   limits = parse_list("--tries", options.tries, hints.max_tries)
-  recolor = parse_recolor(options.recolor)
+  print_job = parse_print_job(options.print?.path(), options.style)
   puzzle = read_set(file)
   if puzzle.tiles.size > hints.max_tiles {
     fail Failure.bad_input("a set can have at most {hints.max_tiles} tiles for hints")
@@ -216,23 +188,33 @@ fn run_hints(file: cli.File?, options: HintsOptions) -> u8 {
     []
   }
 
-  if options.print is some(out) {
-    check_may_replace(out.path())
-    check_keeps_colors_apart(recolor, puzzle)
-  }
+  card_request = CardRequest { limits, kept: numbers.map(number => number - 1) }
+  solve_and_show(puzzle, options.effort, print_job, card_request)
+}
 
-  outcome = search.solve(puzzle, placement_limit(options.effort))
-  :unique(answer) = outcome.verdict else {
+// The limits on the cards' tries, and the tiles that are clues on all of them.
+data CardRequest { limits: List<Int>, kept: List<Int> }
+
+// If cards are asked for and the set is unique, the report has those in place of the answer.
+fn solve_and_show(
+  puzzle: Puzzle,
+  effort: Millions?,
+  print_job: PrintJob?,
+  card_request: CardRequest?,
+) -> u8 {
+  if print_job is some(job) { job.check(puzzle) }
+
+  outcome = search.solve(puzzle, placement_limit(effort))
+  var cards = List<Card>()
+  if card_request is some(request) and outcome.verdict is :unique(answer) {
+    cards = hints.cards(puzzle, answer, request.limits, request.kept)
+    print(report.cards_text(puzzle, outcome, cards))
+  } else {
     print(report.text(puzzle, outcome))
-    return 1
   }
 
-  cards = hints.cards(puzzle, answer, limits, kept: numbers.map(number => number - 1))
-  print(report.cards_text(puzzle, outcome, cards))
-  if options.print is some(out) {
-    save_boxed(out.path(), puzzle, outcome.placements, options.tile_size, recolor, cards)
-  }
-
+  if outcome.verdict is not :unique(_) { return 1 }
+  if print_job is some(job) { job.save_boxed(puzzle, outcome.placements, cards) }
   0
 }
 
@@ -243,79 +225,15 @@ fn parse_list(option: Str, list: Str, most: Int) -> List<Int> {
   })
 }
 
+// A bad --recolor list is refused even without --print.
+fn parse_print_job(path: Path?, options: StyleOptions) -> PrintJob? {
+  style = Style { tile_size: options.tile_size, recolor: parse_recolor(options.recolor) }
+  PrintJob { path: try path, style }
+}
+
 fn parse_recolor(option: Text?) -> Recolor {
   list = option else return Recolor {}
   Recolor.parse(list) catch e { fail Failure.bad_input("--recolor: {e}") }
-}
-
-// If two colors were drawn as one, the printed tiles could fit in ways that weren't searched.
-fn check_keeps_colors_apart(recolor: Recolor, puzzle: Puzzle) {
-  claim succeeds == keeps_colors_apart(recolor, puzzle.tiles)
-
-  (one, other) = recolor.find_merged(puzzle) else return
-  merge = "both {color_name(one)} and {color_name(other)} as {color_name(recolor.color(one))}"
-  fail Failure.bad_input("--recolor would draw {merge}, so the box could have other solutions")
-}
-
-// As in a design, the verdict that counts is on the very tiles that are printed.
-fn save_boxed(
-  path: Path,
-  puzzle: Puzzle,
-  measure: Size,
-  size: TileSize,
-  recolor: Recolor,
-  cards: [Card],
-) {
-  box = puzzle.boxed()
-  answer = search.confirm(box, measure)
-  renumbered = cards.map(card => hints.renumbered(card, puzzle, box, answer))
-  save_printout(path, box, answer, measure, size, recolor, renumbered)
-  if box.tiles != puzzle.tiles {
-    io.print_error("The printed tiles are sorted and renumbered, so go by the printed answer.")
-  }
-}
-
-fn save_printout(
-  path: Path,
-  puzzle: Puzzle,
-  answer: [Placement],
-  measure: Size,
-  size: TileSize,
-  recolor: Recolor,
-  cards: [Card],
-) {
-  proof recoloring_keeps_the_puzzle(recolor.puzzle(puzzle), puzzle, recolor, answer, cards)
-  document = printout.document(puzzle, answer, measure, size, cards, recolor)
-
-  // This was checked before the search too, but the output may have been redirected to this file.
-  check_may_replace(path)
-  io.save(path, document.text()) catch e { fail Failure.write_failed("{e}") }
-}
-
-// This goes by what's in the file, since a set that comes by standard input has no name.
-fn check_may_replace(path: Path) {
-  // It only passes if there's no file to lose, or that's empty or begins as a printout does.
-  claim never uses files except [files.read]
-  claim every held: List<u8> {
-    if succeeds and io.holds(path.display(), held) {
-      (any io.stat(at) returned found { at == path and found?.kind is not some(:file) })
-        or held.is_empty()
-        or held.starts_with("<!doctype html>\n<meta charset=\"utf-8\">\n")
-    }
-  }
-
-  expected = printout.first_lines.bytes
-  may_replace = {
-    if io.stat(path)?.kind is not some(:file) { return }
-    file = io.open(path)
-    file.size() == 0 or (file.read_exact(0, expected.size) is some(start) and start == expected)
-  } catch e {
-    fail Failure.write_failed("{e}")
-  }
-
-  if not may_replace {
-    fail Failure.bad_input("--print would overwrite {path.display()}, which isn't a printout")
-  }
 }
 
 fn print(text: Str) {

@@ -29,10 +29,16 @@ const part_top = 1.0 + map_height + gap
 // The length of a tile's edge. The largest just fits across the page.
 pub type TileSize = Int where 1 <= it <= 180
 
+// What a printout shows.
+pub data Contents { puzzle: read Puzzle, answer: [Placement], measure: Size, cards: [Card] = [] }
+
+// How it draws the tiles.
+pub data Style { tile_size: TileSize, recolor: Recolor = Recolor {} }
+
 // Every document begins with these, which is how an old one is told from a user's other files.
 pub const first_lines = "<!doctype html>\n<meta charset=\"utf-8\">\n"
 
-const style: Html = """
+const style_sheet: Html = """
   <style>
   @page \{ margin: 10mm }
   body \{ margin: 0 }
@@ -41,28 +47,21 @@ const style: Html = """
   </style>
   """
 
-pub fn document(
-  puzzle: Puzzle,
-  answer: [Placement],
-  measure: Size,
-  tile_size: TileSize,
-  cards: [Card] = [],
-  recolor: Recolor = Recolor {},
-) -> Html {
+pub fn document(contents: Contents, style: Style) -> Html {
   // The sheets, the cards and the answer are all drawn from the same recolored tiles.
-  claim before sheets(set, _) { is_recolored(set, puzzle, recolor) }
-  claim before view_pages(set, _) { is_recolored(set, puzzle, recolor) }
+  claim before sheets(set, _) { is_recolored(set, contents.puzzle, style.recolor) }
+  claim before view_pages(set, _) { is_recolored(set, contents.puzzle, style.recolor) }
   claim never uses drawing.tile except [sheets, view_pages]
 
-  drawn = recolor.puzzle(puzzle)
-  var pages = sheets(drawn, tile_size)
-  for i, card in cards { pages += card_pages(drawn, i + 1, card) }
-  pages += answer_pages(drawn, answer, measure)
+  drawn = style.recolor.puzzle(contents.puzzle)
+  var pages = sheets(drawn, style.tile_size)
+  for i, card in contents.cards { pages += card_pages(drawn, i + 1, card) }
+  pages += answer_pages(drawn, contents.answer, contents.measure)
   """
     <!doctype html>
     <meta charset="utf-8">
-    <title>{report.contents(puzzle)}</title>
-    {style}
+    <title>{report.description(contents.puzzle)}</title>
+    {style_sheet}
     {pages}
     """
 }
@@ -78,7 +77,7 @@ fn sheets(puzzle: Puzzle, tile_size: TileSize) -> List<Html> {
       drawing.tile(first + i + 1, puzzle.tiles[first + i], spots[i])
     })
 
-    note = "{report.contents(puzzle)} Printed at 100%, each edge is {tile_size} mm."
+    note = "{report.description(puzzle)} Printed at 100%, each edge is {tile_size} mm."
     page("Tiles, sheet {sheet + 1} of {count}", note, tiles)
   })
 }

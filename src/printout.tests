@@ -106,7 +106,8 @@ fn printed_pages(
   cards: [Card] = [],
   tile_size: TileSize = 40,
 ) -> List<Text> {
-  split_printout(document(puzzle, answer, 1, tile_size, cards).text()).pages
+  html = document(Contents { puzzle, answer, measure: 1, cards }, Style { tile_size })
+  split_printout(html.text()).pages
 }
 
 test "the drawn answer is made of the set's tiles, and its touching edges match" {
@@ -396,8 +397,9 @@ test "recoloring changes a color's ink and letters on every page, and nothing el
   answer = helpers.uncut(puzzle).reversed().map(placed => Placement { ..placed, first_edge: 1 })
   cards = [3, 20].map(count => card_of(answer, placed => placed.tile < count))
   recolor = Recolor.parse("H=R,K=B,B=H,A=A,Z=C")
-  (usual, edges) = split_off_edges(document(puzzle, answer, 1, 40, cards))
-  (recolored, new_edges) = split_off_edges(document(puzzle, answer, 1, 40, cards, recolor))
+  contents = Contents { puzzle, answer, measure: 1, cards }
+  (usual, edges) = split_off_edges(document(contents, Style { tile_size: 40 }))
+  (recolored, new_edges) = split_off_edges(document(contents, Style { tile_size: 40, recolor }))
   expect ["sheet 2", "Card 2, part 2", "The answer, part 2"].all(title => usual.contains(title))
   expect recolored == usual
   expect new_edges != edges

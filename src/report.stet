@@ -41,10 +41,10 @@ pub fn card_heading(number: Int, card: Card) -> Text {
 }
 
 fn summary(puzzle: Puzzle, outcome: Outcome) -> Text {
-  "{contents(puzzle)}\n{conclusion(outcome)}\n"
+  "{description(puzzle)}\n{conclusion(outcome)}\n"
 }
 
-pub fn contents(puzzle: Puzzle) -> Text {
+pub fn description(puzzle: Puzzle) -> Text {
   tiles = counted(puzzle.tiles.size, "tile")
   colors = counted(Set.of(puzzle.tiles.flatten()).size, "color")
   outline = puzzle.board.outline

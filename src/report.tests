@@ -68,7 +68,8 @@ test "a search that's stopped after one solution shows it, but not as the answer
 }
 
 fn expect_article(article: Str, board_name: Str) {
-  expect contents(random_puzzle(board_name, 1, 1)).ends_with(", for {article} {board_name} board.")
+  expect description(random_puzzle(board_name, 1, 1))
+    .ends_with(", for {article} {board_name} board.")
 }
 
 test "a board takes \"an\" if its width is 8, 11, 18, 80 to 89 or 800 to 899" {
