@@ -1,10 +1,9 @@
 import ./helpers { puzzle_of, random_puzzle, symmetric_puzzle }
 import ./model
 
-fn scouted(puzzle: Puzzle, totals: [Int]) -> Scout {
-  course = Course.new(puzzle.board)
-  var scout = Scout.new()
-  for total in totals { scout.search(course, puzzle, total) }
+fn scouted(puzzle: Puzzle, totals: [Int], wanted: Size = 2) -> Scout {
+  var scout = Scout.new(puzzle.board, wanted)
+  for total in totals { scout.search(puzzle, total) }
   scout
 }
 
@@ -19,6 +18,11 @@ test "a scout finds two solutions just when the model has more than one" (
   solutions = scouted(puzzle, [5000]).solutions
   expect solutions.all(layout => puzzle.is_solved_by(layout))
   expect solutions.size == min(model.count_solutions(puzzle.board.outline, puzzle.tiles), 2)
+}
+
+test "a scout stops at as many solutions as are wanted" {
+  wanted = each(1..=4)
+  expect scouted(random_puzzle("3x3", 2, 1), [5000], wanted).solutions.size == wanted
 }
 
 test "a scout counts every placement, and keeps within its total" {

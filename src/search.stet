@@ -171,7 +171,8 @@ fn Solver.explore(
 
   plan = Plan.new(@course, puzzle)
   var walks: List<Walk> = [Walk.new(plan)], solutions = List<Layout>(), placements = 0
-  var quiet_rounds = 0, scout = Scout.new()
+  var quiet_rounds = 0
+  var hired: Scout? = if @may_scout { Scout.new(puzzle.board, wanted) } else { none }
   spec var is_safe = true
   loop {
     invariant if is_safe { accounts_for_all(plan, walks, solutions) } else { plan.has_surveys() }
@@ -210,16 +211,15 @@ fn Solver.explore(
       }
     }
 
-    if @may_scout {
-      scout.search(@course, puzzle, scouting_allowance(placements, limit))
-    }
-
-    if scout.solutions.size >= wanted {
-      return Findings {
-        solutions: scout.solutions,
-        placements: placements + scout.placements,
-        is_complete: false,
-        leaps_were_safe: proof_only(is_safe),
+    if edit hired is some(scout) {
+      scout.search(puzzle, scouting_allowance(placements, limit))
+      if scout.has_enough() {
+        return Findings {
+          solutions: scout.solutions,
+          placements: placements + scout.placements,
+          is_complete: false,
+          leaps_were_safe: proof_only(is_safe),
+        }
       }
     }
 

@@ -71,8 +71,8 @@ fn unscouted(puzzle: Puzzle, limit: Size) -> Outcome {
 test "a scout's placements are counted when it finds the solutions, and never pass the limit" {
   set_time_limit(120s)
   puzzle = unlucky_puzzle()
-  var scout = Scout.new()
-  scout.search(Course.new(puzzle.board), puzzle, plenty)
+  var scout = Scout.new(puzzle.board, 2)
+  scout.search(puzzle, plenty)
 
   // The search passes a million placements in its fifth round, with 1, 2, 4, 8 and then 16 walks.
   needed = 31 * placements_per_slice + scout.placements

@@ -41,6 +41,7 @@ pub type Course { pub readonly board: Board, steps: List<Step>, schedule: Schedu
   claim @steps.size == @board.spaces.size
   claim every space, step in @steps { is_step_after(@board, space, step) }
 
+// This is the only place where surveys can be turned off.
 pub fn Course.new(board: Board, may_survey: Bool = true) -> Course {
   claim identical(result.board, board)
   claim if result.has_surveys() { may_survey and may_be_surveyed(board) }
@@ -74,10 +75,6 @@ pub fn Plan.new(course: Course, puzzle: Puzzle) -> Plan {
   }
 
   Plan { course, pieces, atlas }
-}
-
-pub fn Plan.without_surveys(course: Course, puzzle: Puzzle) -> Plan {
-  Plan { course, pieces: Pieces.new(puzzle), atlas: none }
 }
 
 pub fn Plan.has_surveys(self) -> Bool { @atlas is not none }
@@ -186,12 +183,9 @@ pub fn Walk.split(edit self) -> Walk {
 pub fn Walk.advance(edit self, plan: Plan, allowance: Size, edit surveyor: Surveyor?) {
   claim has_lost_nothing(plan, old self, self)
 
+  atlas = plan.atlas else return @advance_by_steps(plan, allowance)
   (@placements, @solution) = (0, none)
   @leaps_were_safe = proof_only(true)
-  atlas = plan.atlas else {
-    @placements = @step(plan, allowance)
-    return
-  }
 
   // A designer's tiles are in the order of its answer, so the first steps often solve them.
   var steps = if @made == 0 { plan.course.steps.size } else { 0 }
@@ -211,6 +205,15 @@ pub fn Walk.advance(edit self, plan: Plan, allowance: Size, edit surveyor: Surve
   }
 
   @made += @placements
+}
+
+// Does what `advance` does for a plan that has no surveys, and so needs no surveyor.
+pub fn Walk.advance_by_steps(edit self, plan: Plan, allowance: Size) {
+  require not plan.has_surveys()
+  claim has_lost_nothing(plan, old self, self)
+
+  (@solution, @leaps_were_safe) = (none, proof_only(true))
+  @placements = @step(plan, allowance)
 }
 
 // Makes up to `most` placements by a survey, and stops short of any that fills the board. Returns
@@ -293,7 +296,7 @@ fn Walk.follow(edit self, plan: Plan, atlas: Atlas, skips: [Size]) -> Int {
   barren
 }
 
-// Does what `advance` does, one placement at a time, and returns how many it made.
+// Makes one placement at a time, stops where `advance` would, and returns how many it made.
 fn Walk.step(edit self, plan: Plan, allowance: Size) -> Size {
   claim keeps_paths(plan, (old self).trail(), @trail(), @solution)
   claim @leaps_were_safe == old @leaps_were_safe
