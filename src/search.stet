@@ -41,11 +41,14 @@ pub data Outcome {
 
 // No two of the solutions are the same apart from turning the board or swapping identical tiles.
 data Findings {
-  solutions: List<Layout>,
-  placements: Size,
-  is_complete: Bool,
-  leaps_were_safe: ProofOnly<Bool> = proof_only(false),
+  solutions: List<Layout> = [],
+  placements: Size = 0,
+  is_complete: Bool = false,
+  leaps_were_safe: ProofOnly<Bool> = proof_only(true),
 }
+
+// Decides how far the walks go before the search next looks at them.
+data Pace { slice: Size, quiet_rounds: Size = 0 }
 
 // Searches one set after another on the same board, without setting it all up again.
 pub type Solver { pub readonly course: Course, crew: Crew, may_scout: Bool }
@@ -170,61 +173,57 @@ fn Solver.explore(
   claim identical(@course, old @course)
 
   plan = Plan.new(@course, puzzle)
-  var walks: List<Walk> = [Walk.new(plan)], solutions = List<Layout>(), placements = 0
-  var quiet_rounds = 0
+  var walks: List<Walk> = [Walk.new(plan)], pace = Pace { slice }, findings = Findings {}
   var hired: Scout? = if @may_scout { Scout.new(puzzle.board, wanted) } else { none }
-  spec var is_safe = true
   loop {
-    invariant if is_safe { accounts_for_all(plan, walks, solutions) } else { plan.has_surveys() }
-
-    spec (before, found_before) = (walks, solutions)
-    round = walks.size * slice
-    rounds = min(quiet_rounds / quiet_rounds_for_each, (limit - placements) / round)
-    if rounds > 1 and plan.has_surveys() {
-      advance_quietly(edit @crew, edit walks, plan, slice, min(rounds, most_rounds_at_once))
+    invariant if findings.leaps_were_safe {
+      accounts_for_all(plan, walks, findings.solutions)
     } else {
-      @crew.advance(edit walks, plan, min(limit - placements, round))
+      plan.has_surveys()
     }
 
-    is_quiet = walks.size == max_walks and not walks.any(walk => has_stopped(walk))
-    quiet_rounds = if is_quiet { quiet_rounds + 1 } else { 0 }
-    for i, walk in walks {
-      invariant collects(walks[..i], found_before, solutions)
-
-      placements += walk.placements
-      if walk.solution is some(layout) { solutions.push(layout) }
-    }
-
-    proof a_round_keeps_account(plan, before, walks, found_before, solutions)
-    spec is_safe = is_safe and walks.all(walk => walk.leaps_were_safe)
+    spec (before, found_before) = (walks, findings.solutions)
+    pace.advance(edit @crew, edit walks, plan, limit - findings.placements)
+    findings.collect(walks)
+    proof a_round_keeps_account(plan, before, walks, found_before, findings.solutions)
     drop_finished(edit walks)
-    if walks.is_empty() or solutions.size >= wanted or placements == limit {
-      proof if is_safe and walks.is_empty() {
-        the_paths_are_all_the_solutions(plan, puzzle, solutions)
-      }
-
-      return Findings {
-        solutions,
-        placements,
-        is_complete: walks.is_empty(),
-        leaps_were_safe: proof_only(is_safe),
-      }
-    }
-
-    if edit hired is some(scout) {
-      scout.search(puzzle, scouting_allowance(placements, limit))
-      if scout.has_enough() {
-        return Findings {
-          solutions: scout.solutions,
-          placements: placements + scout.placements,
-          is_complete: false,
-          leaps_were_safe: proof_only(is_safe),
-        }
-      }
-    }
-
+    findings.is_complete = walks.is_empty()
+    if findings.is_complete or findings.solutions.size >= wanted { break }
+    if findings.placements == limit { break }
+    if edit hired is some(scout) and findings.consult(edit scout, puzzle, limit) { break }
     split_some(edit walks)
   }
+
+  proof if findings.is_complete and findings.leaps_were_safe {
+    the_paths_are_all_the_solutions(plan, puzzle, findings.solutions)
+  }
+
+  findings
+}
+
+// Adds what the walks made and found in their latest round.
+fn Findings.collect(edit self, walks: [Walk]) {
+  claim collects(walks, old @solutions, @solutions)
+  claim @leaps_were_safe == (old @leaps_were_safe and walks.all(walk => walk.leaps_were_safe))
+
+  for i, walk in walks {
+    invariant collects(walks[..i], old @solutions, @solutions)
+
+    @placements += walk.placements
+    if walk.solution is some(layout) { @solutions.push(layout) }
+  }
+
+  @leaps_were_safe = proof_only(@leaps_were_safe and walks.all(walk => walk.leaps_were_safe))
+}
+
+// Gives a scout its share of placements, and says whether it now has enough solutions. If so, they
+// replace the search's own, which may be among them. Otherwise the findings are left as they were.
+fn Findings.consult(edit self, edit scout: Scout, puzzle: Puzzle, limit: Size) -> Bool {
+  scout.search(puzzle, scouting_allowance(@placements, limit))
+  if not scout.has_enough() { return false }
+  @solutions = scout.solutions
+  @placements += scout.placements
+  true
 }
 
 // Returns how many placements a scout may have made in all, once the search has made so many.
@@ -255,6 +254,22 @@ fn split_some(edit walks: List<Walk>) {
     proof a_split_leaves_all_ahead(before, i, walks[i], half)
     if not half.is_finished() { walks.push(half) }
   }
+}
+
+// Runs a round, or several after a quiet spell, and makes no more than `most` placements.
+fn Pace.advance(edit self, edit crew: Crew, edit walks: List<Walk>, plan: Plan, most: Size) {
+  claim have_lost_nothing(plan, old walks, walks)
+
+  round = walks.size * @slice
+  rounds = min(@quiet_rounds / quiet_rounds_for_each, most / round)
+  if rounds > 1 and plan.has_surveys() {
+    advance_quietly(edit crew, edit walks, plan, @slice, min(rounds, most_rounds_at_once))
+  } else {
+    crew.advance(edit walks, plan, min(most, round))
+  }
+
+  is_quiet = walks.size == max_walks and not walks.any(walk => has_stopped(walk))
+  @quiet_rounds = if is_quiet { @quiet_rounds + 1 } else { 0 }
 }
 
 fn has_stopped(walk: Walk) -> Bool { walk.is_finished() or walk.solution is not none }
