@@ -45,7 +45,7 @@ pub fn Coloring.is_shown_by(self, puzzle: Puzzle, layout: [Placement]) -> Bool {
   true
 }
 
-// Spoils a rival solution of the cut tiles, by recoloring one of two edges that touch in the rival
+// Spoils a rival solution of the cut tiles, by repainting one of two edges that touch in the rival
 // but not in the answer. The other keeps the old color, so no color goes out of use.
 pub fn Coloring.spoil(edit self, board: Board, rival: [Placement], edit rng: Rng) {
   // The slot in the answer of the tile's edge that the rival has in each slot.

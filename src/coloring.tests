@@ -37,7 +37,7 @@ test "spoiling a rival keeps the answer and every color" (sample: Sample, seed: 
 }
 
 // The answer joins the tiles by A, and the rival joins them by their Bs, on the rim.
-test "spoiling recolors an edge that only the rival joins" (seed: u32) {
+test "spoiling repaints an edge that only the rival joins" (seed: u32) {
   board = board_of("2x1")
   var rng = random.new(seed)
   var coloring = Coloring { color_count: 7, picture: [1, 0, 2, 3, 4, 5, 1, 0] }
@@ -76,7 +76,7 @@ test "a rival doesn't show the answer" {
   expect coloring.is_shown_by(puzzle, one) != coloring.is_shown_by(puzzle, other)
 }
 
-test "an edge is recolored with the rarest of the other colors" (sample: Sample, seed: u32) {
+test "an edge is repainted with the rarest of the other colors" (sample: Sample, seed: u32) {
   board = board_of(sample.board_name)
   var rng = random.new(seed), coloring = Coloring.random(board, sample.colors, edit rng)
   uses = List.filled_by(sample.colors, color => coloring.picture.count(each => each == color))

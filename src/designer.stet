@@ -18,7 +18,7 @@ pub data Design {
 }
 
 // What it took to make a design.
-pub data Work { placements: Size = 0, recolorings: Size = 0 }
+pub data Work { placements: Size = 0, repainted_edges: Size = 0 }
 
 // A coloring that a complete search has shown to have no rival.
 data Candidate { coloring: Coloring, measure: Size }
@@ -92,7 +92,7 @@ fn Designer.start(edit self, color_count: Size, reserve: Int) -> Candidate? {
   @remove_rivals(Coloring.random(@board, color_count, edit @rng), reserve)
 }
 
-// Recolors edges until a complete search finds no rival, or the effort is down to the reserve.
+// Repaints edges until a complete search finds no rival, or the effort is down to the reserve.
 fn Designer.remove_rivals(edit self, take coloring: Coloring, reserve: Int) -> Candidate? {
   var puzzle = coloring.cut(@board)
   while @effort_left > reserve {
@@ -106,7 +106,7 @@ fn Designer.remove_rivals(edit self, take coloring: Coloring, reserve: Int) -> C
         rival = if coloring.is_shown_by(puzzle, one) { other } else { one }
         coloring.spoil(@board, rival, edit @rng)
         coloring.recut(edit puzzle)
-        @work.recolorings += 1
+        @work.repainted_edges += 1
       }
     }
   }

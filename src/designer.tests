@@ -23,10 +23,10 @@ test "the model finds just one solution to a design" (sample: Sample, seed: u64)
   expect model.count_solutions(made.puzzle.board.outline, made.puzzle.tiles) == 1
 }
 
-test "the designer recolors its way to a unique set with the colors that were asked for" {
+test "the designer repaints its way to a unique set with the colors that were asked for" {
   made = designed("3x3", 7, 5_000_000, u64(each(1..=3)))
   expect Set.of(made.puzzle.tiles.flatten()).size == 7
-  expect made.work.recolorings > 0
+  expect made.work.repainted_edges > 0
   expect model.count_solutions(made.puzzle.board.outline, made.puzzle.tiles) == 1
 }
 

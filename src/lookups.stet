@@ -16,7 +16,7 @@ pub type Words = [Page; max_word_bytes]
 
 // A page of pieces: their tiles, and their colors clockwise after the side that they're numbered
 // by.
-pub data Faces { tiles: Page = [0; page_size], edges: [Page; 3] = [[0; page_size]; 3] }
+pub data FacePage { tiles: Page = [0; page_size], edges: [Page; 3] = [[0; page_size]; 3] }
 
 // In the lane of each color, where a bitset of tiles has the tile of one of the color's pieces.
 pub data TileBits {
@@ -33,7 +33,7 @@ pub data Lookups {
   // Where each color's pieces begin in `faces_by`, and where its words begin in `with_edge`.
   face_starts: Starts,
   word_starts: Starts,
-  faces: List<Faces>,
+  faces: List<FacePage>,
   words: List<Words>,
   // For each piece and side, the piece's bit in its color's word.
   bits: List<[u8; 4]>,
@@ -48,7 +48,9 @@ pub fn Lookups.of(pieces: Pieces, sides: Size) -> Lookups? {
   if sides == 3 { lookups_with(pieces, 3) } else { lookups_with(pieces, 4) }
 }
 
-pub inline fn Lookups.faces_by(self, side: Size) -> [Faces] { @faces.chunk(side, @faces.size / 4) }
+pub inline fn Lookups.faces_by(self, side: Size) -> [FacePage] {
+  @faces.chunk(side, @faces.size / 4)
+}
 
 // Returns the sets of pieces that have each color on one of the edges clockwise after a side.
 pub inline fn Lookups.with_edge(self, side: Size, edge: Size) -> [Words] {
@@ -78,7 +80,7 @@ inline fn lookups_with(pieces: Pieces, sides: Size) -> Lookups? {
   (face_pages, word_pages) =
     (pieces.faces.size.ceil_div(page_size), (colors * colors).ceil_div(page_size))
   var tiles = List.filled(word_bits, TileBits {}), bits = List.filled(pieces.faces.size, [u8(0); 4])
-  var faces = List.filled(4 * face_pages, Faces {})
+  var faces = List.filled(4 * face_pages, FacePage {})
   var words = List.filled(12 * word_pages, [[u8(0); page_size]; max_word_bytes])
   var numbered = [zeros; 4]
   var first_bytes = [u8(255); max_word_bits]

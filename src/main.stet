@@ -156,8 +156,8 @@ fn run_design(board_name: Str, options: DesignOptions) -> u8 {
 
 fn work_text(work: Work, elapsed: Duration) -> Text {
   placements = counted(work.placements, "placement")
-  recolorings = counted(work.recolorings, "edge")
-  "Tried {placements} and recolored {recolorings} in {elapsed.float_seconds().to_fixed(1)} s."
+  edges = counted(work.repainted_edges, "edge")
+  "Tried {placements} and recolored {edges} in {elapsed.float_seconds().to_fixed(1)} s."
 }
 
 fn read_set(file: cli.File?) -> Puzzle {

@@ -1,21 +1,21 @@
 // A careful player, who starts from some clues and tries every way to finish the board. How often
 // they lay a tile says how hard those clues are for a person.
 import bitset { BitSet }
-import ./faces { Faces, describes, has_face_for, number_for }
+import ./looks { Looks, describes, has_look_for, number_for }
 import ./puzzle {
   Layout, Placement, Puzzle, finishes, is_solution, shown, shows_the_same, times_used,
 }
 
 part proofs/player
 
-pub type Player { pub readonly puzzle: Puzzle, faces: Faces, reading_order: List<Int> }
-  claim describes(@faces, @puzzle)
+pub type Player { pub readonly puzzle: Puzzle, looks: Looks, reading_order: List<Int> }
+  claim describes(@looks, @puzzle)
   claim every space in 0..@puzzle.tiles.size { @reading_order.has(space) }
 
 data Game {
-  // The face on each space.
+  // The look on each space.
   laid: List<Size?>,
-  // How many tiles of each kind are unused, and the faces that those can show.
+  // How many tiles of each kind are unused, and the looks that those can show.
   stock: List<Int>,
   unused: BitSet,
   // What `Player.matching` gives for each empty space, which is kept for choosing among them.
@@ -27,7 +27,7 @@ data Game {
 pub fn Player.new(puzzle: Puzzle) -> Player {
   claim identical(result.puzzle, puzzle)
 
-  Player { puzzle, faces: Faces.new(puzzle), reading_order: puzzle.board.reading_order() }
+  Player { puzzle, looks: Looks.new(puzzle), reading_order: puzzle.board.reading_order() }
 }
 
 // Returns the tries, if they're within the limit and the player finishes exactly one board.
@@ -39,12 +39,12 @@ pub fn Player.tries(self, clues: [Placement?], limit: Int) -> Size? {
 
   var game = @new_game()
   for space, clue in clues {
-    invariant every at, face in game.laid {
-      face is none
-        or at < space and clues[at] is some(placed) and face == number_for(@faces, placed)
+    invariant every at, look in game.laid {
+      look is none
+        or at < space and clues[at] is some(placed) and look == number_for(@looks, placed)
     }
 
-    if clue is some(placed) { @lay(edit game, space, @faces.number_of(placed)) }
+    if clue is some(placed) { @lay(edit game, space, @looks.number_of(placed)) }
   }
 
   if not @play(edit game, limit) or game.finished is none { return none }
@@ -65,15 +65,15 @@ pub spec fn leave_no_choice(puzzle: Puzzle, clues: [Placement?]) -> Bool {
 }
 
 fn Player.new_game(self) -> Game {
-  claim is_stocked(@faces, result) and result.tries == 0 and result.laid.all(face => face is none)
+  claim is_stocked(@looks, result) and result.tries == 0 and result.laid.all(look => look is none)
 
   size = @puzzle.tiles.size
   var stock = List.filled(size, 0)
-  for kind in @faces.kinds { stock[kind] += 1 }
+  for kind in @looks.kinds { stock[kind] += 1 }
   Game {
     laid: List<Size?>.filled(size, none),
     stock,
-    unused: BitSet.new().complement(@faces.all.size),
+    unused: BitSet.new().complement(@looks.all.size),
     matching: List<BitSet?>.filled(size, none),
   }
 }
@@ -81,13 +81,13 @@ fn Player.new_game(self) -> Game {
 // Tries every way to go on. Returns false as soon as it passes the limit or finishes a second
 // board, and then leaves the tiles where they are.
 fn Player.play(self, edit game: Game, limit: Int) -> Bool {
-  proved require is_stocked(@faces, game)
+  proved require is_stocked(@looks, game)
   claim if old game.tries <= limit { game.tries <= limit }
   claim if old game.finished is not none { game.finished == old game.finished }
-  claim if result { game.laid == old game.laid and is_stocked(@faces, game) }
+  claim if result { game.laid == old game.laid and is_stocked(@looks, game) }
   claim if result {
     every layout: Layout {
-      if can_become(self, old game.laid, layout) { is_finished_as(@faces, game.finished, layout) }
+      if can_become(self, old game.laid, layout) { is_finished_as(@looks, game.finished, layout) }
     }
   }
 
@@ -98,20 +98,20 @@ fn Player.play(self, edit game: Game, limit: Int) -> Bool {
   }
 
   fits = @fits(game, space)
-  for done, face in fits {
-    invariant game.laid == old game.laid and is_stocked(@faces, game)
+  for done, look in fits {
+    invariant game.laid == old game.laid and is_stocked(@looks, game)
     invariant every layout: Layout {
       if can_become(self, old game.laid, layout)
-          and fits[..done].has(number_for(@faces, layout[space])) {
-        is_finished_as(@faces, game.finished, layout)
+          and fits[..done].has(number_for(@looks, layout[space])) {
+        is_finished_as(@looks, game.finished, layout)
       }
     }
 
     if game.tries >= limit { return false }
     game.tries += 1
-    @lay(edit game, space, face)
+    @lay(edit game, space, look)
     if not @play(edit game, limit) { return false }
-    @take_back(edit game, space, face)
+    @take_back(edit game, space, look)
   }
 
   true
@@ -119,7 +119,7 @@ fn Player.play(self, edit game: Game, limit: Int) -> Bool {
 
 // Returns the first of the empty spaces with the fewest fits.
 fn Player.tightest_space(self, game: Game) -> Int? {
-  proved require is_stocked(@faces, game)
+  proved require is_stocked(@looks, game)
   claim if result is some(space) {
     game.laid.get(space) is some(none)
   } else {
@@ -132,7 +132,7 @@ fn Player.tightest_space(self, game: Game) -> Int? {
     invariant if tightest is some(found) {
       game.laid.get(found) is some(none)
     } else {
-      every other, face in game.laid { face is not none or not @reading_order[..at].has(other) }
+      every other, look in game.laid { look is not none or not @reading_order[..at].has(other) }
     }
 
     if game.laid[space] is not none { continue }
@@ -145,9 +145,9 @@ fn Player.tightest_space(self, game: Game) -> Int? {
 }
 
 fn Player.fits(self, game: Game, space: Size) -> List<Size> {
-  proved require is_stocked(@faces, game), game.laid.get(space) is some(none)
+  proved require is_stocked(@looks, game), game.laid.get(space) is some(none)
   claim every layout: Layout {
-    if can_become(self, game.laid, layout) { result.has(number_for(@faces, layout[space])) }
+    if can_become(self, game.laid, layout) { result.has(number_for(@looks, layout[space])) }
   } by {
     a_tile_that_is_needed_is_unused(self, game, layout, space)
   }
@@ -157,7 +157,7 @@ fn Player.fits(self, game: Game, space: Size) -> List<Size> {
   fits.list()
 }
 
-// Returns the faces that match every tile beside a space, or none if there's no tile beside it.
+// Returns the looks that match every tile beside a space, or none if there's no tile beside it.
 fn Player.matching(self, laid: [Size?], space: Size) -> BitSet? {
   proved require space < laid.size
   claim lets_each_solution_in(self, laid, space, result)
@@ -166,46 +166,46 @@ fn Player.matching(self, laid: [Size?], space: Size) -> BitSet? {
   var matching: BitSet? = none
   for side in 0..sides {
     slot = @puzzle.board.across[space * sides + side] else continue
-    face = laid[slot / sides] else continue
-    color = @faces.all[face].colors[slot % sides]
+    look = laid[slot / sides] else continue
+    color = @looks.all[look].colors[slot % sides]
 
     // A solution shows that color on this side too.
     prove every layout: Layout {
       if can_become(self, laid, layout) {
-        @faces.with_edge.get((color, side)) is some(set)
-          and set.has(number_for(@faces, layout[space]))
+        @looks.with_edge.get((color, side)) is some(set)
+          and set.has(number_for(@looks, layout[space]))
       }
     } by {
-      a_face_is_what_its_space_shows(self, layout, space, side)
-      a_face_is_what_its_space_shows(self, layout, slot / sides, slot % sides)
+      a_look_is_what_its_space_shows(self, layout, space, side)
+      a_look_is_what_its_space_shows(self, layout, slot / sides, slot % sides)
     }
 
-    with_edge = @faces.with_edge.get((color, side)) else return BitSet.new()
-    if edit matching is some(faces) { faces.retain_all(with_edge) } else { matching = with_edge }
+    with_edge = @looks.with_edge.get((color, side)) else return BitSet.new()
+    if edit matching is some(looks) { looks.retain_all(with_edge) } else { matching = with_edge }
   }
 
   matching
 }
 
-fn Player.lay(self, edit game: Game, space: Size, face: Size) {
-  proved require is_stocked(@faces, game), game.laid.get(space) is not some(some(_))
-  claim is_stocked(@faces, game) and game.laid == (old game.laid).with_item_at(space, some(face))
+fn Player.lay(self, edit game: Game, space: Size, look: Size) {
+  proved require is_stocked(@looks, game), game.laid.get(space) is not some(some(_))
+  claim is_stocked(@looks, game) and game.laid == (old game.laid).with_item_at(space, some(look))
 
-  kind = @faces.all[face].kind
-  game.laid[space] = face
+  kind = @looks.all[look].kind
+  game.laid[space] = look
   game.stock[kind] -= 1
-  if game.stock[kind] == 0 { game.unused.remove_all(@faces.of_kind[kind]) }
+  if game.stock[kind] == 0 { game.unused.remove_all(@looks.of_kind[kind]) }
   @match_around(edit game.matching, game.laid, space)
 }
 
-fn Player.take_back(self, edit game: Game, space: Size, face: Size) {
-  proved require is_stocked(@faces, game), space < game.laid.size and game.laid[space] == face
-  claim is_stocked(@faces, game) and game.laid == (old game.laid).with_item_at(space, none)
+fn Player.take_back(self, edit game: Game, space: Size, look: Size) {
+  proved require is_stocked(@looks, game), space < game.laid.size and game.laid[space] == look
+  claim is_stocked(@looks, game) and game.laid == (old game.laid).with_item_at(space, none)
 
-  kind = @faces.all[face].kind
+  kind = @looks.all[look].kind
   game.laid[space] = none
   game.stock[kind] += 1
-  game.unused.add_all(@faces.of_kind[kind])
+  game.unused.add_all(@looks.of_kind[kind])
   @match_around(edit game.matching, game.laid, space)
 }
 

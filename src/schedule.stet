@@ -24,7 +24,7 @@ const max_filtered_tiles = 64
 pub data Source { is_in_root: Bool, column: Size }
 
 // A side of the space that's being filled, and the color that it has to match.
-pub data Contact { side: Size, color: Source }
+pub data Constraint { side: Size, color: Source }
 
 // How a space with a lone contact meets the next, which has one more contact of its own.
 pub data Corner {
@@ -41,8 +41,8 @@ pub data Screening { corner: Size, space: Size, side: Size, color: Source }
 pub data Stage {
   space: Size,
   // If there's a contact with the root, it's the first, and a lone contact is always one of those.
-  first: Contact,
-  second: Contact?,
+  first: Constraint,
+  second: Constraint?,
   second_edge: Size,  // How many sides lie between the two, going clockwise.
   // Whether the root's used tiles are left out of the candidates, or only caught once placed.
   is_filtered: Bool,
@@ -126,9 +126,10 @@ fn Columns.can_go_on(self, board: Board, space: Size, latest: Stage) -> Bool {
 }
 
 fn Columns.fill(edit self, board: Board, space: Size, edit corners: List<Corner>) -> Stage {
-  contacts = board.contacts(space).map(((side, slot)) => Contact { side, color: @source(slot) })
-  screening = if contacts.size == 1 {
-    @screening(board, space, contacts[0].side, edit corners)
+  constraints =
+    board.contacts(space).map(((side, slot)) => Constraint { side, color: @source(slot) })
+  screening = if constraints.size == 1 {
+    @screening(board, space, constraints[0].side, edit corners)
   } else {
     none
   }
@@ -145,7 +146,7 @@ fn Columns.fill(edit self, board: Board, space: Size, edit corners: List<Corner>
 
   var edges = List<Size>()
   for edge in 0..board.sides - 1 {
-    side = (contacts[0].side + 1 + edge) % board.sides
+    side = (constraints[0].side + 1 + edge) % board.sides
     if not is_needed(board, space * board.sides + side, space + 1) { continue }
     edges.push(edge)
     @own.push(Held { slot: space * board.sides + side, column: edge_columns + edge })
@@ -153,15 +154,15 @@ fn Columns.fill(edit self, board: Board, space: Size, edit corners: List<Corner>
 
   Stage {
     space,
-    first: contacts[0],
-    second: contacts.get(1),
-    second_edge: if contacts.size == 1 {
+    first: constraints[0],
+    second: constraints.get(1),
+    second_edge: if constraints.size == 1 {
       0
     } else {
-      (contacts[1].side - contacts[0].side - 1).floor_mod(board.sides)
+      (constraints[1].side - constraints[0].side - 1).floor_mod(board.sides)
     },
-    is_filtered: contacts.size == 1
-      or (contacts[0].color.is_in_root and board.size() <= max_filtered_tiles),
+    is_filtered: constraints.size == 1
+      or (constraints[0].color.is_in_root and board.size() <= max_filtered_tiles),
     screening,
     earlier_tiles,
     edges,
