@@ -535,6 +535,8 @@ pub simd fn Batch.finish(
 
 // Takes the tiles that new roots have in some of their columns out of their bitsets.
 pub simd fn Batch.use_tiles(edit self, tile_bytes: Size, first_column: Size, count: Size) {
+  // Slicing both at `tile_bytes` shows the compiler that the columns being read aren't the ones
+  // being edited.
   use_tiles_in(
     edit @columns[..tile_bytes],
     @columns[tile_bytes..][first_column - tile_bytes..][..count],

@@ -27,21 +27,25 @@ pub fn Crew.advance(edit self, edit walks: [Walk], plan: Plan, allowance: Size) 
       }
     }
 
-    edit share = walks.chunk_up_to(member, load)
-    advance_each(edit share, plan, allowance + member * load, count, edit surveyors[member])
+    // A share goes by the walk's number among all the walks, so it's the same for any size of crew.
+    edit own = walks.chunk_up_to(member, load)
+    advance_each(
+      edit own,
+      plan,
+      i => share_of(allowance, member * load + i, count),
+      edit surveyors[member],
+    )
   })
 }
 
-fn advance_each(
-  edit walks: [Walk],
-  plan: Plan,
-  allowance: Size,
-  count: Size,
-  edit surveyor: Surveyor?,
-) {
+// Returns one of `count` shares. Adding its number gives one more to each of the last few, which
+// uses up the remainder.
+fn share_of(allowance: Size, number: Size, count: Size) -> Size { (allowance + number) / count }
+
+fn advance_each(edit walks: [Walk], plan: Plan, share: fn(Size) -> Size, edit surveyor: Surveyor?) {
   claim have_lost_nothing(plan, old walks, walks)
 
-  for i, edit walk in walks { walk.advance(plan, (allowance + i) / count, edit surveyor) }
+  for i, edit walk in walks { walk.advance(plan, share(i), edit surveyor) }
 }
 
 pub spec fn have_lost_nothing(plan: Plan, before: [Walk], after: [Walk]) -> Bool {

@@ -36,6 +36,8 @@ pub fn Pieces.new(puzzle: Puzzle) -> Pieces {
   if puzzle.board.sides == 3 { pieces_with(puzzle, 3) } else { pieces_with(puzzle, 4) }
 }
 
+pub fn Pieces.tile_count(self) -> Size { @placements[@placements.size - 1].tile + 1 }
+
 inline fn pieces_with(puzzle: Puzzle, sides: Size) -> Pieces {
   proved require sides == puzzle.board.sides
   claim describes(result, puzzle)

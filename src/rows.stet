@@ -188,9 +188,7 @@ pub inline fn Places.read(self, number: Size, page: Page, found: Rows) -> Rows {
 
 // Reads every place as if it were on the given page.
 pub inline fn Places.read_first(self, page: Page) -> Rows {
-  var table: Page = [0; page_size]
-  for i in 0..page_size { table[i] = page[i] }
-  each_lane((r, k) => table[@offsets[r][k] & 127])
+  each_lane((r, k) => page[@offsets[r][k] & 127])
 }
 
 // Where each of 64 lists begins in a table of several pages.

@@ -30,7 +30,7 @@ pub simd fn Screens.of(
   if pieces.faces.size > colors * colors { return none }
 
   // Only placing a later twin shows whether it's available, so it's never screened out.
-  var is_later_twin = List.filled(pieces.faces.size, false)
+  var is_later_twin = List.filled(pieces.tile_count(), false)
   for pair in pieces.twins { is_later_twin[pair.later] = true }
 
   pages = (colors * colors).ceil_div(page_size)
