@@ -4,7 +4,8 @@ import random { Rng }
 import ./board { Board }
 import ./puzzle { Color, Picture, Placement, Puzzle }
 
-// Every color is in use, and about equally often, since a rare one would show where to begin.
+// Every color is in use. They start in equal shares, since a rare one would show where to begin,
+// but repainting may leave one on a single edge.
 pub type Coloring { pub readonly color_count: Size, picture: Picture }
 
 pub fn Coloring.random(board: Board, color_count: Size, edit rng: Rng) -> Coloring {

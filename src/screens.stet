@@ -73,7 +73,8 @@ inline fn kept_for(
     fitting = partners[face[corner.next_side]]
     var is_kept = row(k => fitting[k] | always)
 
-    // Nor is a piece that may be of the tile that was just placed, since it has that tile's color.
+    // Here the other color is on the tile that was just placed, so a piece that has that color may
+    // be of that very tile. Only placing it shows whether it's available, so it's kept.
     if corner.follows_tile {
       for side in 0..sides {
         invariant every k in 0..width { fitting[k] != 255 or is_kept[k] == 255 }

@@ -1,6 +1,6 @@
 #!/bin/sh
-# Compares the built program, $PROGRAM, with checksums of what it designed before it had surveys.
-# One placement too many or too few in any search would change the totals, and most likely the set.
+# Compares ten designs by the built program, $PROGRAM, with their checksums. One placement too many
+# or too few in any search would change the totals, and most likely the set.
 set -eu
 
 while read -r board effort expected; do

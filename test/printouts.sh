@@ -1,6 +1,6 @@
 #!/bin/sh
 # Runs the owner's examples through the built program, $PROGRAM. A printout's checksum is of its
-# sheets and its first page of the answer, which were the same before answers had parts.
+# sheets and its first page of the answer. Any parts after that are only counted.
 set -eux
 
 expect_output() {
