@@ -14,7 +14,7 @@ import ./printing { PrintJob }
 import ./printout { Style, TileSize }
 import ./puzzle { Layout, Puzzle, is_boxed }
 import ./recolor { Recolor, keeps_colors_apart }
-import ./report { counted }
+import ./report
 import ./search { Outcome, is_only_solution }
 
 // Designs sets of edge-matching tiles that fit together in just one way.
@@ -155,8 +155,8 @@ fn run_design(board_name: Str, options: DesignOptions) -> u8 {
 }
 
 fn work_text(work: Work, elapsed: Duration) -> Text {
-  placements = counted(work.placements, "placement")
-  edges = counted(work.repainted_edges, "edge")
+  placements = work.placements.with_noun("placement")
+  edges = work.repainted_edges.with_noun("edge")
   "Tried {placements} and recolored {edges} in {elapsed.float_seconds().to_fixed(1)} s."
 }
 

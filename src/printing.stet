@@ -73,7 +73,7 @@ pub fn check_may_replace(path: Path) {
     }
   }
 
-  expected = printout.first_lines.bytes
+  expected = printout.first_lines.text().bytes
   may_replace = {
     if io.stat(path)?.kind is not some(:file) { return }
     file = io.open(path)

@@ -36,7 +36,7 @@ pub data Contents { puzzle: read Puzzle, answer: [Placement], measure: Size, car
 pub data Style { tile_size: TileSize, recolor: Recolor = Recolor {} }
 
 // Every document begins with these, which is how an old one is told from a user's other files.
-pub const first_lines = "<!doctype html>\n<meta charset=\"utf-8\">\n"
+pub const first_lines: Html = "<!doctype html>\n<meta charset=\"utf-8\">\n"
 
 const style_sheet: Html = """
   <style>
@@ -58,9 +58,7 @@ pub fn document(contents: Contents, style: Style) -> Html {
   for i, card in contents.cards { pages += card_pages(drawn, i + 1, card) }
   pages += answer_pages(drawn, contents.answer, contents.measure)
   """
-    <!doctype html>
-    <meta charset="utf-8">
-    <title>{report.description(contents.puzzle)}</title>
+    {first_lines}<title>{report.description(contents.puzzle)}</title>
     {style_sheet}
     {pages}
     """

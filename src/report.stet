@@ -36,7 +36,7 @@ pub fn cards_text(puzzle: Puzzle, outcome: Outcome, cards: [Card]) -> Text {
 }
 
 pub fn card_heading(number: Int, card: Card) -> Text {
-  clues = counted(card.clues.count(clue => clue is not none), "clue")
+  clues = card.clues.count(clue => clue is not none).with_noun("clue")
   "Card {number}: {clues}, {card.tries.with_noun("try", "tries")}."
 }
 
@@ -45,8 +45,8 @@ fn summary(puzzle: Puzzle, outcome: Outcome) -> Text {
 }
 
 pub fn description(puzzle: Puzzle) -> Text {
-  tiles = counted(puzzle.tiles.size, "tile")
-  colors = counted(Set.of(puzzle.tiles.flatten()).size, "color")
+  tiles = puzzle.tiles.size.with_noun("tile")
+  colors = Set.of(puzzle.tiles.flatten()).size.with_noun("color")
   outline = puzzle.board.outline
   "{tiles} in {colors}, for {article(outline)} {outline.name()} board."
 }
@@ -57,17 +57,13 @@ fn article(outline: Outline) -> Text {
 }
 
 pub fn conclusion(outcome: Outcome) -> Text {
-  placements = counted(outcome.placements, "placement")
+  placements = outcome.placements.with_noun("placement")
   match outcome.verdict {
     :unique(_) => "Unique: a complete search of {placements} found one solution."
     :impossible => "Impossible: a complete search of {placements} found no solution."
     :ambiguous(_, _) => "Ambiguous: two solutions were found within {placements}."
     :undecided(_) => "Undecided: the search was stopped after {placements}."
   }
-}
-
-pub fn counted(count: Int, noun: Str) -> Text {
-  "{count.with_commas()} {noun}{if count == 1 { "" } else { "s" }}"
 }
 
 fn placement_text(puzzle: Puzzle, placed: Placement) -> Text {
