@@ -1,75 +1,35 @@
 # edgematch
 
-Designs sets of square or triangular tiles whose colored edges match in just one way, and makes that
-way hard to find. It gives you tiles to print, hint cards, the answer, and a measure of the search
-needed.
+edgematch is a command for makers of tabletop puzzles. It designs a set of square or triangular
+tiles whose colored edges match in just one way, and makes that way hard to find. It gives you the
+tiles to print, hint cards for a player who's stuck, and the answer.
+
+## Making a box with hint cards
+Build the program, design a set, and then make its cards and its printout:
 
     stet build -o tmp/edgematch
-    tmp/edgematch design 3x3 --print box.html > box.txt
-    tmp/edgematch solve box.txt
-
-Print box.html from a browser at 100%, on A4 or US Letter. After the sheets of tiles comes a page
-with the whole answer. If any of its type is under 2 mm, more pages draw the answer in parts that
-are large enough to read, and each shows where it belongs, in words and on a map. box.txt has each
-tile's colors, clockwise, and then the report:
-
-    board 3x3
-    A A A E  # 1
-    A B B E  # 2
-    ...
-    # 9 tiles in 5 colors, for a 3x3 board.
-    # Unique: a complete search of 2,048 placements found one solution.
-    #
-    # The answer, with each tile's colors clockwise from its top left corner:
-    #   7(B C C E)  4(C D A C)  9(D D D D)
-    #   6(C D B B)  5(A C E D)  8(D E B C)
-    #   3(B A C C)  1(E A A A)  2(B B E A)
-
-`design` takes a board like `5x4` for square tiles, or `triangle-4` or `hexagon-2` for triangular
-ones, where the number is the length of a side. A board can have up to 4,096 tiles. `solve` reads a
-set from a file or standard input, such as one that you've edited, and says whether it's unique,
-ambiguous, impossible or undecided.
-**Some sets can stall `solve` and `hints`,** even ambiguous ones, and nothing is printed meanwhile.
-If yours does, limit the search with `--effort`, as in `--effort 1000`.
-
-| Option | Meaning |
-|-|-|
-| `--print FILE` | Save a unique set's tiles, any cards and the answer as HTML |
-| `--tile-size MM` | The length of a printed edge, 40 by default |
-| `--recolor LIST` | Print some colors as others, as in `H=R,K=M` |
-| `--effort N` | Try about N million placements. `design` takes 1,000 by default, and the others search until they're done |
-| `--colors N` | Design with exactly N colors, which may give a harder set than the default |
-| `--seed N` | Design another set. The seed is 1 by default |
-| `--tries LIST` | For `hints`, a limit of 1 to 1000000 tries for each card, `3000,300,30` by default |
-| `--keep LIST` | For `hints`, the tiles that are clues on every card, numbered as in the report |
-
-The default design is only the hardest that the designer came across. Other `--colors` may be
-harder: the default 4x4 takes a search of 82,531 placements, and `--colors 11` gives 139,658. More
-`--effort` may not give a harder set, and can give an easier one.
-
-An option that's given twice is refused, even with the same value, so put a whole list in one.
-
-It exits with 0 for a unique set, 1 if it has none to show, 2 for bad input, and 3 if it couldn't
-write its output. When it exits with 1, the file of `--print` is left as it was, and standard error
-says that nothing was saved to it.
-
-`--print` only replaces a file that's empty, or that begins with exactly the two lines that every
-printout does:
-
-    <!doctype html>
-    <meta charset="utf-8">
-
-Any other is refused before any search, with exit code 2. That can't protect what another program is
-about to write: with `--print f | tee f`, f may still be empty when it's checked.
-
-## A box with hint cards
-Nobody will finish a 6x6 unaided. `hints` makes cards, from hard to easy, that each show some tiles
-in place, called *clues*. It reads and searches a set of up to 256 tiles as `solve` does.
-
     tmp/edgematch design 6x6 > box.txt
     tmp/edgematch hints box.txt --print box.html
 
-That lists the cards, and not the answer:
+`design` writes each tile's colors, clockwise, and then a report with the answer. So box.txt has:
+
+    board 6x6
+    A A C B  # 1
+    A A J C  # 2
+    ...
+    # 36 tiles in 11 colors, for a 6x6 board.
+    # Unique: a complete search of 109,639,341 placements found one solution.
+    #
+    # The answer, with each tile's colors clockwise from its top left corner:
+    ...
+
+A set is *unique* if it has just one solution. Turning the board or swapping identical tiles doesn't
+count as another. The program makes a *placement* each time it tries a tile on a space, and the
+number of placements in a complete search is the set's *measure*. The higher that is, the harder the
+answer is to find.
+
+Nobody will finish a 6x6 unaided, so `hints` makes cards, from hard to easy. Each shows some tiles
+in place, called *clues*. The command lists the cards, and not the answer:
 
     36 tiles in 11 colors, for a 6x6 board.
     Unique: a complete search of 109,639,341 placements found one solution.
@@ -82,19 +42,69 @@ That lists the cards, and not the answer:
     Card 2: 4 clues, 105 tries.
     ...
 
-Print box.html, and cut out the tiles. The cards come between those and the answer. Each starts a
-page, and has parts if it's too small to read. A stuck player takes the next card, which only adds
-clues. If the printed tiles were renumbered, the printed cards have the new numbers.
+A card's *tries* say how hard it is for a person. They're how often a careful player lays a tile, if
+they always take the space with the fewest fits and go through every possibility.
 
-A card's *tries* are how often a careful player lays a tile, if they always take the space with the
-fewest fits and go through every possibility. Clues are taken out of the answer one at a time, each
-time the one that leaves the fewest tries, until none can go without passing the card's limit or
-allowing a second board. Every empty space takes a try, so a limit of 30 leaves at most 30 spaces
-empty, and a large board wants larger limits. For a design of 256 tiles, choosing the clues takes
-under a second with the default limits, and up to about 30 s with the largest.
+Print box.html from a browser at 100%, on A4 or US Letter, and cut out the tiles on its first
+sheets. The cards come next, and then the answer, each starting a page. A stuck player takes the
+next card, which only adds clues.
 
-## Choosing the printed colors
-An H on its side reads like an I, and K's navy is nearly black. To print others in their place:
+If a card or the answer has any type under 2 mm, more pages draw it in parts that are large enough
+to read. Each part shows where it belongs, in words and on a map.
+
+### Other boards and your own sets
+`design` takes a board like `5x4` for square tiles, or `triangle-4` or `hexagon-2` for triangular
+ones, where the number is the length of a side. A board can have up to 4,096 tiles, and `hints`
+takes up to 256. For a box without cards, give `--print` to `design` or `solve`:
+
+    tmp/edgematch design 3x3 --print small.html > small.txt
+    tmp/edgematch solve small.txt
+
+`solve` reads a set from a file or standard input, such as one that you've edited. It says whether
+the set is unique, ambiguous (with more than one solution), impossible (with none) or undecided (if
+the effort ran out). `hints` reads and searches a set in the same way. If the printed tiles have to
+be sorted and renumbered, the printed cards and answer have the new numbers.
+
+**Some sets can stall `solve` and `hints`,** even ambiguous ones, and nothing is printed meanwhile.
+If yours does, limit the search with `--effort`, as in `--effort 1000`.
+
+On boards such as 3x3 and triangle-4, the answer's middle tile lies just as a design lists it. A
+card fixes which way up the board is, so that's a small extra clue for a player who knows it.
+
+### Options
+| Option | Meaning |
+|-|-|
+| `--print FILE` | Save a unique set's tiles, any cards and the answer as HTML. |
+| `--tile-size MM` | Print edges of this length, which is 40 mm by default. |
+| `--recolor LIST` | Print some colors as others, as in `H=R,K=M`. |
+| `--effort N` | Try about N million placements. `design` takes 1,000 by default, and the others search until they're done. |
+| `--colors N` | Design with exactly N colors, which may give a harder set than the default. |
+| `--seed N` | Design another set. The seed is 1 by default. |
+| `--tries LIST` | Give `hints` a limit of 1 to 1000000 tries for each card. The default is `3000,300,30`. |
+| `--keep LIST` | Have `hints` keep these tiles as clues on every card. They're numbered as in the report. |
+
+An option that's given twice is refused, even with the same value, so put a whole list in one.
+
+The type on the sheets of tiles shrinks with `--tile-size`, and has no least size. At
+`--tile-size 10`, a 6x6's tiles are numbered in type of 1.2 mm, with no warning.
+
+The default design is only the hardest that the designer came across. Other `--colors` may be
+harder: the default 4x4 has a measure of 82,531, and `--colors 11` gives 139,658. More `--effort`
+may not give a harder set, and can give an easier one.
+
+Before a design is shown, or `--print` saves anything, the very tiles that go in the box get a
+*last search*. It's complete, takes no unproved shortcut, and is beyond the effort. It can take
+about ten times as long as plain `solve`.
+
+### Choosing how hard the cards are
+Clues are taken out of the answer one at a time, each time the one that leaves the fewest tries,
+until none can go without passing the card's limit in `--tries` or allowing a second way to finish.
+Every empty space takes a try, so a limit of 30 leaves at most 30 spaces empty, and a large board
+wants larger limits. For a design of 256 tiles, choosing the clues takes under a second with the
+default limits, and up to about 30 s with the largest.
+
+### Choosing the printed colors
+An H on its side reads like an I, and K's navy is nearly black. This prints others in their place:
 
     tmp/edgematch hints box.txt --recolor H=R,K=M --print box.html
 
@@ -107,54 +117,31 @@ The pairs all apply at once, so `A=B,B=A` swaps two colors. A pair whose left co
 does nothing, so one list can serve many boxes. A list has no spaces, and no color on the left twice.
 
 `--print` refuses a list that would draw two of the set's colors as one, since the box could then
-have other solutions. So if a set has both H and R, `H=R` needs a pair that moves R too, as in
-`H=R,R=AA`. `solve` and `hints` refuse before they search. `design` shows its set first, which you
-can give to `solve` with a better list. Either way, no printout is saved and the exit code is 2.
+have other solutions. So if a set has both H and R, `H=R` needs a pair that moves R to a color that
+the set lacks, as in `H=R,R=Z`. `solve` and `hints` refuse before they search. `design` shows its
+set first, which you can give to `solve` with a better list. Either way, no printout is saved and
+the exit code is 2.
 
-## How it works
-The search fills the board in a spiral from the middle. It keeps a bitset of tile rotations for each
-color and side, so a space's candidates are the intersection of two of those and the unused tiles.
-The *measure* is the number of placements in a complete search.
+### Exit codes and existing files
+The program exits with 0 for a unique set, 1 if it has none to show, 2 for bad input, and 3 if it
+couldn't write its output. When it exits with 1, the file of `--print` is left as it was, and
+standard error says that nothing was saved to it.
 
-Nearly every placement leads to a dead end, so the backtracking loop (src/walk.stet) has a *survey*
-(src/survey.stet) make the ones ahead of it in bulk. That takes the same intersections for 64
-layouts at once, in vector registers, and counts the placements in the loop's own order. The loop
-then leaps past them, so it finds just what it would have found alone, with the same measure.
+`--print` only replaces a file that's empty, or that begins with exactly the two lines that every
+printout does:
 
-A bad choice early on can keep the search from a set's many solutions. So once `solve` or `hints`
-has made a million placements, a *scout* (src/scout.stet) gets one for each thousand of the
-search's. It makes short searches with the tiles shuffled, and if those find two solutions, the set
-is ambiguous. Otherwise the report is just what it would have been without it.
+    <!doctype html>
+    <meta charset="utf-8">
 
-The designer colors a board at random and cuts it up. While the search finds a rival solution, it
-recolors an edge that the rival depends on. It does that with fewer and fewer colors, and spends
-what effort is left on small changes that lengthen the search.
+Any other is refused before any search, with exit code 2. That can't protect what another program is
+about to write: with `--print f | tee f`, f may still be empty when it's checked.
 
-Before a design is shown, or `--print` saves anything, the very tiles that go in the box get a
-*last search*. It's complete, uses no surveys, and is beyond the effort. It can take about ten times
-as long as plain `solve`.
-
-On four cores with AVX-512, a long search makes 2 to 4 billion placements a second, and with only
-AVX2 it takes about four times as long. Surveys serve sets of 13 to 256 tiles that keep to the first
-64 colors, with none on more than 32 edges. Other sets go a placement at a time, from 100 million a
-second on 20x20 down to 10 million on the largest board, where the default effort takes over a
-minute. With the defaults, these take under 20 MB:
-
-| Board | Tiles | Colors | Measure | Time |
-|-|-:|-:|-:|-:|
-| 4x4 | 16 | 7 | 82,531 | 0.5 s |
-| 5x5 | 25 | 9 | 4,897,094 | 0.7 s |
-| 6x6 | 36 | 11 | 109,639,341 | 1.0 s |
-| hexagon-2 | 24 | 11 | 1,037,443 | 0.7 s |
-| hexagon-3 | 54 | 25 | 167,658,145 | 0.9 s |
-| 16x16 | 256 | 53 | 44,609,737 | 1.0 s |
-
-## What's proved, checked and tested
+## What's proved, and what's only tested
 The proofs are about the tiles, answers and cards inside the program. Reading your set and options,
-writing the text and drawing the pages are only tested. Turning the board or swapping identical
-tiles doesn't count as another solution.
+writing the text and drawing the pages are only tested. So is one shortcut of the search, called a
+*survey*, which passes over many dead ends at once.
 
-**Proved:**
+**These rules are proved:**
 - Every set that's designed or printed has no solution but its answer. Nothing is assumed of
   surveys. That the answer itself fits is checked on every run.
 - A set that the report of `solve` or `hints` calls unique has no other solution, and one that it
@@ -185,7 +172,7 @@ The proofs are about runs that finish. They don't say that one will, or rule out
 survey, only some arithmetic and lookup tables are proved (in src/rows.stet, lookups.stet,
 screens.stet and tally.stet), and not its result. The lemmas are in src/proofs/.
 
-**Checked on every run,** with a panic if the check fails:
+**These are checked on every run,** with a panic if the check fails:
 - Every solution that's shown passes the check of a layout.
 - The two that are shown for an ambiguous set aren't alike, so a turn or a swap never makes a set
   ambiguous.
@@ -196,15 +183,16 @@ screens.stet and tally.stet), and not its result. The lemmas are in src/proofs/.
 - Before any `--recolor`, a printed card's clues show the same colors as the listed card's, and take
   as many tries.
 
-**Only tested:**
+**These are only tested:**
 - Surveys change no verdict or measure of plain `solve`, nor which set is designed. A search that
   leaps is compared with one that makes every placement singly (src/walk.tests and
   src/search.tests), on each side of the limits on tiles and colors, and on answers that a turn
   leaves as they were. test/designs.sh pins ten whole designs.
 - A unique set has the same measure in any order.
-- A scout keeps to its share and counts its placements rightly. With it, at least 99 in 100 random
-  sets in 2 to 4 colors are decided at `--effort 20`, on each of 5x5, 6x6, 5x7, 7x7, 9x9,
-  triangle-5, triangle-7 and hexagon-3 (test/easy_sets.stet).
+- Of sets that are cut from a board colored at random in 2 to 4 colors, at least 99 in 100 are
+  decided at `--effort 20`, on each of 5x5, 6x6, 5x7, 7x7, 9x9, triangle-5, triangle-7 and hexagon-3
+  (test/easy_sets.stet). The scout that helps with those (see below) keeps to its share and counts
+  its placements rightly.
 - The search itself finds each solution just once, and counts its placements rightly. Its solutions,
   and the designs' uniqueness, are also counted by a plain solver that shares no code with it
   (src/model.tests).
@@ -222,5 +210,43 @@ screens.stet and tally.stet), and not its result. The lemmas are in src/proofs/.
 - The designer finds a set, and starts with its colors in equal shares.
 - The result is the same on any number of cores.
 
-Two longer checks are run by hand, as their first lines say. slow/surveys.stet compares surveys with
-single steps on every board of up to 256 tiles, and slow/boards.stet sets up every board.
+## How it works
+You don't need this section to make a box.
+
+The search fills the board in a spiral from the middle. It keeps a bitset of tile rotations for each
+color and side, so a space's candidates are the intersection of two of those and the unused tiles.
+
+Nearly every placement leads to a dead end, so the backtracking loop (src/walk.stet) has a survey
+(src/survey.stet) make the ones ahead of it in bulk. That takes the same intersections for 64
+layouts at once, in vector registers, and counts the placements in the loop's own order. The loop
+then leaps past them, so it finds just what it would have found alone, with the same measure.
+
+A bad choice early on can keep the search from a set's many solutions. So once `solve` or `hints`
+has made a million placements, a *scout* (src/scout.stet) gets one for each thousand of the
+search's. It makes short searches with the tiles shuffled, and if those find two solutions, the set
+is ambiguous. Otherwise the report is just what it would have been without it.
+
+The designer colors a board at random and cuts it up. While the search finds a rival solution, it
+repaints an edge that the rival depends on. It does that with fewer and fewer colors, and spends
+what effort is left on small changes that lengthen the search.
+
+On four cores with AVX-512, a long search makes 2 to 4 billion placements a second, and with only
+AVX2 it takes about four times as long. Surveys serve sets of 13 to 256 tiles that keep to the first
+64 colors, with none on more than 32 edges. Other sets go a placement at a time, from 100 million a
+second on 20x20 down to 10 million on the largest board, where the default effort takes over a
+minute. With the defaults, these take under 20 MB:
+
+| Board | Tiles | Colors | Measure | Time |
+|-|-:|-:|-:|-:|
+| 4x4 | 16 | 7 | 82,531 | 0.5 s |
+| 5x5 | 25 | 9 | 4,897,094 | 0.7 s |
+| 6x6 | 36 | 11 | 109,639,341 | 1.0 s |
+| hexagon-2 | 24 | 11 | 1,037,443 | 0.7 s |
+| hexagon-3 | 54 | 25 | 167,658,145 | 0.9 s |
+| 16x16 | 256 | 53 | 44,609,737 | 1.0 s |
+
+Each module's tests are beside it, and those in src/commands/ run whole commands on a simulated
+machine. The scripts in test/ try larger sets, and `stet test --thorough --scripts` runs them with
+the rest. Two longer checks are run by hand, as their first lines say. slow/surveys.stet compares
+surveys with single steps on every board of up to 256 tiles, and slow/boards.stet sets up every
+board.
