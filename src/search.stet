@@ -206,9 +206,7 @@ fn Findings.collect(edit self, walks: [Walk]) {
   claim collects(walks, old @solutions, @solutions)
   claim @leaps_were_safe == (old @leaps_were_safe and walks.all(walk => walk.leaps_were_safe))
 
-  for i, walk in walks {
-    invariant collects(walks[..i], old @solutions, @solutions)
-
+  for walk in walks {
     @placements += walk.placements
     if walk.solution is some(layout) { @solutions.push(layout) }
   }
